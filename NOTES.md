@@ -1,0 +1,26 @@
+# Notes
+
+## Open questions
+SPEC.md is a short brief. These are the readings that its owner is most likely to want changed.
+
+- **May anyone view the scan?** Today they may. Only changes need a surveyor's token, and any
+  surveyor may change anything.
+- **What counts as unscanned?** Today it's a chamber with no published survey, or a box that has no
+  block although one of its seven siblings does. A block with no finer blocks at all is taken to be
+  the finest detail there. A viewer is only told of the gaps directly inside blocks that it holds or
+  is about to download, so a larger budget can reveal more of them.
+- **What if a chamber is surveyed again while a viewer holds the old survey?** Today the viewer goes
+  on with the old one, and is told that it's outdated. It gets the new one once it drops the old.
+- **Should a survey ever be deleted?** Today none is, not even an abandoned draft. A bad survey is
+  put right by publishing a newer one.
+- **Does one server hold one tomb?** Today it does.
+
+## Rules that must always hold
+1. My download list never adds up to more than my budget.
+2. I'm never told to download a block that I hold, or the same block twice.
+3. Every block in my list comes after its parent, unless I hold the parent.
+4. I never end up with blocks from two surveys of one chamber because of my list.
+5. Nearby detail comes first, and no block that I could use and afford is left out of a list that
+   has room for it.
+6. A published block never changes or disappears, and an upload that was acknowledged isn't lost.
+7. Only surveyors change the scan, and viewers see nothing of a survey's blocks until it's published.

@@ -42,10 +42,35 @@ test "a chamber needs a plain name and a box with some volume" {
   })
 }
 
+test "a doorway leads both ways, and goes with either of its chambers" {
+  with_server(() => {
+    for name in ["hall", "crypt", "annex"] { _ = put_chamber(name) }
+    for path in ["hall/crypt", "crypt/hall", "annex/hall", "annex/crypt"] {
+      expect surveyor().put("/doorways/{path}", "").status() == 204
+    }
+
+    expect surveyor().put("/doorways/hall/hall", "").status() == 400
+    expect surveyor().put("/doorways/hall/well", "").status() == 404
+    expect anonymous().get("/tomb").int_at("doorways.size") == 3
+
+    expect surveyor().delete("/doorways/hall/annex").status() == 204
+    expect surveyor().delete("/doorways/hall/annex").status() == 404
+    expect anonymous().get("/tomb").json_at("doorways") == `[["annex","crypt"],["crypt","hall"]]`
+
+    expect surveyor().delete("/chambers/crypt").status() == 204
+    expect surveyor().delete("/chambers/crypt").status() == 404
+    tomb = anonymous().get("/tomb")
+    expect tomb.int_at("chambers.size") == 2 and tomb.int_at("doorways.size") == 0
+  })
+}
+
 test "only a surveyor changes anything" {
   with_server(() => {
     for stranger in [anonymous(), surveyor("eve")] {
       expect stranger.put("/chambers/hall", `{"min":[0,0,0],"max":[1,1,1]}`).status() == 401
+      expect stranger.delete("/chambers/hall").status() == 401
+      expect stranger.put("/doorways/hall/crypt", "").status() == 401
+      expect stranger.delete("/doorways/hall/crypt").status() == 401
     }
   })
 }

@@ -10,23 +10,57 @@ pub type ChamberName = Text where 1 <= it.size <= 64 and it.bytes.all(b => name_
 
 pub data Chamber { bounds: Bounds }
 
-pub const max_chambers = 1_000
+pub data Doorway {}
 
-pub type State { pub chambers: store.Table<Text, Chamber> = store.Table() }
+// A doorway leads both ways, so it's stored once, under its chambers' names in order.
+pub fn doorway_key(one: Str, other: Str) -> (Text, Text) {
+  if one < other { (one, other) } else { (other, one) }
+}
+
+// Every download list starts from all of the chambers and doorways, so these bound its work.
+const max_chambers = 1_000
+const max_doorways = 10_000
+
+pub type State {
+  pub chambers: store.Table<Text, Chamber> = store.Table(),
+  pub doorways: store.Table<(Text, Text), Doorway> = store.Table(),
+}
 
 pub State is store.Tables
+
+pub fn State.doorways_of(self, chamber: Str) -> List<(Text, Text)> {
+  @doorways.all().keys().filter(((one, other)) => one == chamber or other == chamber)
+}
 
 pub const database = saved_state.Database<State>.new()
 
 pub State is saved_state.Stored {
   fn rules(before: State, after: State, edit tx: Tx) {
     // A new table won't compile until it's listed here.
-    State { chambers } = after
+    State { chambers, doorways } = after
 
     tx.guard_rule(
       "a tomb has at most 1,000 chambers",
       chambers.size() <= max_chambers,
       message: "The tomb has too many chambers.",
     )
+
+    tx.guard_rule(
+      "a tomb has at most 10,000 doorways",
+      doorways.size() <= max_doorways,
+      message: "The tomb has too many doorways.",
+    )
+
+    joins_chambers = doorways.all_changes(before.doorways, ((one, other), _, doorway) => {
+      doorway is none or (one < other and chambers.has(one) and chambers.has(other))
+    })
+
+    tx.guard_rule("a doorway joins two chambers", joins_chambers)
+
+    none_in_use = chambers.all_changes(before.chambers, (name, _, chamber) => {
+      chamber is not none or after.doorways_of(name).is_empty()
+    })
+
+    tx.guard_rule("nothing refers to a removed chamber", none_in_use)
   }
 }

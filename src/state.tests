@@ -1,0 +1,49 @@
+// These tests break each rule in `State.rules` on purpose, since most routes never try to.
+
+const cube = Bounds { min: [0.0, 0.0, 0.0], max: [8.0, 8.0, 8.0] }
+
+fn small_tomb() -> State {
+  var state = State {}
+  for name in ["annex", "crypt", "hall"] { state.chambers.put(name, Chamber { bounds: cube }) }
+  state.doorways.put(("annex", "hall"), Doorway {})
+  state
+}
+
+fn is_allowed(make_edit: fn(edit State)) -> Bool {
+  before = small_tomb()
+  var after = copy before, tx = saved_state.fake_tx("ann", Moment.epoch())
+  make_edit(edit after)
+  saved_state.run_rules(before, after, edit tx)
+  tx.broken_rule is none
+}
+
+fn add_chambers(edit state: State, count: Int) {
+  for i in 0..count { state.chambers.put("room-{i}", Chamber { bounds: cube }) }
+}
+
+fn add_doorways(edit state: State, count: Int) {
+  add_chambers(edit state, 200)
+  for i in 0..count {
+    state.doorways.put(doorway_key("room-{i / 100}", "room-{100 + i % 100}"), Doorway {})
+  }
+}
+
+test "a tomb has at most 1,000 chambers and 10,000 doorways" {
+  expect is_allowed(state => add_chambers(edit state, 997))
+  expect not is_allowed(state => add_chambers(edit state, 998))
+  expect is_allowed(state => add_doorways(edit state, 9_999))
+  expect not is_allowed(state => add_doorways(edit state, 10_000))
+}
+
+test "a doorway joins two chambers" {
+  expect is_allowed(state => state.doorways.put(("crypt", "hall"), Doorway {}))
+  for key in [("hall", "crypt"), ("hall", "hall"), ("hall", "well"), ("attic", "hall")] {
+    expect not is_allowed(state => state.doorways.put(key, Doorway {}))
+  }
+}
+
+test "nothing refers to a removed chamber" {
+  expect is_allowed(state => state.chambers.remove("crypt"))
+  expect not is_allowed(state => state.chambers.remove("annex"))
+  expect not is_allowed(state => state.chambers.remove("hall"))
+}

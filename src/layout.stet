@@ -45,6 +45,10 @@ fn put_chamber(
 fn remove_chamber(caller: SignedIn<Text>, request: Request, chamber: ChamberName) -> Response {
   database.write(request, caller, (state, _) => {
     if not state.chambers.has(chamber) { fail error.not_found() }
+    if state.surveys.count_under(chamber) > 0 {
+      fail error.conflict("a chamber that has surveys can't be removed", code: "surveyed")
+    }
+
     for key in state.doorways_of(chamber) { state.doorways.remove(key) }
     state.chambers.remove(chamber)
     http.empty(204)

@@ -10,9 +10,11 @@ import server/http
 import server/saved_state
 import ./layout
 import ./state { database }
+import ./surveys
 
 fn add_routes(edit router: http.Router<Text>) {
   layout.add_routes(edit router)
+  surveys.add_routes(edit router)
   router.health("/healthz", () => true)
 }
 

@@ -17,6 +17,13 @@ fn put_chamber(name: Str, x: Int = 0) -> Reply {
   surveyor().put("/chambers/{name}", "\{\"min\":[{x},0,0],\"max\":[{x + 8},8,8]}")
 }
 
+// Returns the survey as "CHAMBER/ID".
+fn begin_survey(chamber: Str) -> Text {
+  "{chamber}/{surveyor().post("/surveys/{chamber}", "").text_at("id")}"
+}
+
+fn publish(survey: Str) -> Reply { surveyor().post("/surveys/{survey}/publish", "") }
+
 test "a chamber is created once, and survives a crash" {
   with_server(() => {
     expect put_chamber("hall").status() == 201
@@ -64,6 +71,27 @@ test "a doorway leads both ways, and goes with either of its chambers" {
   })
 }
 
+test "a survey begins as a draft, and keeps the box that its chamber had" {
+  with_server(() => {
+    expect surveyor().post("/surveys/hall", "").status() == 404
+    expect surveyor().get("/surveys/hall").status() == 404
+    _ = put_chamber("hall")
+    first = begin_survey("hall")
+    _ = put_chamber("hall", x: 2)
+    expect surveyor("bo").post("/surveys/hall", "").status() == 201
+    expect publish(first).status() == 200 and publish(first).status() == 200
+    expect publish("hall/{"0".repeat(32)}").status() == 404
+
+    listed = surveyor().get("/surveys/hall")
+    expect listed.text_at("surveys.0.surveyor") == "bo"
+    expect listed.json_at("surveys.0.is_published") == "false"
+    expect listed.json_at("surveys.0.bounds.min") == "[2,0,0]"
+    expect listed.json_at("surveys.1.is_published") == "true"
+    expect listed.json_at("surveys.1.bounds.min") == "[0,0,0]"
+    expect surveyor().delete("/chambers/hall").text_at("error") == "surveyed"
+  })
+}
+
 test "only a surveyor changes anything" {
   with_server(() => {
     for stranger in [anonymous(), surveyor("eve")] {
@@ -71,6 +99,9 @@ test "only a surveyor changes anything" {
       expect stranger.delete("/chambers/hall").status() == 401
       expect stranger.put("/doorways/hall/crypt", "").status() == 401
       expect stranger.delete("/doorways/hall/crypt").status() == 401
+      expect stranger.get("/surveys/hall").status() == 401
+      expect stranger.post("/surveys/hall", "").status() == 401
+      expect stranger.post("/surveys/hall/{"0".repeat(32)}/publish", "").status() == 401
     }
   })
 }

@@ -17,6 +17,9 @@ pub fn doorway_key(one: Str, other: Str) -> (Text, Text) {
   if one < other { (one, other) } else { (other, one) }
 }
 
+// A survey keeps the box that its chamber had when it began, since that's where its blocks are.
+pub data Survey { bounds: Bounds, surveyor: Text, began: Moment, is_published: Bool = false }
+
 // Every download list starts from all of the chambers and doorways, so these bound its work.
 const max_chambers = 1_000
 const max_doorways = 10_000
@@ -24,6 +27,8 @@ const max_doorways = 10_000
 pub type State {
   pub chambers: store.Table<Text, Chamber> = store.Table(),
   pub doorways: store.Table<(Text, Text), Doorway> = store.Table(),
+  // By chamber and id. A later survey has a greater id.
+  pub surveys: store.Table<(Text, Text), Survey> = store.Table(),
 }
 
 pub State is store.Tables
@@ -37,7 +42,7 @@ pub const database = saved_state.Database<State>.new()
 pub State is saved_state.Stored {
   fn rules(before: State, after: State, edit tx: Tx) {
     // A new table won't compile until it's listed here.
-    State { chambers, doorways } = after
+    State { chambers, doorways, surveys } = after
 
     tx.guard_rule(
       "a tomb has at most 1,000 chambers",
@@ -58,9 +63,20 @@ pub State is saved_state.Stored {
     tx.guard_rule("a doorway joins two chambers", joins_chambers)
 
     none_in_use = chambers.all_changes(before.chambers, (name, _, chamber) => {
-      chamber is not none or after.doorways_of(name).is_empty()
+      chamber is not none or (after.doorways_of(name).is_empty() and surveys.count_under(name) == 0)
     })
 
     tx.guard_rule("nothing refers to a removed chamber", none_in_use)
+
+    in_order = surveys.all_changes(before.surveys, ((chamber, _), was, now) => match (was, now) {
+      (_, none) => false
+      (none, some(survey)) => chambers.has(chamber) and not survey.is_published
+      (some(earlier), some(survey)) => survey == earlier
+        or survey == Survey { ..earlier, is_published: true }
+    })
+
+    kept_order =
+      tx.keeps_rule("a survey begins as a draft, and only changes by being published", in_order)
+    proved require kept_order
   }
 }

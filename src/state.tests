@@ -2,10 +2,18 @@
 
 const cube = Bounds { min: [0.0, 0.0, 0.0], max: [8.0, 8.0, 8.0] }
 
+const draft = Survey { bounds: cube, surveyor: "ann", began: Moment.epoch() }
+const published = Survey { ..draft, is_published: true }
+
 fn small_tomb() -> State {
   var state = State {}
-  for name in ["annex", "crypt", "hall"] { state.chambers.put(name, Chamber { bounds: cube }) }
+  for name in ["annex", "crypt", "hall", "shaft"] {
+    state.chambers.put(name, Chamber { bounds: cube })
+  }
+
   state.doorways.put(("annex", "hall"), Doorway {})
+  state.surveys.put(("shaft", "old"), published)
+  state.surveys.put(("shaft", "new"), draft)
   state
 }
 
@@ -29,8 +37,8 @@ fn add_doorways(edit state: State, count: Int) {
 }
 
 test "a tomb has at most 1,000 chambers and 10,000 doorways" {
-  expect is_allowed(state => add_chambers(edit state, 997))
-  expect not is_allowed(state => add_chambers(edit state, 998))
+  expect is_allowed(state => add_chambers(edit state, 996))
+  expect not is_allowed(state => add_chambers(edit state, 997))
   expect is_allowed(state => add_doorways(edit state, 9_999))
   expect not is_allowed(state => add_doorways(edit state, 10_000))
 }
@@ -46,4 +54,18 @@ test "nothing refers to a removed chamber" {
   expect is_allowed(state => state.chambers.remove("crypt"))
   expect not is_allowed(state => state.chambers.remove("annex"))
   expect not is_allowed(state => state.chambers.remove("hall"))
+  expect not is_allowed(state => state.chambers.remove("shaft"))
+}
+
+test "a survey begins as a draft, and only changes by being published" {
+  expect is_allowed(state => state.surveys.put(("hall", "new"), draft))
+  expect not is_allowed(state => state.surveys.put(("well", "new"), draft))
+  expect not is_allowed(state => state.surveys.put(("hall", "new"), published))
+  expect not is_allowed(state => state.surveys.put(("shaft", "old"), draft))
+  expect not is_allowed(state => state.surveys.put(("shaft", "new"), Survey {
+    ..draft,
+    surveyor: "bo",
+  }))
+
+  expect not is_allowed(state => state.surveys.remove(("shaft", "old")))
 }

@@ -8,6 +8,7 @@ import server/auth
 import server/config
 import server/http
 import server/saved_state
+import ./blocks
 import ./layout
 import ./state { database }
 import ./surveys
@@ -15,6 +16,7 @@ import ./surveys
 fn add_routes(edit router: http.Router<Text>) {
   layout.add_routes(edit router)
   surveys.add_routes(edit router)
+  blocks.add_routes(edit router)
   router.health("/healthz", () => true)
 }
 
@@ -27,7 +29,7 @@ fn main() {
 
   // Check the settings first, since opening the data may upgrade it, and that can't be undone.
   http_config.validate(host)
-  with saved_state.Store = database.open() {
+  with saved_state.Store = database.open(saved_state.Options { files: blocks.quota }) {
     cores.each(config.core_count(port), _ => {
       http.serve(
         host,

@@ -24,6 +24,12 @@ fn begin_survey(chamber: Str) -> Text {
 
 fn publish(survey: Str) -> Reply { surveyor().post("/surveys/{survey}/publish", "") }
 
+fn upload(survey: Str, cell: Str, contents: [u8]) -> Reply {
+  surveyor().call_with_bytes("PUT", "/blocks/{survey}/{cell}", contents)
+}
+
+fn download(survey: Str, cell: Str) -> Reply { anonymous().get("/blocks/{survey}/{cell}") }
+
 test "a chamber is created once, and survives a crash" {
   with_server(() => {
     expect put_chamber("hall").status() == 201
@@ -92,6 +98,56 @@ test "a survey begins as a draft, and keeps the box that its chamber had" {
   })
 }
 
+test "a block comes back byte for byte, once its survey is published" {
+  with_server(() => {
+    _ = put_chamber("hall")
+    survey = begin_survey("hall")
+    every_byte = List.filled_by(256, i => u8(i))
+    expect upload(survey, "r", every_byte).int_at("bytes") == 256
+    expect upload(survey, "r5", "").status() == 201
+    expect download(survey, "r").status() == 404
+
+    _ = publish(survey)
+    kill()
+    start([])
+    expect download(survey, "r").bytes() == every_byte
+    expect download(survey, "r5").status() == 200 and download(survey, "r5").body == ""
+    expect download(survey, "r6").status() == 404
+  })
+}
+
+test "a block needs its survey and its parent" {
+  with_server(() => {
+    _ = put_chamber("hall")
+    _ = put_chamber("crypt")
+    survey = begin_survey("hall")
+    expect upload(survey.replace("hall", "crypt"), "r", "a").status() == 404
+    expect upload(survey, "r8", "a").status() == 404
+    expect upload(survey, "r0", "a").text_at("error") == "no_parent"
+    for cell in ["r", "r1", "r10", "r0"] { expect upload(survey, cell, "a").status() == 201 }
+    expect upload(begin_survey("hall"), "r0", "a").text_at("error") == "no_parent"
+
+    first = surveyor().get("/blocks/{survey}?limit=3")
+    expect first.text_at("blocks.1.id") == "{survey}/r0"
+    rest = surveyor().get("/blocks/{survey}?from={first.text_at("next")}")
+    expect rest.int_at("blocks.size") == 1 and rest.text_at("blocks.0.id") == "{survey}/r10"
+  })
+}
+
+test "a draft's block can be replaced, and a published survey can only gain blocks" {
+  with_server(() => {
+    _ = put_chamber("hall")
+    survey = begin_survey("hall")
+    expect upload(survey, "r", "wrong").status() == 201
+    expect upload(survey, "r", "right").status() == 200
+    _ = publish(survey)
+    expect upload(survey, "r", "other").text_at("error") == "published"
+    expect upload(survey, "r", "right").status() == 200
+    expect upload(survey, "r3", "finer").status() == 201
+    expect download(survey, "r").body == "right" and download(survey, "r3").body == "finer"
+  })
+}
+
 test "only a surveyor changes anything" {
   with_server(() => {
     for stranger in [anonymous(), surveyor("eve")] {
@@ -102,6 +158,8 @@ test "only a surveyor changes anything" {
       expect stranger.get("/surveys/hall").status() == 401
       expect stranger.post("/surveys/hall", "").status() == 401
       expect stranger.post("/surveys/hall/{"0".repeat(32)}/publish", "").status() == 401
+      expect stranger.get("/blocks/hall/{"0".repeat(32)}").status() == 401
+      expect stranger.put("/blocks/hall/{"0".repeat(32)}/r", "a").status() == 401
     }
   })
 }

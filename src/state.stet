@@ -1,6 +1,8 @@
 // The stored data, and the rules that every change to it follows.
+import server/attachments
 import server/saved_state { Tx }
 import server/store
+import ./block_ids { BlockId, BlockKey }
 import ./geometry { Bounds }
 
 const name_characters = ascii_set("abcdefghijklmnopqrstuvwxyz0123456789-_")
@@ -20,6 +22,10 @@ pub fn doorway_key(one: Str, other: Str) -> (Text, Text) {
 // A survey keeps the box that its chamber had when it began, since that's where its blocks are.
 pub data Survey { bounds: Bounds, surveyor: Text, began: Moment, is_published: Bool = false }
 
+pub data Block { file: attachments.File }
+
+pub fn Block.bytes(self) -> Size { @file.blob.size }
+
 // Every download list starts from all of the chambers and doorways, so these bound its work.
 const max_chambers = 1_000
 const max_doorways = 10_000
@@ -29,6 +35,7 @@ pub type State {
   pub doorways: store.Table<(Text, Text), Doorway> = store.Table(),
   // By chamber and id. A later survey has a greater id.
   pub surveys: store.Table<(Text, Text), Survey> = store.Table(),
+  pub blocks: store.Table<BlockKey, Block> = store.Table(),
 }
 
 pub State is store.Tables
@@ -37,12 +44,24 @@ pub fn State.doorways_of(self, chamber: Str) -> List<(Text, Text)> {
   @doorways.all().keys().filter(((one, other)) => one == chamber or other == chamber)
 }
 
+pub fn State.is_published(self, chamber: Str, survey: Str) -> Bool {
+  @surveys.get((chamber, survey)) is some(found) and found.is_published
+}
+
+// A root needs no parent, so this is true of one.
+pub fn State.has_parent_of(self, id: BlockId) -> Bool {
+  parent = id.parent() else return true
+  @blocks.has(parent.key())
+}
+
 pub const database = saved_state.Database<State>.new()
 
 pub State is saved_state.Stored {
+  keeps_files = true
+
   fn rules(before: State, after: State, edit tx: Tx) {
     // A new table won't compile until it's listed here.
-    State { chambers, doorways, surveys } = after
+    State { chambers, doorways, surveys, blocks } = after
 
     tx.guard_rule(
       "a tomb has at most 1,000 chambers",
@@ -78,5 +97,22 @@ pub State is saved_state.Stored {
     kept_order =
       tx.keeps_rule("a survey begins as a draft, and only changes by being published", in_order)
     proved require kept_order
+
+    in_tree = blocks.all_changes(before.blocks, (key, _, block) => {
+      block is not none
+        and surveys.has((key.0, key.1))
+        and after.has_parent_of(block_ids.from_key(key))
+    })
+
+    kept_tree =
+      tx.keeps_rule("a block has its survey and its parent, and is never removed", in_tree)
+    proved require kept_tree
+
+    only_drafts = blocks.all_changes(before.blocks, ((chamber, survey, _), was, _) => {
+      was is none or not before.is_published(chamber, survey)
+    })
+
+    kept_published = tx.keeps_rule("a published block never changes", only_drafts)
+    proved require kept_published
   }
 }

@@ -14,7 +14,13 @@ fn small_tomb() -> State {
   state.doorways.put(("annex", "hall"), Doorway {})
   state.surveys.put(("shaft", "old"), published)
   state.surveys.put(("shaft", "new"), draft)
+  for survey in ["old", "new"] { put_block(edit state, "shaft/{survey}/r", "first") }
   state
+}
+
+fn put_block(edit state: State, id: Str, contents: Str) {
+  key = (BlockId.read(id) else panic("not an id")).key()
+  state.blocks.put(key, Block { file: attachments.fake_file(contents) })
 }
 
 fn is_allowed(make_edit: fn(edit State)) -> Bool {
@@ -68,4 +74,16 @@ test "a survey begins as a draft, and only changes by being published" {
   }))
 
   expect not is_allowed(state => state.surveys.remove(("shaft", "old")))
+}
+
+test "a block has its survey and its parent, and is never removed" {
+  expect is_allowed(state => put_block(edit state, "shaft/old/r0", "a"))
+  expect not is_allowed(state => put_block(edit state, "shaft/old/r00", "a"))
+  expect not is_allowed(state => put_block(edit state, "hall/old/r", "a"))
+  expect not is_allowed(state => state.blocks.remove(("shaft", "new", 1)))
+}
+
+test "a published block never changes" {
+  expect is_allowed(state => put_block(edit state, "shaft/new/r", "second"))
+  expect not is_allowed(state => put_block(edit state, "shaft/old/r", "second"))
 }

@@ -1,0 +1,132 @@
+// The routes that upload, list and download blocks. The server never looks inside one.
+import error
+import json { Json }
+import server/attachments
+import server/http { Anyone, Request, SignedIn }
+import server/rules
+import server/verbs { Verbs }
+import ./block_ids { BlockId }
+import ./octree { Cell }
+import ./state { Block, ChamberName, State, database }
+import ./surveys { Page }
+
+const max_block_bytes = 64 << 20
+
+// Each surveyor's quota. The library's usual 1 GiB would be less than one chamber.
+pub const quota = attachments.Options {
+  max_bytes_per_owner: 1 << 40,
+  max_files_per_owner: 1_000_000,
+}
+
+pub fn add_routes(edit router: http.Router<Text>) {
+  router.read("GET /blocks/:chamber/:survey", list)
+  router.stream("GET /blocks/:chamber/:survey/:cell", download)
+  router.with(http.Options { max_body: max_block_bytes, stream_body: true }, group => {
+    group.write_stream("PUT /blocks/:chamber/:survey/:cell", upload)
+  })
+}
+
+data BlockReply is Json { id: BlockId, bytes: Size, sha256: Text }
+
+fn describe(id: BlockId, block: Block) -> BlockReply {
+  BlockReply { id, bytes: block.bytes(), sha256: block.file.sha256 }
+}
+
+fn upload(
+  caller: SignedIn<Text>,
+  edit out: http.Stream,
+  request: Request,
+  chamber: ChamberName,
+  survey: Str,
+  cell: Cell,
+) {
+  id = BlockId { chamber, survey, cell }
+  attachments.receive(
+    request,
+    rules.caller(caller),
+    database.upload_folder(),
+    max_block_bytes,
+    edit out,
+    database,
+    (state, _) => {
+      check_place(state, id)
+      caller.id
+    },
+    (state, _, file) => save(edit state, id, Block { file }),
+  )
+}
+
+// Fails unless there's somewhere to put this block.
+fn check_place(state: State, id: BlockId) {
+  if not state.surveys.has((id.chamber, id.survey)) { fail error.not_found() }
+  if not state.has_parent_of(id) {
+    fail error.conflict("upload the block's parent first", code: "no_parent")
+  }
+}
+
+fn save(edit state: State, id: BlockId, block: Block) -> http.Response {
+  check_place(state, id)
+  stored = state.blocks.get(id.key()) else {
+    state.blocks.insert(id.key(), block)
+    return http.json_of(201, describe(id, block))
+  }
+
+  // Sending the same bytes again always works, so an upload can be retried.
+  if stored.file.sha256 != block.file.sha256 {
+    if state.is_published(id.chamber, id.survey) {
+      fail error.conflict("a published block can't be changed", code: "published")
+    }
+
+    state.blocks.put(id.key(), block)
+  }
+
+  http.json_of(200, describe(id, block))
+}
+
+// A draft's blocks may still be replaced, so nobody is given one to hold.
+fn download(
+  _: Anyone,
+  edit out: http.Stream,
+  request: Request,
+  chamber: ChamberName,
+  survey: Str,
+  cell: Cell,
+) {
+  id = BlockId { chamber, survey, cell }
+  block = database.read(request, state => {
+    if not state.is_published(chamber, survey) { fail error.not_found() }
+    error.found(state.blocks.get(id.key()))
+  })
+
+  attachments.send(
+    request,
+    database.upload_folder(),
+    block.file,
+    "application/octet-stream",
+    "{cell}",
+    edit out,
+  )
+}
+
+data BlockList { blocks: List<BlockReply>, next: Text? }
+BlockList is Json { writes_null = true }
+
+// A surveyor uses this to resume an upload, or to check one.
+fn list(
+  _: SignedIn<Text>,
+  request: Request,
+  chamber: ChamberName,
+  survey: Str,
+  wanted: Page,
+) -> BlockList {
+  database.read(request, state => {
+    if not state.surveys.has((chamber, survey)) { fail error.not_found() }
+    rows = state.blocks.all().under((chamber, survey))
+    page = rows.page(
+      wanted.from,
+      wanted.limit,
+      (key, block) => some(describe(block_ids.from_key(key), block)),
+    )
+    BlockList { blocks: page.items, next: page.next }
+  })
+}

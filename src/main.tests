@@ -85,6 +85,8 @@ test "a survey begins as a draft, and keeps the box that its chamber had" {
     first = begin_survey("hall")
     _ = put_chamber("hall", x: 2)
     expect surveyor("bo").post("/surveys/hall", "").status() == 201
+    expect publish(first).text_at("error") == "no_root"
+    _ = upload(first, "r", "a")
     expect publish(first).status() == 200 and publish(first).status() == 200
     expect publish("hall/{"0".repeat(32)}").status() == 404
 

@@ -4,6 +4,7 @@ import server/saved_state { Tx }
 import server/store
 import ./block_ids { BlockId, BlockKey }
 import ./geometry { Bounds }
+import ./octree
 
 const name_characters = ascii_set("abcdefghijklmnopqrstuvwxyz0123456789-_")
 
@@ -46,6 +47,10 @@ pub fn State.doorways_of(self, chamber: Str) -> List<(Text, Text)> {
 
 pub fn State.is_published(self, chamber: Str, survey: Str) -> Bool {
   @surveys.get((chamber, survey)) is some(found) and found.is_published
+}
+
+pub fn State.has_root(self, chamber: Str, survey: Str) -> Bool {
+  @blocks.has((chamber, survey, octree.root.code))
 }
 
 // A root needs no parent, so this is true of one.
@@ -97,6 +102,12 @@ pub State is saved_state.Stored {
     kept_order =
       tx.keeps_rule("a survey begins as a draft, and only changes by being published", in_order)
     proved require kept_order
+
+    has_roots = surveys.all_changes(before.surveys, ((chamber, id), _, _) => {
+      not after.is_published(chamber, id) or after.has_root(chamber, id)
+    })
+
+    tx.guard_rule("a published survey has a root block", has_roots)
 
     in_tree = blocks.all_changes(before.blocks, (key, _, block) => {
       block is not none

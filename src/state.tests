@@ -14,6 +14,7 @@ fn small_tomb() -> State {
   state.doorways.put(("annex", "hall"), Doorway {})
   state.surveys.put(("shaft", "old"), published)
   state.surveys.put(("shaft", "new"), draft)
+  state.surveys.put(("shaft", "empty"), draft)
   for survey in ["old", "new"] { put_block(edit state, "shaft/{survey}/r", "first") }
   state
 }
@@ -86,4 +87,9 @@ test "a block has its survey and its parent, and is never removed" {
 test "a published block never changes" {
   expect is_allowed(state => put_block(edit state, "shaft/new/r", "second"))
   expect not is_allowed(state => put_block(edit state, "shaft/old/r", "second"))
+}
+
+test "a published survey has a root block" {
+  expect is_allowed(state => state.surveys.put(("shaft", "new"), published))
+  expect not is_allowed(state => state.surveys.put(("shaft", "empty"), published))
 }

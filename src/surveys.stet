@@ -59,6 +59,12 @@ fn publish(
 ) -> Response {
   database.write(request, caller, (state, _) => {
     published = Survey { ..error.found(state.surveys.get((chamber, survey))), is_published: true }
+
+    // It would hide the chamber's earlier survey, and show nothing in its place.
+    if not state.has_root(chamber, survey) {
+      fail error.conflict("upload the survey's root block first", code: "no_root")
+    }
+
     state.surveys.put((chamber, survey), published)
     http.json_of(200, describe(survey, published))
   })

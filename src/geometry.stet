@@ -11,3 +11,18 @@ pub type Point = [Metres; 3]
 pub data Bounds is Json { min: Point, max: Point }
 
 pub fn Bounds.has_volume(self) -> Bool { [0, 1, 2].all(axis => @min[axis] < @max[axis]) }
+
+pub fn Bounds.longest_side(self) -> F64 {
+  max(@max[0] - @min[0], max(@max[1] - @min[1], @max[2] - @min[2]))
+}
+
+// The distance to the nearest part of the box, which is 0 inside it.
+pub fn Bounds.distance_to(self, point: Point) -> F64 {
+  var squares = 0.0
+  for axis in 0..3 {
+    gap = point[axis] - point[axis].clamp(@min[axis], @max[axis])
+    squares += gap * gap
+  }
+
+  squares.sqrt()
+}

@@ -2,8 +2,9 @@
 // The planner only decides that order.
 import json { Json }
 import ./block_ids { BlockId }
+import ./geometry { Bounds }
 
-pub data Download is Json { id: BlockId, bytes: Size }
+pub data Download is Json { id: BlockId, bytes: Size, bounds: Bounds }
 
 pub spec fn fits_budget(downloads: [Download], budget: Int) -> Bool {
   downloads.sum(download => download.bytes) <= budget

@@ -49,6 +49,21 @@ pub fn State.is_published(self, chamber: Str, survey: Str) -> Bool {
   @surveys.get((chamber, survey)) is some(found) and found.is_published
 }
 
+// The id of the published survey that began last.
+pub fn State.latest_survey(self, chamber: Str) -> Text? {
+  for row in @surveys.all().under(chamber).reversed() {
+    if row.value().is_published { return row.key().1 }
+  }
+
+  none
+}
+
+pub fn State.children_of(self, id: BlockId) -> List<BlockId> {
+  first = BlockId { ..id, cell: id.cell.child(0) else return [] }
+  last = BlockId { ..id, cell: id.cell.child(7) else return [] }
+  @blocks.all().from(first.key()).through(last.key()).keys().map(key => block_ids.from_key(key))
+}
+
 pub fn State.has_root(self, chamber: Str, survey: Str) -> Bool {
   @blocks.has((chamber, survey, octree.root.code))
 }

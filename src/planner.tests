@@ -1,0 +1,132 @@
+import server/attachments
+import ./state { Block, Chamber, Doorway, Survey, doorway_key }
+
+fn id(text: Str) -> BlockId { BlockId.read(text) else panic("not an id") }
+
+fn cube(x: F64, side: F64 = 8.0) -> Bounds {
+  Bounds { min: [x, 0.0, 0.0], max: [x + side, side, side] }
+}
+
+fn State.add_block(edit self, block: BlockId, bytes: Size) {
+  @blocks.put(block.key(), Block { file: attachments.fake_file("x".repeat(bytes)) })
+}
+
+// Adds a survey whose blocks have 10 bytes each, and its chamber.
+fn State.add_survey(
+  edit self,
+  chamber: Str,
+  survey: Str,
+  bounds: Bounds,
+  cells: Str,
+  is_published: Bool = true,
+) {
+  @chambers.put(chamber, Chamber { bounds })
+  @surveys.put((chamber, survey), Survey {
+    bounds,
+    surveyor: "ann",
+    began: Moment.epoch(),
+    is_published,
+  })
+
+  for cell in cells.words() { @add_block(id("{chamber}/{survey}/{cell}"), 10) }
+}
+
+fn State.connect(edit self, one: Str, other: Str) {
+  @doorways.put(doorway_key(one, other), Doorway {})
+}
+
+fn plan_at(
+  state: State,
+  x: F64,
+  budget: Size = 1_000,
+  held: Str = "",
+  max_listed: Size = 100,
+) -> Plan {
+  plan(
+    state,
+    View { position: [x, 1.0, 1.0], budget, held: held.words().map(text => id(text)) },
+    max_listed,
+  )
+}
+
+fn Plan.ids(self) -> Text { @downloads.map(download => "{download.id}").join(" ") }
+
+fn one_hall() -> State {
+  var state = State {}
+  state.add_survey("hall", "1", cube(0.0), "r r0 r1 r00 r11")
+  state
+}
+
+test "nearby boxes are refined first" {
+  expect plan_at(one_hall(), 1.0).ids() == "hall/1/r hall/1/r0 hall/1/r00 hall/1/r1 hall/1/r11"
+  expect plan_at(one_hall(), 7.0).ids() == "hall/1/r hall/1/r1 hall/1/r11 hall/1/r0 hall/1/r00"
+  expect plan_at(one_hall(), 7.0).downloads[1].bounds == cube(4.0, side: 4.0)
+}
+
+test "a plan says when the budget or the list's length cut it short" {
+  expect plan_at(one_hall(), 1.0, budget: 50) is Plan { bytes: 50, has_more: false, .. }
+  expect plan_at(one_hall(), 1.0, budget: 49) is Plan { bytes: 40, has_more: true, .. }
+  expect plan_at(one_hall(), 1.0, budget: 0) is Plan { bytes: 0, has_more: true, .. }
+  expect plan_at(one_hall(), 1.0, max_listed: 5) is Plan { bytes: 50, has_more: false, .. }
+  expect plan_at(one_hall(), 1.0, max_listed: 4) is Plan { bytes: 40, has_more: true, .. }
+}
+
+test "a block that's too large is passed over, along with its children" {
+  var state = one_hall()
+  state.add_block(id("hall/1/r0"), 500)
+  expect plan_at(state, 1.0, budget: 100).ids() == "hall/1/r hall/1/r1 hall/1/r11"
+}
+
+test "held blocks are skipped, and are refined even if their own parents aren't held" {
+  expect plan_at(one_hall(), 1.0, held: "hall/1/r hall/1/r0 hall/1/r0").ids()
+    == "hall/1/r00 hall/1/r1 hall/1/r11"
+
+  var state = one_hall()
+  state.add_block(id("hall/1/r"), 500)
+  expect plan_at(state, 1.0, budget: 100, held: "hall/1/r0").ids() == "hall/1/r00"
+}
+
+test "a chamber behind the wall waits for one that's farther, but through fewer doorways" {
+  var state = State {}
+  for (name, x) in [
+    ("hall", 0.0),
+    ("near", 8.0),
+    ("far", -12.0),
+    ("stair", 100.0),
+    ("sealed", -8.0),
+  ] {
+    state.add_survey(name, "1", cube(x), "r")
+  }
+
+  state.connect("hall", "far")
+  state.connect("far", "stair")
+  state.connect("stair", "near")
+  expect plan_at(state, 4.0).ids() == "hall/1/r far/1/r near/1/r stair/1/r sealed/1/r"
+  state.connect("hall", "near")
+  expect plan_at(state, 4.0).ids() == "hall/1/r near/1/r far/1/r stair/1/r sealed/1/r"
+}
+
+test "a viewer in a niche gets the niche before the great hall beside it" {
+  var state = State {}
+  state.add_survey("niche", "1", cube(0.0, side: 2.0), "r")
+  state.add_survey("hall", "1", cube(2.0, side: 40.0), "r")
+  state.connect("niche", "hall")
+  expect plan_at(state, 1.0).ids() == "niche/1/r hall/1/r"
+}
+
+fn surveyed_thrice() -> State {
+  var state = State {}
+  for survey in ["1", "2", "3"] {
+    state.add_survey("hall", survey, cube(0.0), "r r0", is_published: survey != "3")
+  }
+
+  state
+}
+
+test "a viewer gets the latest published survey, unless they hold another" {
+  expect plan_at(surveyed_thrice(), 1.0).ids() == "hall/2/r hall/2/r0"
+  expect plan_at(surveyed_thrice(), 1.0, held: "hall/1/r").ids() == "hall/1/r0"
+  for held in ["hall/1/r hall/2/r", "hall/3/r", "hall/unknown/r"] {
+    expect plan_at(surveyed_thrice(), 1.0, held: held).ids() == ""
+  }
+}

@@ -12,11 +12,13 @@ import ./blocks
 import ./layout
 import ./state { database }
 import ./surveys
+import ./viewing
 
 fn add_routes(edit router: http.Router<Text>) {
   layout.add_routes(edit router)
   surveys.add_routes(edit router)
   blocks.add_routes(edit router)
+  viewing.add_routes(edit router)
   router.health("/healthz", () => true)
 }
 

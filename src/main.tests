@@ -1,4 +1,5 @@
 // These tests run the real server on a simulated network, disk and clock.
+import json
 import server/scenarios { Reply, TestClient, anonymous, as_user, kill, start }
 
 with scenarios
@@ -29,6 +30,23 @@ fn upload(survey: Str, cell: Str, contents: [u8]) -> Reply {
 }
 
 fn download(survey: Str, cell: Str) -> Reply { anonymous().get("/blocks/{survey}/{cell}") }
+
+// Publishes a survey in which each of `cells` has 10 bytes.
+fn add_survey(chamber: Str, cells: Str) -> Text {
+  survey = begin_survey(chamber)
+  for cell in cells.words() { expect upload(survey, cell, "0123456789").status() == 201 }
+  expect publish(survey).status() == 200
+  survey
+}
+
+fn ask_for_plan(budget: Int, held: [Text] = []) -> Reply {
+  view = json.object().put("position", [1, 1, 1]).put("budget", budget).put("held", held)
+  anonymous().post("/plan", view.finish())
+}
+
+fn listed(plan: Reply) -> List<Text> {
+  List.filled_by(plan.int_at("downloads.size"), i => plan.text_at("downloads.{i}.id"))
+}
 
 test "a chamber is created once, and survives a crash" {
   with_server(() => {
@@ -90,12 +108,12 @@ test "a survey begins as a draft, and keeps the box that its chamber had" {
     expect publish(first).status() == 200 and publish(first).status() == 200
     expect publish("hall/{"0".repeat(32)}").status() == 404
 
-    listed = surveyor().get("/surveys/hall")
-    expect listed.text_at("surveys.0.surveyor") == "bo"
-    expect listed.json_at("surveys.0.is_published") == "false"
-    expect listed.json_at("surveys.0.bounds.min") == "[2,0,0]"
-    expect listed.json_at("surveys.1.is_published") == "true"
-    expect listed.json_at("surveys.1.bounds.min") == "[0,0,0]"
+    surveys = surveyor().get("/surveys/hall")
+    expect surveys.text_at("surveys.0.surveyor") == "bo"
+    expect surveys.json_at("surveys.0.is_published") == "false"
+    expect surveys.json_at("surveys.0.bounds.min") == "[2,0,0]"
+    expect surveys.json_at("surveys.1.is_published") == "true"
+    expect surveys.json_at("surveys.1.bounds.min") == "[0,0,0]"
     expect surveyor().delete("/chambers/hall").text_at("error") == "surveyed"
   })
 }
@@ -147,6 +165,55 @@ test "a draft's block can be replaced, and a published survey can only gain bloc
     expect upload(survey, "r", "right").status() == 200
     expect upload(survey, "r3", "finer").status() == 201
     expect download(survey, "r").body == "right" and download(survey, "r3").body == "finer"
+  })
+}
+
+test "a viewer fetches the tomb a budget at a time" {
+  with_server(() => {
+    _ = put_chamber("hall")
+    _ = put_chamber("crypt", x: 8)
+    _ = surveyor().put("/doorways/hall/crypt", "")
+    (hall, crypt) = (add_survey("hall", "r r0 r7"), add_survey("crypt", "r r0"))
+
+    first = ask_for_plan(25)
+    expect listed(first) == ["{hall}/r", "{hall}/r0"]
+    expect first.int_at("bytes") == 20 and first.json_at("has_more") == "true"
+    expect first.json_at("downloads.1.bounds") == `{"min":[0,0,0],"max":[4,4,4]}`
+    for id in listed(first) { expect anonymous().get("/blocks/{id}").body.size == 10 }
+
+    second = ask_for_plan(30, held: listed(first))
+    expect listed(second) == ["{hall}/r7", "{crypt}/r", "{crypt}/r0"]
+    expect second.json_at("has_more") == "false"
+  })
+}
+
+test "a viewer stays with their survey until they drop it" {
+  with_server(() => {
+    _ = put_chamber("hall")
+    earlier = add_survey("hall", "r r0")
+    held = listed(ask_for_plan(10))
+    later = add_survey("hall", "r r0")
+
+    plan = ask_for_plan(100, held)
+    expect listed(plan) == ["{earlier}/r0"] and download(earlier, "r0").status() == 200
+    expect "{plan.text_at("outdated.0.chamber")}/{plan.text_at("outdated.0.survey")}" == earlier
+    expect listed(ask_for_plan(100)) == ["{later}/r", "{later}/r0"]
+  })
+}
+
+test "a view that makes no sense is refused" {
+  with_server(() => {
+    expect ask_for_plan(0).status() == 200
+    for view in [
+      `{"position":[0,0,0],"budget":-1}`,
+      `{"position":[0,0,0]}`,
+      `{"position":[0,0],"budget":1}`,
+      `{"position":[0,0,1e300],"budget":1}`,
+      `{"position":[0,0,0],"budget":1,"held":["hall/r"]}`,
+      `{"position":[0,0,0],"budget":1,"hold":[]}`,
+    ] {
+      expect anonymous().post("/plan", view).status() == 400
+    }
   })
 }
 

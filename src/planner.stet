@@ -11,10 +11,14 @@ pub type Held = List<BlockId> where it.size <= 100_000, "can have at most 100,00
 
 pub data View is Json { position: Point, budget: Size, held: Held = [] }
 
+pub data SurveyName { chamber: Text, survey: Text }
+
 pub data Plan is Json {
   downloads: List<Download>,
   bytes: Size,
   has_more: Bool,  // whether the budget or the list's length kept a block out
+  // The held surveys that aren't their chambers' latest. Dropping their blocks brings the latest.
+  outdated: List<SurveyName>,
 }
 
 // `max_listed` limits the length of the list. A viewer can ask again for the rest.
@@ -43,7 +47,12 @@ pub fn plan(state: State, view: View, max_listed: Size) -> Plan {
     }
   }
 
-  Plan { downloads: list.downloads, bytes: list.bytes, has_more }
+  Plan {
+    downloads: list.downloads,
+    bytes: list.bytes,
+    has_more,
+    outdated: find_outdated(state, view.held),
+  }
 }
 
 // The block is published, and downloading it takes just as many bytes as the list says.
@@ -53,6 +62,11 @@ spec fn is_served(state: State, download: Download) -> Bool {
     and survey.is_published
     and state.blocks.row(id.key()) is some(block)
     and block.file.blob.size == download.bytes
+}
+
+fn find_outdated(state: State, held: [BlockId]) -> List<SurveyName> {
+  surveys = Set.of(held.map(id => SurveyName { chamber: id.chamber, survey: id.survey }))
+  surveys.keys().filter(name => state.latest_survey(name.chamber) != name.survey)
 }
 
 // The one survey of a chamber that this viewer is shown. `doorways` is none if none lead there.

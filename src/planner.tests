@@ -130,3 +130,9 @@ test "a viewer gets the latest published survey, unless they hold another" {
     expect plan_at(surveyed_thrice(), 1.0, held: held).ids() == ""
   }
 }
+
+test "a viewer is told which of their surveys to drop" {
+  expect plan_at(surveyed_thrice(), 1.0, held: "hall/2/r").outdated == []
+  expect plan_at(surveyed_thrice(), 1.0, held: "hall/1/r hall/2/r hall/1/r0 well/2/r").outdated
+    == [SurveyName { chamber: "hall", survey: "1" }, SurveyName { chamber: "well", survey: "2" }]
+}

@@ -1,4 +1,5 @@
 import server/attachments
+import ./geometry { Bounds }
 import ./state { Block, Chamber, Doorway, Survey, doorway_key }
 
 fn id(text: Str) -> BlockId { BlockId.read(text) else panic("not an id") }

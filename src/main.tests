@@ -184,6 +184,8 @@ test "a viewer fetches the tomb a budget at a time" {
     second = ask_for_plan(30, held: listed(first))
     expect listed(second) == ["{hall}/r7", "{crypt}/r", "{crypt}/r0"]
     expect second.json_at("has_more") == "false"
+    expect second.int_at("unscanned.count") == 6 + 7
+    expect second.text_at("unscanned.regions.0.missing") == "{hall}/r1"
   })
 }
 

@@ -5,6 +5,7 @@ import ./download_list { Download, DownloadList }
 import ./geometry { Point }
 import ./sight { Sight, Spot, comes_before }
 import ./state { State }
+import ./unscanned { Unscanned }
 
 pub type Held = List<BlockId> where it.size <= 100_000, "can have at most 100,000 blocks"
 
@@ -16,11 +17,12 @@ pub data Plan is Json {
   downloads: List<Download>,
   bytes: Size,
   has_more: Bool,  // whether the budget or the list's length kept a block out
+  unscanned: Unscanned,
   // The held surveys that aren't their chambers' latest. Dropping their blocks brings the latest.
   outdated: List<SurveyName>,
 }
 
-// `max_listed` limits the length of the list. A viewer can ask again for the rest.
+// `max_listed` limits the downloads, and the unscanned regions too.
 pub fn plan(state: State, view: View, max_listed: Size) -> Plan {
   claim download_list.fits_budget(result.downloads, view.budget)
   claim download_list.are_all_new(result.downloads, view.held)
@@ -56,6 +58,7 @@ pub fn plan(state: State, view: View, max_listed: Size) -> Plan {
     downloads: list.downloads,
     bytes: list.bytes,
     has_more,
+    unscanned: unscanned.find(state, seen, list.will_hold, max_listed),
     outdated: find_outdated(state, view.held),
   }
 }

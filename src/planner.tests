@@ -137,3 +137,40 @@ test "a viewer is told which of their surveys to drop" {
   expect plan_at(surveyed_thrice(), 1.0, held: "hall/1/r hall/2/r hall/1/r0 well/2/r").outdated
     == [SurveyName { chamber: "hall", survey: "1" }, SurveyName { chamber: "well", survey: "2" }]
 }
+
+fn Plan.gaps(self) -> Text {
+  @unscanned.regions
+    .map(region => if region.missing is some(gap) { "{gap.cell}" } else { region.chamber })
+    .join(" ")
+}
+
+fn partly_scanned() -> State {
+  var state = State {}
+  state.add_survey("hall", "1", cube(0.0), "r r0 r2 r3 r4 r5 r6 r00 r01 r02 r03 r04 r05 r06")
+  state.add_survey("draft", "1", cube(8.0), "r r0", is_published: false)
+  state.chambers.put("bare", Chamber { bounds: cube(16.0) })
+  state
+}
+
+test "unsurveyed chambers are reported, and then the gaps in what the viewer will hold" {
+  expect plan_at(partly_scanned(), 1.0).gaps() == "bare draft r1 r07 r7"
+  expect plan_at(partly_scanned(), 1.0, budget: 10).gaps() == "bare draft r1 r7"
+  expect plan_at(partly_scanned(), 1.0, budget: 0).gaps() == "bare draft"
+  expect plan_at(partly_scanned(), 1.0, budget: 0, held: "hall/1/r0 draft/1/r").gaps()
+    == "bare draft r07"
+
+  regions = plan_at(partly_scanned(), 1.0).unscanned.regions
+  expect regions[0].bounds == cube(16.0) and regions[2].bounds == cube(4.0, side: 4.0)
+}
+
+test "an empty block marks a box as scanned" {
+  var state = partly_scanned()
+  state.add_block(id("hall/1/r1"), 0)
+  expect plan_at(state, 1.0).gaps() == "bare draft r07 r7"
+}
+
+test "regions that there's no room to list are still counted" {
+  most = each(1, 3)
+  found = plan_at(partly_scanned(), 1.0, held: "hall/1/r hall/1/r0", max_listed: most).unscanned
+  expect found.regions.size == most and found.count == 5
+}

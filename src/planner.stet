@@ -40,6 +40,8 @@ pub fn plan(state: State, view: View, max_listed: Size) -> Plan {
   for id in list.will_hold { add_wanted(edit frontier, seen, list, state.children_of(id)) }
 
   while frontier.pop(comes_before) is some(spot) {
+    invariant every listed in list.downloads { is_served(state, listed) }
+
     if list.downloads.size == max_listed {
       has_more = true
       break
@@ -72,6 +74,8 @@ fn add_wanted(edit frontier: Heap<Spot>, seen: Sight, list: DownloadList, ids: [
 }
 
 fn download_of(state: State, seen: Sight, spot: Spot) -> Download {
+  claim if seen.shows_only_published(state) { is_served(state, result) }
+
   id = seen.id_of(spot)
   block = state.blocks.get(id.key()) else panic("the frontier only has stored blocks")
   Download { id, bytes: block.bytes(), bounds: seen.bounds_of(spot) }

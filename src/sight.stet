@@ -12,12 +12,20 @@ data Scene { chamber: Text, survey: Text, bounds: Bounds, doorways: Int? }
 // The scenes are in the order of their chambers' names, by which `indexes` finds them.
 pub type Sight { position: Point, scenes: List<Scene> = [], indexes: Map<Text, Size> = Map() }
 
+pub spec fn Sight.shows_only_published(self, state: State) -> Bool {
+  every scene in @scenes { state.is_published(scene.chamber, scene.survey) }
+}
+
 // `sources` says which surveys the viewer holds. They stay with those, and get the latest of the
 // rest.
 pub fn Sight.new(state: State, position: Point, sources: Map<Text, Source>) -> Sight {
+  claim result.shows_only_published(state)
+
   doorways = nearness.count_doorways(state, position)
   var sight = Sight { position }
   for chamber in state.chambers.all().keys() {
+    invariant sight.shows_only_published(state)
+
     id = match sources.get(chamber) {
       none => state.latest_survey(chamber) else continue
       some(:only(held)) => copy held

@@ -1,0 +1,227 @@
+// A slow, plain planner, written from README.md's words, and a test that the real one agrees with
+// it on random tombs. It shares no logic with the real one, and works on cells' names as text.
+import json
+import random
+import server/attachments
+import ./block_ids { BlockId }
+import ./geometry { Bounds }
+import ./planner { View }
+import ./state { Block, Chamber, Doorway, State, Survey, doorway_key }
+
+data Piece {
+  chamber: Text,
+  survey: Text,
+  cell: Text,
+  bytes: Size,
+  whole: Bounds,
+  is_published: Bool,
+}
+
+fn Piece.id(self) -> Text { "{@chamber}/{@survey}/{@cell}" }
+
+type Tomb {
+  chambers: Map<Text, Bounds> = Map(),
+  doorways: List<(Text, Text)> = [],
+  pieces: List<Piece> = [],
+}
+
+type Viewer { position: [F64; 3], budget: Size, held: List<Text>, max_listed: Size }
+
+// The corners of the box that `cell` names.
+fn corners(whole: Bounds, cell: Str) -> ([F64; 3], [F64; 3]) {
+  var low = [0.0; 3], high = [0.0; 3]
+  for axis, upper_digits in ["1357", "2367", "4567"] {
+    var from = F64(whole.min[axis]), side = whole.max[axis] - whole.min[axis]
+    for digit in cell[1..].bytes {
+      side /= 2.0
+      if upper_digits.bytes.has(digit) { from += side }
+    }
+
+    low[axis] = from
+    high[axis] = from + side
+  }
+
+  (low, high)
+}
+
+fn distance(whole: Bounds, cell: Str, to: [F64; 3]) -> F64 {
+  (low, high) = corners(whole, cell)
+  gaps = [0, 1, 2].map(axis => max(0.0, max(low[axis] - to[axis], to[axis] - high[axis])))
+  (gaps[0] * gaps[0] + gaps[1] * gaps[1] + gaps[2] * gaps[2]).sqrt()
+}
+
+fn Tomb.doorways_to(self, chamber: Str, position: [F64; 3]) -> Int? {
+  var reached = @chambers.keys().filter(name => {
+    @chambers.all(
+      (_, other) => distance(@chambers[name], "r", position) <= distance(other, "r", position)
+    )
+  })
+
+  for count in 0..@chambers.size {
+    if reached.has(chamber) { return count }
+    opened = @doorways.filter(((one, other)) => reached.has(one) or reached.has(other))
+    for (one, other) in opened { reached.append([one, other]) }
+  }
+
+  none
+}
+
+fn Tomb.rank(self, piece: Piece, position: [F64; 3]) -> (Int, F64, Text, Int, Text) {
+  doorways = @doorways_to(piece.chamber, position)
+  (low, high) = corners(piece.whole, piece.cell)
+  side = max(high[0] - low[0], max(high[1] - low[1], high[2] - low[2]))
+  score = side / (distance(piece.whole, piece.cell, position) + 1.0) / F64(1 << (doorways else 0))
+  tier = if doorways is none { 2 } else if doorways == 0 and piece.cell == "r" { 0 } else { 1 }
+  (tier, -score, piece.chamber, piece.cell.size, piece.cell)
+}
+
+fn Tomb.latest(self, chamber: Str) -> Text? {
+  @pieces
+    .filter(piece => piece.chamber == chamber and piece.is_published)
+    .map(piece => piece.survey)
+    .sorted()
+    .last()
+}
+
+fn Tomb.is_shown(self, piece: Piece, held: [Text]) -> Bool {
+  of_chamber = held.filter(id => id.starts_with("{piece.chamber}/"))
+  if of_chamber.is_empty() { return @latest(piece.chamber) == piece.survey }
+  piece.is_published and of_chamber.all(id => id.starts_with("{piece.chamber}/{piece.survey}/"))
+}
+
+// The blocks that a viewer who has `have` could take next, whatever their sizes.
+fn Tomb.wanted(self, viewer: Viewer, have: [Text]) -> List<Piece> {
+  @pieces.filter(piece => {
+    id = piece.id()
+    @is_shown(piece, viewer.held)
+      and not have.has(id)
+      and (piece.cell == "r" or have.has(id[..id.size - 1]))
+  })
+}
+
+fn Tomb.downloads(self, viewer: Viewer) -> List<Piece> {
+  var listed = List<Piece>()
+  while listed.size < viewer.max_listed {
+    left = viewer.budget - listed.sum(piece => piece.bytes)
+    wanted = @wanted(viewer, viewer.held + listed.map(piece => piece.id()))
+    affordable = wanted.filter(piece => piece.bytes <= left)
+    listed.push(affordable.min_by(piece => @rank(piece, viewer.position)) else break)
+  }
+
+  listed
+}
+
+fn Tomb.unscanned(self, viewer: Viewer, have: [Text]) -> List<Text> {
+  stored = Set.of(@pieces.map(piece => piece.id()))
+  var gaps = List<Piece>()
+  for piece in @pieces.filter(piece => have.has(piece.id()) and @is_shown(piece, viewer.held)) {
+    eighths = List.filled_by(8, digit => Piece { ..piece, cell: "{piece.cell}{digit}" })
+    missing = eighths.filter(eighth => not stored.has(eighth.id()))
+    if missing.size < 8 { gaps.extend(missing) }
+  }
+
+  @chambers.keys().filter(name => @latest(name) is none).sorted()
+    + gaps.sorted_by(gap => @rank(gap, viewer.position)).map(gap => gap.id())
+}
+
+// Whole metres on a small grid, so that chambers often touch, overlap and tie.
+fn random_bounds(edit rng: random.Rng) -> Bounds {
+  var bounds = Bounds { min: [0.0; 3], max: [0.0; 3] }
+  for axis in 0..3 {
+    bounds.min[axis] = F64(4 * rng.below(4) - 8)
+    bounds.max[axis] = bounds.min[axis] + F64(4 + 4 * rng.below(2))
+  }
+
+  bounds
+}
+
+fn random_survey(edit rng: random.Rng, chamber: Str, survey: Str) -> List<Piece> {
+  var cells: List<Text> = ["r"], pieces = List<Piece>()
+  for _ in 0..rng.below(12) {
+    cells.push_unique("{cells[rng.below(cells.size)]}{rng.below(8)}")
+  }
+
+  (whole, is_published) = (random_bounds(edit rng), rng.below(4) > 0)
+  for cell in cells {
+    pieces.push(Piece { chamber, survey, cell, bytes: rng.below(10), whole, is_published })
+  }
+
+  pieces
+}
+
+fn random_tomb(edit rng: random.Rng) -> Tomb {
+  var tomb = Tomb {}
+  for chamber in ["c", "a", "e", "b", "d"][..rng.below(6)] {
+    for other in tomb.chambers.keys() {
+      if rng.below(5) < 2 { tomb.doorways.push((chamber, other)) }
+    }
+
+    tomb.chambers[chamber] = random_bounds(edit rng)
+    for survey in 0..rng.below(4) {
+      tomb.pieces.extend(random_survey(edit rng, chamber, "{survey}"))
+    }
+  }
+
+  tomb
+}
+
+// They hold some blocks of some surveys, whether or not that makes sense.
+fn random_viewer(edit rng: random.Rng, tomb: Tomb) -> Viewer {
+  var held = List<Text>(), holds_survey = false, position = [0.0; 3]
+  for piece in tomb.pieces {
+    if piece.cell == "r" { holds_survey = rng.below(3) == 0 }
+    if holds_survey and rng.below(2) == 0 { held.push(piece.id()) }
+  }
+
+  if rng.below(8) == 0 { held.push("a/{rng.below(4)}/r777") }
+  rng.shuffle(edit held)
+  for edit metres in position { metres = F64(rng.below(24) - 10) }
+  max_listed = if rng.below(4) == 0 { rng.below(8) } else { 1_000 }
+  Viewer { position, budget: rng.below(100), held, max_listed }
+}
+
+fn parse(id: Str) -> BlockId { BlockId.read(id) else panic("not an id") }
+
+fn Tomb.to_state(self) -> State {
+  var state = State {}
+  for name, bounds in @chambers { state.chambers.put(name, Chamber { bounds }) }
+  for (one, other) in @doorways { state.doorways.put(doorway_key(one, other), Doorway {}) }
+  for piece in @pieces {
+    survey = Survey {
+      bounds: piece.whole,
+      surveyor: "ann",
+      began: Moment.epoch(),
+      is_published: piece.is_published,
+    }
+
+    state.surveys.put((piece.chamber, piece.survey), survey)
+    state.blocks.put(parse(piece.id()).key(), Block {
+      file: attachments.fake_file("x".repeat(piece.bytes)),
+    })
+  }
+
+  state
+}
+
+test "the planner agrees with the plain one" (seed: u64) {
+  var rng = random.new(seed)
+  tomb = random_tomb(edit rng)
+  viewer = random_viewer(edit rng, tomb)
+  [x, y, z] = viewer.position
+  view = View { position: [x, y, z], budget: viewer.budget, held: viewer.held.map(id => parse(id)) }
+  plan = planner.plan(tomb.to_state(), view, viewer.max_listed)
+
+  expected = tomb.downloads(viewer)
+  expect plan.downloads.map(download => "{download.id}") == expected.map(piece => piece.id())
+  for at, piece in expected {
+    bounds = plan.downloads[at].bounds
+    expect json.encode((bounds.min, bounds.max)) == json.encode(corners(piece.whole, piece.cell))
+  }
+
+  have = viewer.held + expected.map(piece => piece.id())
+  expect plan.has_more == not tomb.wanted(viewer, have).is_empty()
+
+  gaps = tomb.unscanned(viewer, have)
+  found = plan.unscanned.regions.map(region => region.missing.map(id => "{id}") else region.chamber)
+  expect found == gaps.first_items(viewer.max_listed) and plan.unscanned.count == gaps.size
+}

@@ -1,5 +1,8 @@
 // These tests run the real server on a simulated network, disk and clock.
 import json
+import tasks
+import server/access_test { Customer }
+import server/request_search
 import server/scenarios { Reply, TestClient, anonymous, as_user, kill, start }
 
 with scenarios
@@ -233,4 +236,68 @@ test "only a surveyor changes anything" {
       expect stranger.put("/blocks/hall/{"0".repeat(32)}/r", "a").status() == 401
     }
   })
+}
+
+test "when a replacement races with publishing, what viewers are first given never changes" {
+  with_server(() => {
+    _ = put_chamber("hall")
+    survey = begin_survey("hall")
+    _ = upload(survey, "r", "first")
+    replies = simulate(only: [], () => tasks.map_index(2, i => {
+      if i == 0 { return upload(survey, "r", "second") }
+      _ = publish(survey)
+      download(survey, "r")
+    }))
+
+    expect (replies[0].status(), replies[1].body) is (200, "second") | (409, "first")
+    expect download(survey, "r").body == replies[1].body
+  })
+}
+
+test "when two surveyors fill the same gap at once, one of them is refused" {
+  with_server(() => {
+    _ = put_chamber("hall")
+    survey = add_survey("hall", "r")
+    names: List<Text> = ["ann", "bo"]
+    statuses = simulate(only: [], () => tasks.map_index(2, i => {
+      surveyor(names[i]).call_with_bytes("PUT", "/blocks/{survey}/r0", names[i]).status()
+    }))
+
+    expect statuses.sorted() == [201, 409]
+    expect download(survey, "r0").body == if statuses[0] == 201 { "ann" } else { "bo" }
+  })
+}
+
+test "whatever fails, an acknowledged block is kept, and a listed one can be downloaded" {
+  set_time_limit(120s)
+  with_server(() => {
+    _ = put_chamber("hall")
+    survey = add_survey("hall", "r")
+    replies = simulate(() => tasks.map_index(2, i => upload(survey, "r{i}", "block {i}")))
+
+    offered = listed(ask_for_plan(100))
+    for i, reply in replies {
+      is_offered = offered.has("{survey}/r{i}")
+      if reply.end is :status(201) { expect is_offered }
+      if is_offered { expect download(survey, "r{i}").body == "block {i}" }
+      expect upload(survey, "r{i}", "block {i}").status() == if is_offered { 200 } else { 201 }
+    }
+  })
+}
+
+// Gives the search one working request for each route, to vary and reorder.
+fn set_up_chambers(name: Str) -> Customer {
+  (hall, crypt) = ("{name}-hall", "{name}-crypt")
+  _ = put_chamber(hall)
+  _ = put_chamber(crypt, x: 8)
+  _ = surveyor().put("/doorways/{hall}/{crypt}", "")
+  survey = add_survey(hall, "r r0")
+  _ = upload(begin_survey(hall), "r", "draft")
+  _ = ask_for_plan(100, held: ["{survey}/r"])
+  _ = download(survey, "r0")
+  Customer { people: [surveyor()] }
+}
+
+test "no sequence of requests breaks a rule or gets a 500" (seed: request_search.Seed) {
+  request_search.run(with_server, seed, set_up_chambers)
 }

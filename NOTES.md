@@ -24,3 +24,20 @@ SPEC.md is a short brief. These are the readings that its owner is most likely t
    has room for it.
 6. A published block never changes or disappears, and an upload that was acknowledged isn't lost.
 7. Only surveyors change the scan, and viewers see nothing of a survey's blocks until it's published.
+
+## Other rules
+- A chamber's name has 1 to 64 lower-case letters, digits, hyphens or underscores.
+- Coordinates are within 10,000 km of the origin, and a budget is at most 2^56 bytes. A budget counts
+  the blocks' own bytes, and not headers or the plan itself.
+- A doorway leads both ways, and is removed with either of its chambers.
+- Chambers may overlap. A viewer who is equally near to several is in all of them.
+- A survey keeps the box that its chamber had when it began. Moving the chamber later only changes
+  where a viewer counts as being in it, and the box of surveys begun afterward.
+- A chamber's latest survey is the published one that began last, whenever it was published.
+- A survey can't be published without its root block.
+- A draft's block may be replaced, and nobody can download it. A published survey may gain blocks.
+  Sending a block's same bytes again always succeeds.
+- A viewer who holds blocks of two surveys of a chamber, or of one that's unknown or unpublished, is
+  offered nothing for that chamber. `outdated` says what to drop.
+- A held block's children are offered even if its own parent isn't held, and so is that parent.
+- Equally useful blocks go in the order of their chambers' names, then coarser first, then by cell.

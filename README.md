@@ -2,3 +2,106 @@
 
 An HTTP service that stores a tomb's three-dimensional scan as nested blocks, and picks the most
 useful ones for a viewpoint within a download budget.
+
+Surveyors record the chambers and the doorways between them, and upload each survey of a chamber as
+an octree of opaque blocks. A viewer sends a position, a byte budget and the blocks that it holds,
+and gets an ordered download list and the regions that aren't scanned.
+
+## Run it
+
+    stet build
+    export TOKEN=$(python3 -c 'import secrets; print(secrets.token_hex(16))')
+    SURVEYOR_TOKENS=ann:$TOKEN tmp/main &
+
+`SURVEYOR_TOKENS` is a comma-separated list of `name:token`. `HOST`, `PORT` and `DATA` default to
+127.0.0.1, 8080 and ./data. Viewers need no token.
+
+    url=http://127.0.0.1:8080
+    auth="Authorization: Bearer $TOKEN"
+    curl -X PUT -H "$auth" $url/chambers/hall --json '{"min":[0,0,0],"max":[8,4,3]}'
+    curl -X PUT -H "$auth" $url/chambers/crypt --json '{"min":[9,0,0],"max":[15,4,3]}'
+    curl -X PUT -H "$auth" $url/doorways/hall/crypt
+    survey=$(curl -s -X POST -H "$auth" $url/surveys/hall | cut -d '"' -f 4)
+    curl -X PUT -H "$auth" $url/blocks/hall/$survey/r --data-binary 'coarse'
+    curl -X PUT -H "$auth" $url/blocks/hall/$survey/r0 --data-binary 'finer'
+    curl -X POST -H "$auth" $url/surveys/hall/$survey/publish
+
+    curl $url/plan --json '{"position":[1,1,1],"budget":1000,"held":["hall/'$survey'/r"]}'
+    curl $url/blocks/hall/$survey/r0
+
+## Routes
+
+| Route | Who | What it does |
+|-|-|-|
+| `POST /plan` | anyone | Returns a download list for `{position, budget, held}` |
+| `GET /blocks/:chamber/:survey/:cell` | anyone | Returns a published block's bytes |
+| `GET /tomb` | anyone | Lists the chambers and doorways |
+| `PUT`, `DELETE /chambers/:chamber` | surveyor | Sets a chamber's box, `{min, max}`, or removes a chamber that has no surveys |
+| `PUT`, `DELETE /doorways/:one/:other` | surveyor | Connects or disconnects two chambers |
+| `POST`, `GET /surveys/:chamber` | surveyor | Begins a draft survey, or lists the surveys, newest first |
+| `PUT /blocks/:chamber/:survey/:cell` | surveyor | Uploads a block, after its parent |
+| `GET /blocks/:chamber/:survey` | surveyor | Lists a survey's blocks, with their sizes and hashes |
+| `POST /surveys/:chamber/:survey/publish` | surveyor | Shows a survey to viewers, for good |
+| `GET /healthz` | anyone | Says whether the server is ready |
+
+The surveyors' lists take `?limit=`, and `?from=` with the last page's `next`. An error is
+`{"error": CODE, "message": …}`.
+
+Coordinates are `[x, y, z]` in metres. A cell is `r` for the whole chamber, with one more digit for
+each division: add 1 for the upper half in x, 2 in y and 4 in z. So `r07` is a child of `r0`. A
+block's id is `CHAMBER/SURVEY/CELL`, and its bytes are at `/blocks/ID`. Upload an empty block for a
+box that was scanned and has nothing in it, so that it isn't reported as unscanned.
+
+## A plan
+
+| Field | What it holds |
+|-|-|
+| `downloads` | The blocks to fetch, in order, each with its `id`, `bytes` and `bounds` |
+| `bytes` | Their total |
+| `has_more` | Whether the budget or the list's length kept a block out |
+| `unscanned` | `regions`, each with its `chamber`, `bounds` and `missing` block (null for a whole chamber), and their full `count` |
+| `outdated` | The held surveys that aren't their chambers' latest. Drop their blocks and ask again to get the latest |
+
+The viewer is in the nearest chamber, whose root comes first. After that, the next download is always
+the most useful block that still fits and whose parent the viewer will have:
+
+    usefulness = longest side / (distance to the box + 1 m) / 2^doorways
+
+Chambers that no doorways lead to come last. Each chamber's blocks are from the survey that the
+viewer holds, or else from the latest published one. The unscanned regions are the chambers with no
+published survey, and then, in the same order as downloads, the missing children of blocks that the
+viewer will hold and that have other children.
+
+## Limits
+A tomb has up to 1,000 chambers and 10,000 doorways. A block has up to 64 MiB and is up to 20 levels
+below its root, and each surveyor may store 1 TiB in a million blocks. A view may hold 100,000
+blocks, and a plan lists up to 10,000 downloads and 10,000 regions.
+
+With 1,000 chambers and 121,000 blocks, the server took 65 MB at rest. A plan of 100 blocks took
+about 20 ms, and the largest view about half a second and another 100 MB.
+
+## What's proved, and what's tested
+Proved of every plan that the planner returns, for any stored scan and any view:
+- Its downloads add up to `bytes`, and that's within the budget. Each is a published block, listed
+  with its stored size.
+- No download is held already, or listed twice.
+- Each download comes after its parent, unless the parent is held.
+- No download is from another survey than any held or listed block of its chamber.
+
+Proved of every route, and checked again at each change:
+- A published block is never changed, and no block or survey is removed.
+- A block is only stored if its survey and its parent are.
+- A survey begins as a draft, and only changes by being published.
+
+Checked at each change: the limits on chambers and doorways, that a doorway joins two chambers, that
+nothing refers to a removed chamber, and that a published survey has a root.
+
+Only tested:
+- The order of the downloads, that nothing affordable is left out, their boxes and the unscanned
+  regions. These are compared with a plain planner on random tombs. An empty list would satisfy the
+  proofs above.
+- Reading and writing ids and JSON, and reporting outdated surveys.
+- That only surveyors change the scan, and that a draft's blocks can't be downloaded.
+- That an acknowledged upload survives crashes, disk faults and races, in simulation.
+
+The proofs take the store's word for how its tables work.

@@ -36,7 +36,7 @@ SPEC.md is a short brief. These are the readings that its owner is most likely t
 - A chamber's latest survey is the published one that began last, whenever it was published.
 - A survey can't be published without its root block.
 - A draft's block may be replaced, and nobody can download it. A published survey may gain blocks.
-  Sending a block's same bytes again always succeeds.
+  Sending a block's same bytes again is never a conflict.
 - A viewer who holds blocks of two surveys of a chamber, or of one that's unknown or unpublished, is
   offered nothing for that chamber. `outdated` says what to drop.
 - A held block's children are offered even if its own parent isn't held, and so is that parent.

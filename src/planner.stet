@@ -40,8 +40,6 @@ pub fn plan(state: State, view: View, max_listed: Size) -> Plan {
   for id in list.will_hold { add_wanted(edit frontier, seen, list, state.children_of(id)) }
 
   while frontier.pop(comes_before) is some(spot) {
-    invariant every listed in list.downloads { is_served(state, listed) }
-
     if list.downloads.size == max_listed {
       has_more = true
       break

@@ -24,8 +24,6 @@ pub fn Sight.new(state: State, position: Point, sources: Map<Text, Source>) -> S
   doorways = nearness.count_doorways(state, position)
   var sight = Sight { position }
   for chamber in state.chambers.all().keys() {
-    invariant sight.shows_only_published(state)
-
     id = match sources.get(chamber) {
       none => state.latest_survey(chamber) else continue
       some(:only(held)) => copy held

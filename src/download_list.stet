@@ -39,6 +39,24 @@ pub spec fn are_unmixed(downloads: [Download], held: [BlockId]) -> Bool {
 // Which surveys a viewer's blocks of one chamber are from.
 pub type Source = only(Text) | several
 
+// `source` is none if they hold nothing of the chamber.
+pub spec fn is_source_of(source: Source?, held: [BlockId], chamber: Str) -> Bool {
+  match source {
+    none => not holds_any(held, chamber)
+    some(:only(survey)) => holds_any(held, chamber) and holds_no_other(held, chamber, survey)
+    some(:several) => holds_any(held, chamber)
+      and every survey: Text { not holds_no_other(held, chamber, survey) }
+  }
+}
+
+pub spec fn holds_any(held: [BlockId], chamber: Str) -> Bool {
+  any id in held { id.chamber == chamber }
+}
+
+pub spec fn holds_no_other(held: [BlockId], chamber: Str, survey: Str) -> Bool {
+  every id in held { id.chamber != chamber or id.survey == survey }
+}
+
 pub type DownloadList {
   pub readonly budget: Size,
   pub readonly held: List<BlockId>,
@@ -69,6 +87,7 @@ spec fn accounts_for(sources: Map<Text, Source>, id: BlockId) -> Bool {
 
 pub fn DownloadList.new(budget: Size, held: [BlockId]) -> DownloadList {
   claim result.budget == budget and result.held == held and result.downloads.is_empty()
+  claim every chamber: Text { is_source_of(result.sources.get(chamber), held, chamber) }
 
   var sources = Map<Text, Source>()
   for at, id in held {
@@ -76,6 +95,8 @@ pub fn DownloadList.new(budget: Size, held: [BlockId]) -> DownloadList {
     invariant every other: BlockId {
       is_compatible(sources, other) or any earlier in 0..at { would_mix(other, held[earlier]) }
     }
+
+    invariant every chamber: Text { is_source_of(sources.get(chamber), held[..at], chamber) }
 
     sources[id.chamber] = if is_compatible(sources, id) { :only(id.survey) } else { :several }
   }

@@ -3,7 +3,7 @@ import json { Json }
 import ./block_ids { BlockId }
 import ./download_list { Download, DownloadList }
 import ./geometry { Point }
-import ./sight { Sight, Spot, comes_before }
+import ./sight { Sight, Spot, comes_before, is_right_survey }
 import ./state { State }
 import ./unscanned { Unscanned }
 
@@ -30,9 +30,10 @@ pub fn plan(state: State, view: View, max_listed: Size) -> Plan {
   claim download_list.are_unmixed(result.downloads, view.held)
   claim result.bytes == result.downloads.sum(download => download.bytes)
   claim every download in result.downloads { is_served(state, download) }
+  claim every download in result.downloads { is_right_survey(state, view.held, download.id) }
 
   var list = DownloadList(view.budget, view.held)
-  seen = Sight(state, view.position, list.sources)
+  seen = Sight(state, view.position, list)
 
   // The blocks that could come next: the viewer lacks them, but will have their parents.
   var frontier = Heap<Spot>(), has_more = false
@@ -72,7 +73,8 @@ fn add_wanted(edit frontier: Heap<Spot>, seen: Sight, list: DownloadList, ids: [
 }
 
 fn download_of(state: State, seen: Sight, spot: Spot) -> Download {
-  claim if seen.shows_only_published(state) { is_served(state, result) }
+  claim seen.shows(result.id)
+  claim if state.is_published(result.id.chamber, result.id.survey) { is_served(state, result) }
 
   id = seen.id_of(spot)
   block = state.blocks.get(id.key()) else panic("the frontier only has stored blocks")

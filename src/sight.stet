@@ -1,6 +1,6 @@
 // The tomb as one viewer sees it: one survey of each chamber, and an order on their cells.
 import ./block_ids { BlockId }
-import ./download_list { Source }
+import ./download_list { DownloadList, holds_any, holds_no_other, is_source_of }
 import ./geometry { Bounds, Point }
 import ./nearness
 import ./octree { Cell, Code }
@@ -11,20 +11,40 @@ data Scene { chamber: Text, survey: Text, bounds: Bounds, doorways: Int? }
 
 // The scenes are in the order of their chambers' names, by which `indexes` finds them.
 pub type Sight { position: Point, scenes: List<Scene> = [], indexes: Map<Text, Size> = Map() }
+  claim every at, scene in @scenes { @indexes.get(scene.chamber) == at }
+  claim every chamber, at in @indexes { at < @scenes.size and @scenes[at].chamber == chamber }
 
-pub spec fn Sight.shows_only_published(self, state: State) -> Bool {
-  every scene in @scenes { state.is_published(scene.chamber, scene.survey) }
+pub spec fn Sight.shows(self, id: BlockId) -> Bool {
+  @indexes.get(id.chamber) is some(at)
+    and @scenes.get(at) is some(scene)
+    and scene.survey == id.survey
 }
 
-// `sources` says which surveys the viewer holds. They stay with those, and get the latest of the
-// rest.
-pub fn Sight.new(state: State, position: Point, sources: Map<Text, Source>) -> Sight {
-  claim result.shows_only_published(state)
+// Whether this block is from the survey of its chamber that a viewer should get. That's the one
+// that they hold, if it's published, or the latest if they hold nothing of the chamber.
+pub spec fn is_right_survey(state: State, held: [BlockId], id: BlockId) -> Bool {
+  if not state.chambers.has(id.chamber) { return false }
+  if not holds_any(held, id.chamber) { return state.is_latest(id.chamber, id.survey) }
+  holds_no_other(held, id.chamber, id.survey) and state.is_published(id.chamber, id.survey)
+}
+
+// The list's sources say which surveys the viewer holds. They stay with those, and get the latest
+// of the rest.
+pub fn Sight.new(state: State, position: Point, list: DownloadList) -> Sight {
+  proved require every chamber: Text { is_source_of(list.sources.get(chamber), list.held, chamber) }
+  claim every id: BlockId { result.shows(id) == is_right_survey(state, list.held, id) }
 
   doorways = nearness.count_doorways(state, position)
   var sight = Sight { position }
-  for chamber in state.chambers.all().keys() {
-    id = match sources.get(chamber) {
+  chambers = state.chambers.all().keys()
+  for at, chamber in chambers {
+    invariant every name, _ in sight.indexes { chambers[..at].has(name) }
+    invariant every block: BlockId {
+      sight.shows(block)
+        == (chambers[..at].has(block.chamber) and is_right_survey(state, list.held, block))
+    }
+
+    id = match list.sources.get(chamber) {
       none => state.latest_survey(chamber) else continue
       some(:only(held)) => copy held
       some(:several) => continue
@@ -78,6 +98,8 @@ pub fn Sight.spot_of(self, id: BlockId) -> Spot? {
 }
 
 pub fn Sight.id_of(self, spot: Spot) -> BlockId {
+  claim @shows(result)
+
   scene = @scenes[spot.scene]
   BlockId { chamber: scene.chamber, survey: scene.survey, cell: spot.cell }
 }

@@ -46,11 +46,24 @@ pub fn State.doorways_of(self, chamber: Str) -> List<(Text, Text)> {
 }
 
 pub fn State.is_published(self, chamber: Str, survey: Str) -> Bool {
+  // The planner's claims call this too, so they wouldn't notice a slip in it.
+  claim result == (@surveys.row((chamber, survey))?.is_published == true)
+
   @surveys.get((chamber, survey)) is some(found) and found.is_published
+}
+
+pub spec fn State.is_latest(self, chamber: Str, survey: Str) -> Bool {
+  @is_published(chamber, survey)
+    and every other: Text { other <= survey or not @is_published(chamber, other) }
 }
 
 // The id of the published survey that began last.
 pub fn State.latest_survey(self, chamber: Str) -> Text? {
+  claim if result is some(survey) { @is_latest(chamber, survey) }
+  claim if result is none {
+    every survey: Text { not @is_published(chamber, survey) }
+  }
+
   for row in @surveys.all().under(chamber).reversed() {
     if row.value().is_published { return row.key().1 }
   }

@@ -4,7 +4,7 @@ import server/saved_state { Tx }
 import server/store
 import ./block_ids { BlockId, BlockKey }
 import ./geometry { Bounds }
-import ./octree
+import ./octree { Code }
 
 const name_characters = ascii_set("abcdefghijklmnopqrstuvwxyz0123456789-_")
 
@@ -72,9 +72,35 @@ pub fn State.latest_survey(self, chamber: Str) -> Text? {
 }
 
 pub fn State.children_of(self, id: BlockId) -> List<BlockId> {
-  first = BlockId { ..id, cell: id.cell.child(0) else return [] }
-  last = BlockId { ..id, cell: id.cell.child(7) else return [] }
-  @blocks.all().from(first.key()).through(last.key()).keys().map(key => block_ids.from_key(key))
+  claim every child: BlockId {
+    result.has(child) == (child.parent() == some(id) and @blocks.has(child.key()))
+  }
+
+  claim result.all_distinct(child => child)
+
+  BlockId { chamber, survey, cell } = id
+  first = (cell.child(0) else return []).code
+  last = (cell.child(7) else return []).code
+  rows = @blocks.all().under((chamber, survey))
+  keys = rows.from(bound(chamber, survey, first)).through(bound(chamber, survey, last)).keys()
+  prove every code: Code {
+    keys.has((chamber, survey, code))
+      == (first <= code <= last and @blocks.has((chamber, survey, code)))
+  } by {
+    blocks_go_by_code(chamber, survey, first, code)
+    blocks_go_by_code(chamber, survey, last, code)
+  }
+
+  keys.map(key => block_ids.from_key(key))
+}
+
+// One end of a range of blocks.
+fn bound(chamber: Text, survey: Text, code: Code) -> store.Prefix<BlockKey> {
+  (chamber, survey, code)
+}
+
+proof fn blocks_go_by_code(chamber: Text, survey: Text, one: Code, other: Code) {
+  claim bound(chamber, survey, one).follows((chamber, survey, other)) == (other < one)
 }
 
 pub fn State.has_root(self, chamber: Str, survey: Str) -> Bool {

@@ -1,9 +1,11 @@
 // Chooses a viewer's downloads, most useful first.
 import json { Json }
 import ./block_ids { BlockId }
-import ./download_list { Download, DownloadList }
+import ./download_list { Download, DownloadList, holds_no_other }
+import ./frontier { Frontier, could_be_next, one_if }
 import ./geometry { Point }
-import ./sight { Sight, Spot, comes_before, is_right_survey }
+import ./octree
+import ./sight { Sight, Spot, is_right_survey }
 import ./state { State }
 import ./unscanned { Unscanned }
 
@@ -31,28 +33,23 @@ pub fn plan(state: State, view: View, max_listed: Size) -> Plan {
   claim result.bytes == result.downloads.sum(download => download.bytes)
   claim every download in result.downloads { is_served(state, download) }
   claim every download in result.downloads { is_right_survey(state, view.held, download.id) }
+  claim result.downloads.size <= max_listed
+
+  // Unless the list is full, a block that the viewer could use is only left out if it doesn't fit.
+  claim result.downloads.size == max_listed or every id: BlockId {
+    if is_left_out(state, view.held, result.downloads, id) {
+      size_of(state, id) > view.budget - result.bytes
+    }
+  }
+
+  claim result.has_more == any id: BlockId { is_left_out(state, view.held, result.downloads, id) }
 
   var list = DownloadList(view.budget, view.held)
   seen = Sight(state, view.position, list)
-
-  // The blocks that could come next: the viewer lacks them, but will have their parents.
-  var frontier = Heap<Spot>(), has_more = false
-  add_wanted(edit frontier, seen, list, seen.roots())
-  for id in list.will_hold { add_wanted(edit frontier, seen, list, state.children_of(id)) }
-
-  while frontier.pop(comes_before) is some(spot) {
-    if list.downloads.size == max_listed {
-      has_more = true
-      break
-    }
-
-    // A block that's too large is passed over, since a smaller one may still fit.
-    download = download_of(state, seen, spot)
-    if list.offer(download) {
-      add_wanted(edit frontier, seen, list, state.children_of(download.id))
-    } else {
-      has_more = true
-    }
+  has_more = fill(edit list, state, seen, max_listed)
+  prove every id: BlockId {
+    is_left_out(state, view.held, list.downloads, id)
+      == (could_be_next(state, seen, list.will_hold, id) and state.blocks.has(id.key()))
   }
 
   Plan {
@@ -64,16 +61,82 @@ pub fn plan(state: State, view: View, max_listed: Size) -> Plan {
   }
 }
 
-fn add_wanted(edit frontier: Heap<Spot>, seen: Sight, list: DownloadList, ids: [BlockId]) {
-  for id in ids {
-    if not list.will_hold.has(id) and seen.spot_of(id) is some(spot) {
-      frontier.push(spot, comes_before)
+// Adds blocks to the list until no more fit. Returns whether any were left out.
+fn fill(edit list: DownloadList, state: State, seen: Sight, max_listed: Size) -> Bool {
+  proved require list.downloads.is_empty()
+  proved require every id: BlockId {
+    if seen.shows(id) {
+      state.is_published(id.chamber, id.survey) and holds_no_other(list.held, id.chamber, id.survey)
     }
   }
+
+  claim list.budget == old list.budget and list.held == old list.held
+  claim every download in list.downloads { is_served(state, download) and seen.shows(download.id) }
+  claim list.downloads.size <= max_listed
+  claim list.downloads.size == max_listed or every id: BlockId {
+    if could_be_next(state, seen, list.will_hold, id) { is_too_large(state, list, id) }
+  }
+
+  claim result == any id: BlockId {
+    could_be_next(state, seen, list.will_hold, id) and state.blocks.has(id.key())
+  }
+
+  var waiting = Frontier(state, seen, list.will_hold), has_more = false
+  while waiting.take_most_useful() is some(spot) {
+    invariant list.downloads.size <= max_listed
+    invariant every download in list.downloads {
+      is_served(state, download) and seen.shows(download.id)
+    }
+
+    // Each block that could be next is waiting once, or has been passed over. No other is waiting.
+    invariant every id: BlockId {
+      waiting.count_of(seen, id) <= one_if(could_be_next(state, seen, list.will_hold, id))
+    }
+
+    invariant every id: BlockId {
+      if could_be_next(state, seen, list.will_hold, id) and waiting.count_of(seen, id) == 0 {
+        has_more and is_too_large(state, list, id)
+      }
+    }
+
+    invariant if has_more {
+      any id: BlockId {
+        could_be_next(state, seen, list.will_hold, id) and is_too_large(state, list, id)
+      }
+    }
+
+    download = download_of(state, seen, spot)
+    prove could_be_next(state, seen, list.will_hold, download.id)
+    if list.downloads.size == max_listed { return true }
+
+    // A block that's too large is passed over, since a smaller one may still fit.
+    spec had = list.will_hold
+    if list.offer(download) {
+      // Listing a block puts its children in its place, and changes nothing else.
+      prove every id: BlockId {
+        could_be_next(state, seen, list.will_hold, id)
+          == if id.parent() == some(download.id) {
+            state.blocks.has(id.key())
+              and seen.shows(id)
+              and not list.will_hold.has(id)
+              and not could_be_next(state, seen, had, id)
+          } else {
+            could_be_next(state, seen, had, id) and id != download.id
+          }
+      }
+
+      waiting.add_wanted(seen, list.will_hold, state.children_of(download.id))
+    } else {
+      prove is_too_large(state, list, download.id)
+      has_more = true
+    }
+  }
+
+  has_more
 }
 
 fn download_of(state: State, seen: Sight, spot: Spot) -> Download {
-  claim seen.shows(result.id)
+  claim seen.is_spot_of(spot, result.id) and state.blocks.has(result.id.key())
   claim if state.is_published(result.id.chamber, result.id.survey) { is_served(state, result) }
 
   id = seen.id_of(spot)
@@ -88,6 +151,28 @@ spec fn is_served(state: State, download: Download) -> Bool {
     and survey.is_published
     and state.blocks.row(id.key()) is some(block)
     and block.file.blob.size == download.bytes
+}
+
+// The block isn't listed, though the viewer could use it: it's stored, it's from the right survey,
+// they lack it, and it's a root or they'll have its parent.
+spec fn is_left_out(state: State, held: [BlockId], downloads: [Download], id: BlockId) -> Bool {
+  state.blocks.has(id.key())
+    and is_right_survey(state, held, id)
+    and not will_have(held, downloads, id)
+    and (id.cell == octree.root
+      or (id.parent() is some(parent) and will_have(held, downloads, parent)))
+}
+
+spec fn will_have(held: [BlockId], downloads: [Download], id: BlockId) -> Bool {
+  held.has(id) or any download in downloads { download.id == id }
+}
+
+spec fn size_of(state: State, id: BlockId) -> Int {
+  state.blocks.row(id.key())?.file.blob.size else 0
+}
+
+spec fn is_too_large(state: State, list: DownloadList, id: BlockId) -> Bool {
+  size_of(state, id) > list.budget - list.bytes
 }
 
 fn find_outdated(state: State, held: [BlockId]) -> List<SurveyName> {

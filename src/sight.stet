@@ -77,12 +77,25 @@ fn Spot.rank(self) -> (Int, F64, Size, Code) { (Int(@urgency), -@usefulness, @sc
 
 pub fn comes_before(one: Spot, other: Spot) -> Bool { one.rank() < other.rank() }
 
+pub spec fn Sight.is_spot_of(self, spot: Spot, id: BlockId) -> Bool {
+  @scenes.get(spot.scene) is some(scene)
+    and scene.chamber == id.chamber
+    and scene.survey == id.survey
+    and spot.cell == id.cell
+}
+
 pub fn Sight.roots(self) -> List<BlockId> {
+  claim every id: BlockId { result.has(id) == (@shows(id) and id.cell == octree.root) }
+  claim result.all_distinct(id => id)
+
   @scenes.map(scene => BlockId { chamber: scene.chamber, survey: scene.survey, cell: octree.root })
 }
 
 // Returns none if the viewer isn't shown that block's survey.
 pub fn Sight.spot_of(self, id: BlockId) -> Spot? {
+  claim (result is not none) == @shows(id)
+  claim if result is some(spot) { @is_spot_of(spot, id) }
+
   at = try @indexes.get(id.chamber)
   scene = @scenes[at]
   if scene.survey != id.survey { return none }
@@ -98,7 +111,7 @@ pub fn Sight.spot_of(self, id: BlockId) -> Spot? {
 }
 
 pub fn Sight.id_of(self, spot: Spot) -> BlockId {
-  claim @shows(result)
+  claim @shows(result) and @is_spot_of(spot, result)
 
   scene = @scenes[spot.scene]
   BlockId { chamber: scene.chamber, survey: scene.survey, cell: spot.cell }

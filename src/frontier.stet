@@ -1,0 +1,79 @@
+// The blocks that could come next in a list: the viewer lacks them, but will have their parents.
+// The claims say which blocks are waiting, and nothing of the order in which they're taken.
+import ./block_ids { BlockId }
+import ./octree
+import ./sight { Sight, Spot, comes_before }
+import ./state { State }
+
+pub type Frontier { spots: Heap<Spot> = Heap() }
+
+// A root isn't looked up, since `State.rules` gives every published survey one.
+pub spec fn could_be_next(state: State, seen: Sight, will_hold: Set<BlockId>, id: BlockId) -> Bool {
+  if will_hold.has(id) or not seen.shows(id) { return false }
+  parent = id.parent() else return id.cell == octree.root
+  will_hold.has(parent) and state.blocks.has(id.key())
+}
+
+// How many times this block is waiting.
+pub spec fn Frontier.count_of(self, seen: Sight, id: BlockId) -> Int {
+  @spots.items().count(spot => seen.is_spot_of(spot, id))
+}
+
+pub spec fn one_if(condition: Bool) -> Int {
+  if condition { 1 } else { 0 }
+}
+
+pub fn Frontier.new(state: State, seen: Sight, will_hold: Set<BlockId>) -> Frontier {
+  claim every id: BlockId {
+    result.count_of(seen, id) == one_if(could_be_next(state, seen, will_hold, id))
+  }
+
+  var frontier = Frontier {}
+  frontier.add_wanted(seen, will_hold, seen.roots())
+  for held in will_hold {
+    invariant every id: BlockId {
+      is_to_come = id.parent() is some(parent) and _rest.has(parent)
+      frontier.count_of(seen, id)
+        == one_if(could_be_next(state, seen, will_hold, id) and not is_to_come)
+    }
+
+    frontier.add_wanted(seen, will_hold, state.children_of(held))
+  }
+
+  frontier
+}
+
+// Adds those of `ids` that the viewer is shown, and lacks.
+pub fn Frontier.add_wanted(edit self, seen: Sight, will_hold: Set<BlockId>, ids: [BlockId]) {
+  proved require ids.all_distinct(id => id)
+  claim every id: BlockId {
+    is_added = ids.has(id) and seen.shows(id) and not will_hold.has(id)
+    @count_of(seen, id) == (old self).count_of(seen, id) + one_if(is_added)
+  }
+
+  for at, offered in ids {
+    invariant every id: BlockId {
+      is_added = ids[..at].has(id) and seen.shows(id) and not will_hold.has(id)
+      @count_of(seen, id) == (old self).count_of(seen, id) + one_if(is_added)
+    }
+
+    if not will_hold.has(offered) and seen.spot_of(offered) is some(spot) {
+      @spots.push(spot, comes_before)
+    }
+  }
+}
+
+pub fn Frontier.take_most_useful(edit self) -> Spot? {
+  claim every seen: Sight {
+    every id: BlockId {
+      (was, now) = ((old self).count_of(seen, id), @count_of(seen, id))
+      if result is some(spot) {
+        now == was - one_if(seen.is_spot_of(spot, id))
+      } else {
+        was == 0 and now == 0
+      }
+    }
+  }
+
+  @spots.pop(comes_before)
+}

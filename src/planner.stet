@@ -43,6 +43,9 @@ pub fn plan(state: State, view: View, max_listed: Size) -> Plan {
   }
 
   claim result.has_more == any id: BlockId { is_left_out(state, view.held, result.downloads, id) }
+  claim every name: SurveyName {
+    result.outdated.has(name) == is_outdated(state, view.held, name)
+  }
 
   var list = DownloadList(view.budget, view.held)
   seen = Sight(state, view.position, list)
@@ -175,7 +178,14 @@ spec fn is_too_large(state: State, list: DownloadList, id: BlockId) -> Bool {
   size_of(state, id) > list.budget - list.bytes
 }
 
+spec fn is_outdated(state: State, held: [BlockId], name: SurveyName) -> Bool {
+  not state.is_latest(name.chamber, name.survey)
+    and any id in held { id.chamber == name.chamber and id.survey == name.survey }
+}
+
 fn find_outdated(state: State, held: [BlockId]) -> List<SurveyName> {
+  claim every name: SurveyName { result.has(name) == is_outdated(state, held, name) }
+
   surveys = Set.of(held.map(id => SurveyName { chamber: id.chamber, survey: id.survey }))
   surveys.keys().filter(name => state.latest_survey(name.chamber) != name.survey)
 }

@@ -15,23 +15,19 @@ pub data Unscanned is Json { regions: List<Region>, count: Int }
 // Lists the chambers that have no published survey, and then the gaps directly inside the blocks
 // that the viewer will hold, most noticeable first.
 pub fn find(state: State, seen: Sight, will_hold: Set<BlockId>, max_listed: Size) -> Unscanned {
-  var regions = List<Region>()
-  for (chamber, row) in state.chambers.all().to_list() {
-    if state.latest_survey(chamber) is none {
-      regions.push(Region { chamber, missing: none, bounds: row.bounds })
-    }
-  }
+  // Both the regions and their count come from the surveys that the viewer is shown, and no other.
+  claim every region in result.regions { is_unscanned(state, seen, will_hold, region) }
+  claim result.count == unsurveyed_count(state) + total_gaps(state, seen, will_hold.keys())
+  claim result.regions.size == min(result.count, max_listed)
 
-  var gaps = Heap<Spot>()
-  for parent in will_hold {
-    for id in gaps_in(state, parent) {
-      if seen.spot_of(id) is some(spot) { gaps.push(spot, comes_before) }
-    }
-  }
-
+  var regions = unsurveyed_chambers(state), gaps = rank_gaps(state, seen, will_hold)
   count = regions.size + gaps.size
   regions.truncate(max_listed)
   while regions.size < max_listed and gaps.pop(comes_before) is some(spot) {
+    invariant every other in gaps.items() { is_at_gap(state, seen, will_hold, other) }
+    invariant regions.size <= max_listed and regions.size + gaps.size <= count
+    invariant regions.size == max_listed or regions.size + gaps.size == count
+
     id = seen.id_of(spot)
     regions.push(Region { chamber: id.chamber, missing: id, bounds: seen.bounds_of(spot) })
   }
@@ -39,15 +35,112 @@ pub fn find(state: State, seen: Sight, will_hold: Set<BlockId>, max_listed: Size
   Unscanned { regions, count }
 }
 
+fn unsurveyed_chambers(state: State) -> List<Region> {
+  claim every region in result {
+    region.missing is none and is_unsurveyed(state, region.chamber)
+  }
+
+  claim result.size == unsurveyed_count(state)
+
+  var regions = List<Region>()
+  chambers = state.chambers.all().to_list()
+  for at, (chamber, row) in chambers {
+    invariant regions.size == chambers[..at].count(((name, _)) => is_unsurveyed(state, name))
+
+    if state.latest_survey(chamber) is none {
+      regions.push(Region { chamber, missing: none, bounds: row.bounds })
+    }
+  }
+
+  regions
+}
+
+fn rank_gaps(state: State, seen: Sight, will_hold: Set<BlockId>) -> Heap<Spot> {
+  claim every spot in result.items() { is_at_gap(state, seen, will_hold, spot) }
+  claim result.size == total_gaps(state, seen, will_hold.keys())
+
+  var gaps = Heap<Spot>()
+  for done in 0..will_hold.size {
+    invariant every spot in gaps.items() { is_at_gap(state, seen, will_hold, spot) }
+    invariant gaps.size == total_gaps(state, seen, will_hold.keys()[..done])
+
+    parent = will_hold.key_at(done)
+    spec earlier = gaps.size
+    for at, id in gaps_in(state, parent) {
+      invariant every spot in gaps.items() { is_at_gap(state, seen, will_hold, spot) }
+      invariant gaps.size == earlier + if seen.shows(parent) { at } else { 0 }
+
+      if seen.spot_of(id) is some(spot) { gaps.push(spot, comes_before) }
+    }
+  }
+
+  gaps
+}
+
 // A block with no children is the finest detail there, so it has no gaps.
 fn gaps_in(state: State, parent: BlockId) -> List<BlockId> {
+  claim every id in result {
+    id.parent() == some(parent) and not state.blocks.has(id.key())
+  }
+
+  claim result.size == gap_count(state, parent)
+
   stored = state.children_of(parent)
+  prove every octant in 0..8 {
+    if has_child(state, parent, octant) { not stored.is_empty() }
+  }
+
   if stored.is_empty() { return [] }
+  prove has_child(state, parent, stored[0].cell.code % 8)
   var gaps = List<BlockId>()
   for octant in 0..8 {
+    invariant gaps.size == range_list(0, octant).count(other => not has_child(state, parent, other))
+
     cell = parent.cell.child(octant) else panic("a cell that has one child can have all eight")
     if not stored.any(child => child.cell == cell) { gaps.push(BlockId { ..parent, cell }) }
   }
 
   gaps
+}
+
+spec fn is_unscanned(state: State, seen: Sight, will_hold: Set<BlockId>, region: Region) -> Bool {
+  id = region.missing else return is_unsurveyed(state, region.chamber)
+  region.chamber == id.chamber and is_gap(state, seen, will_hold, id)
+}
+
+spec fn unsurveyed_count(state: State) -> Int {
+  state.chambers.entries().count(((name, _)) => is_unsurveyed(state, name))
+}
+
+spec fn is_unsurveyed(state: State, chamber: Str) -> Bool {
+  state.chambers.has(chamber) and every survey: Text { not state.is_published(chamber, survey) }
+}
+
+// The block is missing from a survey that the viewer is shown, and they'll hold its parent.
+spec fn is_gap(state: State, seen: Sight, will_hold: Set<BlockId>, id: BlockId) -> Bool {
+  seen.shows(id)
+    and not state.blocks.has(id.key())
+    and id.parent() is some(parent)
+    and will_hold.has(parent)
+}
+
+spec fn is_at_gap(state: State, seen: Sight, will_hold: Set<BlockId>, spot: Spot) -> Bool {
+  every id: BlockId {
+    if seen.is_spot_of(spot, id) { is_gap(state, seen, will_hold, id) }
+  }
+}
+
+spec fn has_child(state: State, parent: BlockId, octant: Int) -> Bool {
+  0 <= octant < 8
+    and parent.cell.child(octant) is some(cell)
+    and state.blocks.has((parent.chamber, parent.survey, cell.code))
+}
+
+spec fn gap_count(state: State, parent: BlockId) -> Int {
+  if not any octant in 0..8 { has_child(state, parent, octant) } { return 0 }
+  range_list(0, 8).count(octant => not has_child(state, parent, octant))
+}
+
+spec fn total_gaps(state: State, seen: Sight, parents: [BlockId]) -> Int {
+  parents.sum(parent => if seen.shows(parent) { gap_count(state, parent) } else { 0 })
 }

@@ -5,7 +5,7 @@ import random
 import server/attachments
 import ./block_ids { BlockId }
 import ./geometry { Bounds }
-import ./planner { View }
+import ./planner { Plan, View }
 import ./state { Block, Chamber, Doorway, State, Survey, doorway_key }
 
 data Piece {
@@ -18,6 +18,13 @@ data Piece {
 }
 
 fn Piece.id(self) -> Text { "{@chamber}/{@survey}/{@cell}" }
+
+// A download or an unscanned region. `id` is none for a whole chamber, and `corners` is JSON.
+data Place { chamber: Text, id: Text?, corners: Text }
+
+fn Piece.place(self) -> Place {
+  Place { chamber: @chamber, id: @id(), corners: json.encode(corners(@whole, @cell)) }
+}
 
 type Tomb {
   chambers: Map<Text, Bounds> = Map(),
@@ -111,7 +118,7 @@ fn Tomb.downloads(self, viewer: Viewer) -> List<Piece> {
   listed
 }
 
-fn Tomb.unscanned(self, viewer: Viewer, have: [Text]) -> List<Text> {
+fn Tomb.unscanned(self, viewer: Viewer, have: [Text]) -> List<Place> {
   stored = Set.of(@pieces.map(piece => piece.id()))
   var gaps = List<Piece>()
   for piece in @pieces.filter(piece => have.has(piece.id()) and @is_shown(piece, viewer.held)) {
@@ -120,8 +127,25 @@ fn Tomb.unscanned(self, viewer: Viewer, have: [Text]) -> List<Text> {
     if missing.size < 8 { gaps.extend(missing) }
   }
 
-  @chambers.keys().filter(name => @latest(name) is none).sorted()
-    + gaps.sorted_by(gap => @rank(gap, viewer.position)).map(gap => gap.id())
+  names = @chambers.keys().filter(name => @latest(name) is none).sorted()
+  unsurveyed = names.map(chamber => Place {
+    chamber,
+    id: none,
+    corners: json.encode(corners(@chambers[chamber], "r")),
+  })
+
+  unsurveyed + gaps.sorted_by(gap => @rank(gap, viewer.position)).map(gap => gap.place())
+}
+
+// Each is "CHAMBER/SURVEY", once, in the order that the viewer first named it.
+fn Tomb.outdated(self, viewer: Viewer) -> List<Text> {
+  var names = List<Text>()
+  for id in viewer.held {
+    [chamber, survey, _] = id.split('/').list() else panic("not an id")
+    if @latest(chamber) != survey { names.push_unique("{chamber}/{survey}") }
+  }
+
+  names
 }
 
 // Whole metres on a small grid, so that chambers often touch, overlap and tie.
@@ -174,6 +198,7 @@ fn random_viewer(edit rng: random.Rng, tomb: Tomb) -> Viewer {
   }
 
   if rng.below(8) == 0 { held.push("a/{rng.below(4)}/r777") }
+  if rng.below(4) == 0 and not held.is_empty() { held.push(held[0]) }
   rng.shuffle(edit held)
   for edit metres in position { metres = F64(rng.below(24) - 10) }
   max_listed = if rng.below(4) == 0 { rng.below(8) } else { 1_000 }
@@ -203,25 +228,36 @@ fn Tomb.to_state(self) -> State {
   state
 }
 
+fn real_plan(tomb: Tomb, viewer: Viewer) -> Plan {
+  [x, y, z] = viewer.position
+  view = View { position: [x, y, z], budget: viewer.budget, held: viewer.held.map(id => parse(id)) }
+  planner.plan(tomb.to_state(), view, viewer.max_listed)
+}
+
+fn place(chamber: Str, id: BlockId?, bounds: Bounds) -> Place {
+  Place { chamber, id: id.map(block => "{block}"), corners: json.encode((bounds.min, bounds.max)) }
+}
+
 test "the planner agrees with the plain one" (seed: u64) {
   var rng = random.new(seed)
   tomb = random_tomb(edit rng)
   viewer = random_viewer(edit rng, tomb)
-  [x, y, z] = viewer.position
-  view = View { position: [x, y, z], budget: viewer.budget, held: viewer.held.map(id => parse(id)) }
-  plan = planner.plan(tomb.to_state(), view, viewer.max_listed)
+
+  // A new field won't compile until it's compared here.
+  Plan { downloads, bytes, has_more, unscanned, outdated } = real_plan(tomb, viewer)
 
   expected = tomb.downloads(viewer)
-  expect plan.downloads.map(download => "{download.id}") == expected.map(piece => piece.id())
-  for at, piece in expected {
-    bounds = plan.downloads[at].bounds
-    expect json.encode((bounds.min, bounds.max)) == json.encode(corners(piece.whole, piece.cell))
-  }
+  expect downloads.map(download => place(download.id.chamber, download.id, download.bounds))
+    == expected.map(piece => piece.place())
+  expect downloads.map(download => download.bytes) == expected.map(piece => piece.bytes)
+  expect bytes == expected.sum(piece => piece.bytes)
 
   have = viewer.held + expected.map(piece => piece.id())
-  expect plan.has_more == not tomb.wanted(viewer, have).is_empty()
+  expect has_more == not tomb.wanted(viewer, have).is_empty()
 
   gaps = tomb.unscanned(viewer, have)
-  found = plan.unscanned.regions.map(region => region.missing.map(id => "{id}") else region.chamber)
-  expect found == gaps.first_items(viewer.max_listed) and plan.unscanned.count == gaps.size
+  found = unscanned.regions.map(region => place(region.chamber, region.missing, region.bounds))
+  expect found == gaps.first_items(viewer.max_listed) and unscanned.count == gaps.size
+
+  expect outdated.map(name => "{name.chamber}/{name.survey}") == tomb.outdated(viewer)
 }

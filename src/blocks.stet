@@ -84,6 +84,25 @@ fn save(edit state: State, id: BlockId, block: Block) -> http.Response {
 }
 
 // A draft's blocks may still be replaced, so nobody is given one to hold.
+fn find_published(state: State, id: BlockId) -> Block {
+  claim succeeds == (state.is_published(id.chamber, id.survey) and state.blocks.has(id.key()))
+  claim if succeeds { identical(some(result), state.blocks.row(id.key())) }
+
+  if not state.is_published(id.chamber, id.survey) { fail error.not_found() }
+  error.found(state.blocks.get(id.key()))
+}
+
+fn refusal_of(state: State, id: BlockId) -> error.Error? {
+  _ = find_published(state, id) catch refusal { return refusal }
+  none
+}
+
+// A draft's block is refused just as it would be if its survey held anything else, or didn't exist.
+pub proof fn refusal_hides_drafts(one: State, other: State, id: BlockId) {
+  require not one.is_published(id.chamber, id.survey), not other.is_published(id.chamber, id.survey)
+  claim refusal_of(one, id) is not none and identical(refusal_of(one, id), refusal_of(other, id))
+}
+
 fn download(
   _: Anyone,
   edit out: http.Stream,
@@ -93,11 +112,7 @@ fn download(
   cell: Cell,
 ) {
   id = BlockId { chamber, survey, cell }
-  block = database.read(request, state => {
-    if not state.is_published(chamber, survey) { fail error.not_found() }
-    error.found(state.blocks.get(id.key()))
-  })
-
+  block = database.read(request, state => find_published(state, id))
   attachments.send(
     request,
     database.upload_folder(),

@@ -3,7 +3,8 @@ import json
 import tasks
 import server/access_test { Customer }
 import server/request_search
-import server/scenarios { Reply, TestClient, anonymous, as_user, kill, start }
+import server/scenarios { Reply, TestClient, anonymous, as_user, kill, move_clock, start }
+import server/two_worlds
 
 with scenarios
 
@@ -235,6 +236,58 @@ test "only a surveyor changes anything" {
       expect stranger.get("/blocks/hall/{"0".repeat(32)}").status() == 401
       expect stranger.put("/blocks/hall/{"0".repeat(32)}/r", "a").status() == 401
     }
+  })
+}
+
+// Asks as a viewer who has learned a draft's id, and probes for its blocks.
+fn probe(published: Str, draft: Str) {
+  for budget in [0, 10, 1_000] {
+    _ = ask_for_plan(budget)
+    _ = ask_for_plan(budget, ["{published}/r"])
+    _ = ask_for_plan(budget, ["{draft}/r"])
+    _ = ask_for_plan(budget, ["{published}/r", "{draft}/r0"])
+  }
+
+  for cell in ["r", "r0", "r1"] { _ = download(draft, cell) }
+}
+
+test "a viewer can't tell what a draft holds" {
+  set_time_limit(5m)
+  chamber = each("hall", "crypt")
+  two_worlds.run(with_server, worlds => {
+    _ = put_chamber("hall")
+    _ = put_chamber("crypt", x: 8)
+    published = add_survey("hall", "r r0")
+    draft = begin_survey(chamber)
+
+    // Ids count upward while the clock is behind, so a later survey's might count the uploads.
+    move_clock(-24h)
+    _ = worlds.secretly(owner: surveyor(), outsiders: [anonymous()], () => {
+      _ = upload(draft, "r", "coarse")
+      _ = upload(draft, "r0", "finer")
+      upload(draft, "r03", "finest")
+    })
+
+    probe(published, draft)
+    probe(add_survey("hall", "r r0"), draft)
+  })
+}
+
+test "a viewer can't tell that a draft has begun" {
+  set_time_limit(5m)
+  chamber = each("hall", "crypt")
+  two_worlds.run(with_server, worlds => {
+    _ = put_chamber("hall")
+    _ = put_chamber("crypt", x: 8)
+    earlier = add_survey("hall", "r r0")
+    begun = worlds.secretly(
+      owner: surveyor(),
+      outsiders: [anonymous()],
+      () => surveyor().post("/surveys/{chamber}", ""),
+    )
+    draft = "{chamber}/{begun.text_at("id")}"
+    probe(earlier, draft)
+    probe(add_survey("hall", "r r0"), draft)
   })
 }
 

@@ -261,3 +261,24 @@ test "the planner agrees with the plain one" (seed: u64) {
 
   expect outdated.map(name => "{name.chamber}/{name.survey}") == tomb.outdated(viewer)
 }
+
+test "a plan is the same with other drafts, or with none" (seed: u64) {
+  var rng = random.new(seed)
+  tomb = random_tomb(edit rng)
+  viewer = random_viewer(edit rng, tomb)  // They may say that they hold a draft's blocks.
+  reply = json.encode(real_plan(tomb, viewer))
+
+  var other = Tomb { ..tomb, pieces: tomb.pieces.filter(piece => piece.is_published) }
+  expect json.encode(real_plan(other, viewer)) == reply
+
+  for chamber in tomb.chambers.keys() {
+    for survey in ["0", "1", "2", "3"] {
+      is_taken = other.pieces.any(piece => piece.chamber == chamber and piece.survey == survey)
+      if is_taken { continue }
+      pieces = random_survey(edit rng, chamber, survey)
+      other.pieces.extend(pieces.map(piece => Piece { ..piece, is_published: false }))
+    }
+  }
+
+  expect json.encode(real_plan(other, viewer)) == reply
+}

@@ -14,6 +14,16 @@ import ./state { database }
 import ./surveys
 import ./viewing
 
+// Every route that can save anything needs a surveyor's token.
+claim before http.Router.adds(_, route, _) { route.entry is :credential or not route.writes }
+
+// So does every other route but these. Before you add one, test that it shows nothing of a draft.
+claim before http.Router.adds(_, route, _) {
+  route.entry is :credential
+    or route.text is "GET /tomb" | "POST /plan" | "GET /blocks/:chamber/:survey/:cell"
+      | "GET /healthz"
+}
+
 fn add_routes(edit router: http.Router<Text>) {
   layout.add_routes(edit router)
   surveys.add_routes(edit router)

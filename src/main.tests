@@ -239,6 +239,37 @@ test "only a surveyor changes anything" {
   })
 }
 
+const viewers_routes = [
+  "GET /tomb",
+  "POST /plan",
+  "GET /blocks/:chamber/:survey/:cell",
+  "GET /healthz",
+]
+
+test "every route but the viewers' refuses a stranger, and none saves anything for one" {
+  with_server(() => {
+    for name in ["hall", "crypt"] { _ = put_chamber(name) }
+    _ = surveyor().put("/doorways/hall/crypt", "")
+    draft = begin_survey("hall")
+    _ = upload(draft, "r", "a")
+    values: List<Text> = ["hall", "crypt", draft.trim_prefix("hall/"), "r"]
+    (routes, rows) = (scenarios.served_routes(), scenarios.stored_rows())
+    expect routes.has(("PUT", "/blocks/:chamber/:survey/:cell")) and not rows.is_empty()
+
+    for (method, pattern) in routes {
+      is_public = viewers_routes.has("{method} {pattern}")
+      body = if method == "GET" { "" } else { `{"min":[0,0,0],"max":[1,1,1]}` }
+      for path in scenarios.fill_in_path(pattern, values) {
+        for stranger in [anonymous(), surveyor("eve")] {
+          expect (stranger.call(method, path, body).status() == 401) == not is_public
+        }
+      }
+    }
+
+    expect scenarios.stored_rows() == rows
+  })
+}
+
 // Asks as a viewer who has learned a draft's id, and probes for its blocks.
 fn probe(published: Str, draft: Str) {
   for budget in [0, 10, 1_000] {

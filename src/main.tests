@@ -3,7 +3,9 @@ import json
 import tasks
 import server/access_test { Customer }
 import server/request_search
-import server/scenarios { Reply, TestClient, anonymous, as_user, kill, move_clock, start }
+import server/scenarios {
+  Reply, TestClient, anonymous, as_user, kill, move_clock, power_loss, start,
+}
 import server/two_worlds
 
 with scenarios
@@ -204,6 +206,53 @@ test "a viewer stays with their survey until they drop it" {
     expect listed(plan) == ["{earlier}/r0"] and download(earlier, "r0").status() == 200
     expect "{plan.text_at("outdated.0.chamber")}/{plan.text_at("outdated.0.survey")}" == earlier
     expect listed(ask_for_plan(100)) == ["{later}/r", "{later}/r0"]
+  })
+}
+
+type Restart = keeps_running | clean | crash | power_cut
+
+fn set_clock_back(step: Duration, restart: Restart) {
+  match restart {
+    :keeps_running | :clean => {}
+    :crash => kill()
+    :power_cut => power_loss()
+  }
+
+  move_clock(-step)
+  if restart is not :keeps_running { start([]) }
+}
+
+test "the survey that began last is the latest, across a restart and a clock that's set back" {
+  (step, restart) = (each(0s, 30s, 24h * 365), each(Restart.all))
+  with_server(() => {
+    _ = put_chamber("hall")
+    first = add_survey("hall", "r")
+    second = begin_survey("hall")
+    set_clock_back(step, restart)
+    third = add_survey("hall", "r")
+    expect listed(ask_for_plan(100)) == ["{third}/r"]
+
+    // Publishing an earlier one afterward doesn't make it the latest.
+    _ = upload(second, "r", "a")
+    expect publish(second).status() == 200
+    expect listed(ask_for_plan(100)) == ["{third}/r"]
+
+    newest_first = surveyor().get("/surveys/hall")
+    for at, survey in [third, second, first] {
+      expect "hall/{newest_first.text_at("surveys.{at}.id")}" == survey
+      expect ask_for_plan(100, ["{survey}/r"]).int_at("outdated.size")
+        == if at == 0 { 0 } else { 1 }
+    }
+  })
+}
+
+test "surveys that begin at once are all accepted, and the next one is later than them all" {
+  with_server(() => {
+    _ = put_chamber("hall")
+    begun = simulate(only: [], () => tasks.map_index(3, _ => begin_survey("hall")))
+    expect Set.of(begun).size == 3
+    next = begin_survey("hall")
+    expect begun.all(survey => survey < next)
   })
 }
 

@@ -157,6 +157,13 @@ pub State is saved_state.Stored {
       tx.keeps_rule("a survey begins as a draft, and only changes by being published", in_order)
     proved require kept_order
 
+    // `latest_survey` goes by id, so a survey with a lesser one would never become the latest.
+    ids_grow = surveys.all_changes(before.surveys, ((chamber, id), was, _) => {
+      was is not none or before.surveys.all().under(chamber).after((chamber, id)).count() == 0
+    })
+
+    tx.guard_rule("a new survey's id is greater than its chamber's others", ids_grow)
+
     has_roots = surveys.all_changes(before.surveys, ((chamber, id), _, _) => {
       not after.is_published(chamber, id) or after.has_root(chamber, id)
     })

@@ -77,6 +77,12 @@ test "a survey begins as a draft, and only changes by being published" {
   expect not is_allowed(state => state.surveys.remove(("shaft", "old")))
 }
 
+test "a new survey's id is greater than its chamber's others" {
+  expect is_allowed(state => state.surveys.put(("shaft", "older"), draft))
+  expect is_allowed(state => state.surveys.put(("hall", "a"), draft))
+  expect not is_allowed(state => state.surveys.put(("shaft", each("a", "next")), draft))
+}
+
 test "a block has its survey and its parent, and is never removed" {
   expect is_allowed(state => put_block(edit state, "shaft/old/r0", "a"))
   expect not is_allowed(state => put_block(edit state, "shaft/old/r00", "a"))

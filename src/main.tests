@@ -10,10 +10,9 @@ import server/two_worlds
 
 with scenarios
 
-fn with_server(scene: fn()) {
-  tokens = "SURVEYOR_TOKENS=ann:ann-0123456789abcdef,bo:bo-0123456789abcdef"
-  scenarios.run(main, settings: [tokens], scene)
-}
+const tokens = "SURVEYOR_TOKENS=ann:ann-0123456789abcdef,bo:bo-0123456789abcdef"
+
+fn with_server(scene: fn()) { scenarios.run(main, settings: [tokens], scene) }
 
 fn surveyor(name: Str = "ann") -> TestClient {
   as_user(name).with_header("authorization", "Bearer {name}-0123456789abcdef")
@@ -31,8 +30,8 @@ fn begin_survey(chamber: Str) -> Text {
 
 fn publish(survey: Str) -> Reply { surveyor().post("/surveys/{survey}/publish", "") }
 
-fn upload(survey: Str, cell: Str, contents: [u8]) -> Reply {
-  surveyor().call_with_bytes("PUT", "/blocks/{survey}/{cell}", contents)
+fn upload(survey: Str, cell: Str, contents: [u8], by: Str = "ann") -> Reply {
+  surveyor(by).call_with_bytes("PUT", "/blocks/{survey}/{cell}", contents)
 }
 
 fn download(survey: Str, cell: Str) -> Reply { anonymous().get("/blocks/{survey}/{cell}") }
@@ -415,6 +414,86 @@ test "whatever fails, an acknowledged block is kept, and a listed one can be dow
       if is_offered { expect download(survey, "r{i}").body == "block {i}" }
       expect upload(survey, "r{i}", "block {i}").status() == if is_offered { 200 } else { 201 }
     }
+  })
+}
+
+test "each surveyor's quota is 1 TiB in a million blocks" {
+  expect blocks.quota.max_bytes_per_owner == 1_099_511_627_776
+  expect blocks.quota.max_files_per_owner == 1_000_000
+  expect blocks.quota.max_bytes_total == system.no_limit
+}
+
+fn serve_small_quota() -> u8 {
+  serve(attachments.Options {
+    ..blocks.quota,
+    max_bytes_per_owner: 100,
+    max_files_per_owner: 3,
+  }) catch _ {
+    return 1
+  }
+
+  0
+}
+
+// The scene is given a draft to upload to.
+fn with_small_quota(scene: fn(Str)) {
+  scenarios.run(serve_small_quota, settings: [tokens], () => {
+    _ = put_chamber("hall")
+    scene(begin_survey("hall"))
+  })
+}
+
+test "a surveyor may fill their quota of bytes, and no more, and it's theirs alone" {
+  with_small_quota(survey => {
+    expect upload(survey, "r", "a".repeat(60)).status() == 201
+    expect upload(survey, "r0", "b".repeat(41)).text_at("error") == "over_quota"
+    expect upload(survey, "r0", "b".repeat(40)).status() == 201
+
+    kill()
+    start([])
+    refused = upload(begin_survey("hall"), "r", "c")
+    expect refused.status() == 403 and refused.text_at("error") == "over_quota"
+    expect upload(survey, "r1", "d".repeat(100), by: "bo").status() == 201
+  })
+}
+
+test "a surveyor may fill their quota of blocks, and an empty one counts" {
+  with_small_quota(survey => {
+    for cell in ["r", "r0", "r1"] { expect upload(survey, cell, "").status() == 201 }
+    kill()
+    start([])
+    refused = upload(survey, "r2", "")
+    expect refused.status() == 507 and refused.text_at("error") == "too_many_files"
+    expect upload(survey, "r2", "", by: "bo").status() == 201
+  })
+}
+
+test "with a full quota, a surveyor can still repeat an upload, replace a block and publish" {
+  with_small_quota(survey => {
+    for (cell, size) in [("r", 60), ("r0", 40), ("r1", 0)] {
+      expect upload(survey, cell, "a".repeat(size)).status() == 201
+    }
+
+    expect upload(survey, "r", "a".repeat(60)).status() == 200
+    expect upload(survey, "r", "b".repeat(61)).status() == 403
+
+    // A smaller block gives back the difference.
+    expect upload(survey, "r0", "c".repeat(10)).status() == 200
+    expect upload(survey, "r1", "d".repeat(30)).status() == 200
+    expect publish(survey).status() == 200
+    expect download(survey, "r").body == "a".repeat(60)
+  })
+}
+
+test "uploads at once can't take a surveyor past their quota" {
+  with_small_quota(survey => {
+    _ = upload(survey, "r", "a".repeat(60))
+    statuses = simulate(
+      only: [],
+      () => tasks.map_index(2, i => upload(survey, "r{i}", "b".repeat(30)).status()),
+    )
+    expect statuses.sorted() == [201, 403]
+    expect surveyor().get("/blocks/{survey}").int_at("blocks.size") == 2
   })
 }
 

@@ -81,17 +81,33 @@ pub fn State.children_of(self, id: BlockId) -> List<BlockId> {
   BlockId { chamber, survey, cell } = id
   first = (cell.child(0) else return []).code
   last = (cell.child(7) else return []).code
-  rows = @blocks.all().under((chamber, survey))
-  keys = rows.from(bound(chamber, survey, first)).through(bound(chamber, survey, last)).keys()
   prove every code: Code {
-    keys.has((chamber, survey, code))
-      == (first <= code <= last and @blocks.has((chamber, survey, code)))
+    bound(chamber, survey, first).follows((chamber, survey, code)) == (code < first)
   } by {
     blocks_go_by_code(chamber, survey, first, code)
-    blocks_go_by_code(chamber, survey, last, code)
   }
 
-  keys.map(key => block_ids.from_key(key))
+  var children = List<BlockId>()
+  for row in @blocks.all().under((chamber, survey)).from(bound(chamber, survey, first)) {
+    invariant every child in children {
+      child.parent() == some(id)
+        and @blocks.has(child.key())
+        and not _rest.rows_left().has(child.key())
+    }
+
+    invariant children.all_distinct(child => child)
+    invariant every child: BlockId {
+      if child.parent() == some(id) and @blocks.has(child.key()) {
+        children.has(child) or _rest.rows_left().has(child.key())
+      }
+    }
+
+    key = row.key()
+    if key.2 > last { break }
+    children.push(block_ids.from_key(key))
+  }
+
+  children
 }
 
 // One end of a range of blocks.

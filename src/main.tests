@@ -271,6 +271,20 @@ test "a view that makes no sense is refused" {
   })
 }
 
+test "the largest view is served, and a larger one gets 400 and not 500" {
+  set_time_limit(120s)
+  with_server(() => {
+    _ = put_chamber("hall")
+    survey = add_survey("hall", "r")
+    held = List.filled_by(100_001, i => "{survey}/r{i.to_radix(8, 20)}")
+    expect listed(ask_for_plan(10, held[1..])) == ["{survey}/r"]
+    expect ask_for_plan(10, held).status() == 400
+
+    // Just parsing this one takes more than a request's usual CPU time.
+    expect ask_for_plan(10, List.filled(2_000_000, "a/1/r")).status() == 400
+  })
+}
+
 test "only a surveyor changes anything" {
   with_server(() => {
     for stranger in [anonymous(), surveyor("eve")] {

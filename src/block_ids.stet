@@ -19,11 +19,22 @@ pub BlockId is FromText {
   }
 }
 
-pub fn BlockId.parent(self) -> BlockId? { BlockId { ..self, cell: try @cell.parent() } }
+// The planner's claims call this and `key` too, so they wouldn't notice a slip in either.
+pub fn BlockId.parent(self) -> BlockId? {
+  claim result?.cell == @cell.parent()
+  claim if result is some(parent) { parent.chamber == @chamber and parent.survey == @survey }
+  claim if @cell == octree.root { result is none }
+
+  BlockId { ..self, cell: try @cell.parent() }
+}
 
 pub type BlockKey = (Text, Text, Code)
 
-pub fn BlockId.key(self) -> BlockKey { (@chamber, @survey, @cell.code) }
+pub fn BlockId.key(self) -> BlockKey {
+  claim from_key(result) == self
+
+  (@chamber, @survey, @cell.code)
+}
 
 pub fn from_key(key: BlockKey) -> BlockId {
   BlockId { chamber: key.0, survey: key.1, cell: Cell { code: key.2 } }

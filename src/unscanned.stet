@@ -87,7 +87,9 @@ fn gaps_in(state: State, parent: BlockId) -> List<BlockId> {
 
   stored = state.children_of(parent)
   prove every octant in 0..8 {
-    if has_child(state, parent, octant) { not stored.is_empty() }
+    if parent.cell.child(octant) is some(cell) {
+      stored.has(BlockId { ..parent, cell }) == has_child(state, parent, octant)
+    }
   }
 
   if stored.is_empty() { return [] }

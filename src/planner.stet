@@ -50,6 +50,8 @@ pub fn plan(state: State, view: View, max_listed: Size) -> Plan {
   var list = DownloadList(view.budget, view.held)
   seen = Sight(state, view.position, list)
   has_more = fill(edit list, state, seen, max_listed)
+
+  // This turns what `fill` claims of the frontier into what's claimed above.
   prove every id: BlockId {
     is_left_out(state, view.held, list.downloads, id)
       == (could_be_next(state, seen, list.will_hold, id) and state.blocks.has(id.key()))

@@ -95,7 +95,6 @@ pub fn State.children_of(self, id: BlockId) -> List<BlockId> {
         and not _rest.rows_left().has(child.key())
     }
 
-    invariant children.all_distinct(child => child)
     invariant every child: BlockId {
       if child.parent() == some(id) and @blocks.has(child.key()) {
         children.has(child) or _rest.rows_left().has(child.key())

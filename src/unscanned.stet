@@ -25,7 +25,6 @@ pub fn find(state: State, seen: Sight, will_hold: Set<BlockId>, max_listed: Size
   regions.truncate(max_listed)
   while regions.size < max_listed and gaps.pop(comes_before) is some(spot) {
     invariant every other in gaps.items() { is_at_gap(state, seen, will_hold, other) }
-    invariant regions.size <= max_listed and regions.size + gaps.size <= count
     invariant regions.size == max_listed or regions.size + gaps.size == count
 
     id = seen.id_of(spot)

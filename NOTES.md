@@ -13,6 +13,10 @@ SPEC.md is a short brief. These are the readings that its owner is most likely t
   on with the old one, and is told that it's outdated. It gets the new one once it drops the old.
 - **Should a survey ever be deleted?** Today none is, not even an abandoned draft. A bad survey is
   put right by publishing a newer one.
+- **May a viewer learn that drafts were begun?** They learn nothing of what one holds. But a survey's
+  id shows when it began, and while the server's clock is set back, ids count upward instead. A gap
+  between two published ids then shows that other surveys began in between. Hiding that would take
+  random ids, and a stored order beside them.
 - **Does one server hold one tomb?** Today it does.
 
 ## Rules that must always hold
@@ -24,6 +28,7 @@ SPEC.md is a short brief. These are the readings that its owner is most likely t
    has room for it.
 6. A published block never changes or disappears, and an upload that was acknowledged isn't lost.
 7. Only surveyors change the scan, and viewers see nothing of a survey's blocks until it's published.
+8. If I hold nothing of a chamber, I'm offered its latest survey.
 
 ## Other rules
 - A chamber's name has 1 to 64 lower-case letters, digits, hyphens or underscores.
@@ -37,6 +42,9 @@ SPEC.md is a short brief. These are the readings that its owner is most likely t
 - A survey can't be published without its root block.
 - A draft's block may be replaced, and nobody can download it. A published survey may gain blocks.
   Sending a block's same bytes again is never a conflict.
+- An upload past a surveyor's quota gets 403 `over_quota` for its bytes, or 507 `too_many_files` for
+  the count of blocks, which includes empty ones. A block that's replaced no longer counts.
+- `outdated` names each survey once, in the order that `held` first names it.
 - A viewer who holds blocks of two surveys of a chamber, or of one that's unknown or unpublished, is
   offered nothing for that chamber. `outdated` says what to drop.
 - A held block's children are offered even if its own parent isn't held, and so is that parent.

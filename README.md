@@ -86,7 +86,26 @@ Proved of every plan that the planner returns, for any stored scan and any view:
   with its stored size.
 - No download is held already, or listed twice.
 - Each download comes after its parent, unless the parent is held.
-- No download is from another survey than any held or listed block of its chamber.
+- No download is from another survey than any held or listed block of its chamber. If the viewer
+  holds nothing of the chamber, it's from the latest: the published survey with the greatest id.
+- Unless the list is full, every usable block that's left out is larger than what's left of the
+  budget. A block is usable if it's from the published survey that the viewer should get, they lack
+  it, and it's a root or they'll have its parent.
+- `has_more` is true just when a usable block is left out.
+- `outdated` has every held survey that isn't its chamber's latest, and no other.
+- Each unscanned region is a chamber with no published survey, or a block that's missing from the
+  published survey that the viewer should get.
+
+Those proofs stop at the planner's answer, before it's written as JSON. They don't say that the most
+useful blocks come first, or that the planner returns at all.
+
+Proved of the function that counts unscanned regions: it counts just the unsurveyed chambers, and
+the gaps in the surveys and blocks that the planner passes it. Proved of the one that finds a block
+to download: it finds every published block and no other, and refuses a draft's just as it would if
+there were no such draft.
+
+Proved of every route: it needs a surveyor's token, unless it's one of the four that the table above
+opens to anyone, and none of those is a route that writes.
 
 Proved of every route, and checked again at each change:
 - A published block is never changed, and no block or survey is removed.
@@ -94,14 +113,20 @@ Proved of every route, and checked again at each change:
 - A survey begins as a draft, and only changes by being published.
 
 Checked at each change: the limits on chambers and doorways, that a doorway joins two chambers, that
-nothing refers to a removed chamber, and that a published survey has a root.
+nothing refers to a removed chamber, that a published survey has a root, and that a new survey's id
+is greater than its chamber's others.
 
 Only tested:
-- The order of the downloads, that nothing affordable is left out, their boxes and the unscanned
-  regions. These are compared with a plain planner on random tombs. An empty list would satisfy the
-  proofs above.
-- Reading and writing ids and JSON, and reporting outdated surveys.
-- That only surveyors change the scan, and that a draft's blocks can't be downloaded.
+- The order of the downloads, and so which ones a tight budget buys; which unscanned regions are
+  listed, and in what order; and every box. Each field of a plan is compared with a plain planner's
+  on random tombs.
+- That a viewer's whole replies are the same whatever the drafts hold. Plans are compared on random
+  tombs with other drafts and with none, and the server's replies are compared byte for byte. How
+  long a reply takes isn't compared, and NOTES.md has one thing that a survey's id can give away.
+- That the survey that began last gets the greatest id, across restarts and a clock that's set back.
+- Reading and writing ids and JSON, and telling a surveyor's token from a stranger's.
+- The quota, at 100 bytes in three blocks. slow/quota.py, which is run by hand, fills the real million
+  blocks and stores over 1 GiB. No test stores 1 TiB, but one checks that it's the setting.
 - That an acknowledged upload survives crashes, disk faults and races, in simulation.
 
-The proofs take the store's word for how its tables work.
+The proofs take the server library's word for how its tables and routes work.

@@ -47,6 +47,14 @@ pub fn plan(state: State, view: View, max_listed: Size) -> Plan {
     result.outdated.has(name) == is_outdated(state, view.held, name)
   }
 
+  claim every region in result.unscanned.regions {
+    if region.missing is some(id) {
+      is_right_survey(state, view.held, id) and not state.blocks.has(id.key())
+    } else {
+      unscanned.is_unsurveyed(state, region.chamber)
+    }
+  }
+
   var list = DownloadList(view.budget, view.held)
   seen = Sight(state, view.position, list)
   has_more = fill(edit list, state, seen, max_listed)

@@ -113,7 +113,7 @@ spec fn unsurveyed_count(state: State) -> Int {
   state.chambers.entries().count(((name, _)) => is_unsurveyed(state, name))
 }
 
-spec fn is_unsurveyed(state: State, chamber: Str) -> Bool {
+pub spec fn is_unsurveyed(state: State, chamber: Str) -> Bool {
   state.chambers.has(chamber) and every survey: Text { not state.is_published(chamber, survey) }
 }
 

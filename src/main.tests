@@ -173,6 +173,24 @@ test "a draft's block can be replaced, and a published survey can only gain bloc
   })
 }
 
+// The files in which the server keeps blocks' bytes. Its own files there begin with a hyphen.
+fn block_files() -> List<Text> {
+  paths = scenarios.main_host().edit_disk(disk => disk.files.keys())
+  paths.filter(path => path.strip_prefix("data/blobs/") is some(name) and not name.starts_with("-"))
+}
+
+test "uploading a published block again brings back its lost file" {
+  with_server(() => {
+    _ = put_chamber("hall")
+    survey = add_survey("hall", "r")
+    for path in block_files() { scenarios.remove_file(path) }
+    expect download(survey, "r").status() == 503
+
+    expect upload(survey, "r", "0123456789").status() == 200
+    expect download(survey, "r").body == "0123456789"
+  })
+}
+
 test "a viewer fetches the tomb a budget at a time" {
   with_server(() => {
     _ = put_chamber("hall")

@@ -191,6 +191,62 @@ test "uploading a published block again brings back its lost file" {
   })
 }
 
+type Damage = lost | cut_short | altered
+
+fn damage_block_files(damage: Damage) {
+  for path in block_files() {
+    contents = scenarios.read_file_bytes(path) else continue  // The server has just freed it.
+    match damage {
+      :lost => scenarios.remove_file(path)
+      :cut_short => scenarios.write_file(path, contents[..contents.size / 2])
+      :altered => scenarios.write_file(path, contents.map(byte => byte +% 1))
+    }
+  }
+}
+
+table Scan | contents: Str {
+  blank    | ""
+  rough    | "rough"
+  clean    | "clean"
+}
+
+type Step = uploaded(Scan) | damaged(Damage) | published | crashed
+type Steps = List<Step> where it.size <= 6
+
+test "whatever came before, viewers get the bytes of the last upload that was acknowledged" (
+  first: Scan,
+  steps: Steps,
+) {
+  with_server(() => {
+    _ = put_chamber("hall")
+    survey = begin_survey("hall")
+    expect upload(survey, "r", first.contents).status() == 201
+    var stored = first, is_published = false
+    for step in steps {
+      match step {
+        :uploaded(scan) => {
+          is_refused = is_published and scan != stored
+          expect upload(survey, "r", scan.contents).status() == if is_refused { 409 } else { 200 }
+          if not is_refused { stored = scan }
+        }
+        :damaged(damage) => damage_block_files(damage)
+        :published => {
+          expect publish(survey).status() == 200
+          is_published = true
+        }
+        :crashed => {
+          kill()
+          start([])
+        }
+      }
+    }
+
+    expect upload(survey, "r", stored.contents, by: "bo").status() == 200
+    expect publish(survey).status() == 200
+    expect download(survey, "r").body == stored.contents
+  })
+}
+
 test "a viewer fetches the tomb a budget at a time" {
   with_server(() => {
     _ = put_chamber("hall")

@@ -43,7 +43,8 @@ SPEC.md is a short brief. These are the readings that its owner is most likely t
 - A draft's block may be replaced, and nobody can download it. A published survey may gain blocks.
   Sending a block's same bytes again is never a conflict.
 - An upload past a surveyor's quota gets 403 `over_quota` for its bytes, or 507 `too_many_files` for
-  the count of blocks, which includes empty ones. A block that's replaced no longer counts.
+  the count of blocks, which includes empty ones. A block counts against whoever sent it last, even
+  if its bytes were the same.
 - `outdated` names each survey once, in the order that `held` first names it.
 - A viewer who holds blocks of two surveys of a chamber, or of one that's unknown or unpublished, is
   offered nothing for that chamber. `outdated` says what to drop.

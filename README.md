@@ -52,6 +52,8 @@ each division: add 1 for the upper half in x, 2 in y and 4 in z. So `r07` is a c
 block's id is `CHAMBER/SURVEY/CELL`, and its bytes are at `/blocks/ID`. Upload an empty block for a
 box that was scanned and has nothing in it, so that it isn't reported as unscanned.
 
+If a block's file is lost or damaged, its download fails. Upload the same bytes again to mend it.
+
 ## A plan
 
 | Field | What it holds |
@@ -108,7 +110,7 @@ Proved of every route: it needs a surveyor's token, unless it's one of the four 
 opens to anyone, and none of those is a route that writes.
 
 Proved of every route, and checked again at each change:
-- A published block is never changed, and no block or survey is removed.
+- A published block's size and SHA-256 never change, and no block or survey is removed.
 - A block is only stored if its survey and its parent are.
 - A survey begins as a draft, and only changes by being published.
 
@@ -127,6 +129,7 @@ Only tested:
 - Reading and writing ids and JSON, and telling a surveyor's token from a stranger's.
 - The quota, at 100 bytes in three blocks. slow/quota.py, which is run by hand, fills the real million
   blocks and stores over 1 GiB. No test stores 1 TiB, but one checks that it's the setting.
-- That an acknowledged upload survives crashes, disk faults and races, in simulation.
+- That an acknowledged upload survives crashes, disk faults and races, and replaces a damaged file,
+  in simulation.
 
 The proofs take the server library's word for how its tables and routes work.

@@ -71,15 +71,12 @@ fn save(edit state: State, id: BlockId, block: Block) -> http.Response {
     return http.json_of(201, describe(id, block))
   }
 
-  // Sending the same bytes again always works, so an upload can be retried.
-  if stored.file.sha256 != block.file.sha256 {
-    if state.is_published(id.chamber, id.survey) {
-      fail error.conflict("a published block can't be changed", code: "published")
-    }
-
-    state.blocks.put(id.key(), block)
+  if state.is_published(id.chamber, id.survey) and not block.has_same_bytes(stored) {
+    fail error.conflict("a published block can't be changed", code: "published")
   }
 
+  // The same bytes are stored again too, since the earlier file may have been lost or damaged.
+  state.blocks.put(id.key(), block)
   http.json_of(200, describe(id, block))
 }
 
@@ -112,15 +109,24 @@ fn download(
   cell: Cell,
 ) {
   id = BlockId { chamber, survey, cell }
-  block = database.read(request, state => find_published(state, id))
-  attachments.send(
-    request,
-    database.upload_folder(),
-    block.file,
-    "application/octet-stream",
-    "{cell}",
-    edit out,
-  )
+  var block = database.read(request, state => find_published(state, id))
+  loop {
+    send(request, cell, block, edit out) catch failure {
+      // An upload of the same bytes may have replaced the file before it could be opened.
+      current = database.read(request, state => find_published(state, id))
+      has_begun = out.status() != 0
+      if has_begun or current == block { fail failure }
+      block = current
+      continue
+    }
+
+    return
+  }
+}
+
+fn send(request: Request, cell: Cell, block: Block, edit out: http.Stream) {
+  folder = database.upload_folder()
+  attachments.send(request, folder, block.file, "application/octet-stream", "{cell}", edit out)
 }
 
 data BlockList { blocks: List<BlockReply>, next: Text? }

@@ -474,6 +474,28 @@ test "when a replacement races with publishing, what viewers are first given nev
   })
 }
 
+test "a viewer gets a block even while it's being uploaded again" {
+  is_damaged = each(false, true)
+  with_server(() => {
+    _ = put_chamber("hall")
+    survey = add_survey("hall", "r")
+
+    // The download starts on the old file, and is held up until that has been replaced.
+    old_file = block_files()[0]
+    if is_damaged { damage_block_files(:altered) }
+    scenarios.set_disk_fault(:stalled(old_file))
+    replies = tasks.map_index(2, i => {
+      if i == 0 { return download(survey, "r") }
+      scenarios.wait(100ms)
+      repeated = upload(survey, "r", "0123456789")
+      scenarios.set_disk_fault(:ok)
+      repeated
+    })
+
+    expect replies[0].body == "0123456789" and replies[1].status() == 200
+  })
+}
+
 test "when two surveyors fill the same gap at once, one of them is refused" {
   with_server(() => {
     _ = put_chamber("hall")
@@ -502,6 +524,16 @@ test "whatever fails, an acknowledged block is kept, and a listed one can be dow
       if is_offered { expect download(survey, "r{i}").body == "block {i}" }
       expect upload(survey, "r{i}", "block {i}").status() == if is_offered { 200 } else { 201 }
     }
+  })
+}
+
+test "whatever fails, uploading a published block again doesn't lose it" {
+  set_time_limit(120s)
+  with_server(() => {
+    _ = put_chamber("hall")
+    survey = add_survey("hall", "r")
+    _ = simulate(() => upload(survey, "r", "0123456789"))
+    expect download(survey, "r").body == "0123456789"
   })
 }
 
@@ -570,6 +602,19 @@ test "with a full quota, a surveyor can still repeat an upload, replace a block 
     expect upload(survey, "r1", "d".repeat(30)).status() == 200
     expect publish(survey).status() == 200
     expect download(survey, "r").body == "a".repeat(60)
+  })
+}
+
+test "a block counts against the surveyor who sent it last" {
+  with_small_quota(survey => {
+    expect upload(survey, "r", "a".repeat(100)).status() == 201
+    _ = publish(survey)
+    expect upload(survey, "r", "a".repeat(100), by: "bo").status() == 200
+    expect upload(survey, "r0", "b", by: "bo").text_at("error") == "over_quota"
+    expect upload(survey, "r0", "b").status() == 201
+
+    expect upload(survey, "r", "a".repeat(100)).text_at("error") == "over_quota"
+    expect download(survey, "r").body == "a".repeat(100)
   })
 }
 

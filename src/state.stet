@@ -27,6 +27,10 @@ pub data Block { file: attachments.File }
 
 pub fn Block.bytes(self) -> Size { @file.blob.size }
 
+pub fn Block.has_same_bytes(self, other: Block) -> Bool {
+  @bytes() == other.bytes() and @file.sha256 == other.file.sha256
+}
+
 // Every download list starts from all of the chambers and doorways, so these bound its work.
 const max_chambers = 1_000
 const max_doorways = 10_000
@@ -195,11 +199,13 @@ pub State is saved_state.Stored {
       tx.keeps_rule("a block has its survey and its parent, and is never removed", in_tree)
     proved require kept_tree
 
-    only_drafts = blocks.all_changes(before.blocks, ((chamber, survey, _), was, _) => {
-      was is none or not before.is_published(chamber, survey)
+    only_drafts = blocks.all_changes(before.blocks, ((chamber, survey, _), was, now) => {
+      was is none
+        or not before.is_published(chamber, survey)
+        or (now?.file.sha256 == was?.file.sha256 and now?.file.blob.size == was?.file.blob.size)
     })
 
-    kept_published = tx.keeps_rule("a published block never changes", only_drafts)
+    kept_published = tx.keeps_rule("a published block's bytes never change", only_drafts)
     proved require kept_published
   }
 }

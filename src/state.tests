@@ -90,9 +90,10 @@ test "a block has its survey and its parent, and is never removed" {
   expect not is_allowed(state => state.blocks.remove(("shaft", "new", 1)))
 }
 
-test "a published block never changes" {
+test "a published block's bytes never change" {
   expect is_allowed(state => put_block(edit state, "shaft/new/r", "second"))
   expect not is_allowed(state => put_block(edit state, "shaft/old/r", "second"))
+  expect not is_allowed(state => put_block(edit state, "shaft/old/r", "First"))
 }
 
 test "a published survey has a root block" {

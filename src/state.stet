@@ -76,6 +76,8 @@ pub fn State.latest_survey(self, chamber: Str) -> Text? {
 }
 
 pub fn State.children_of(self, id: BlockId) -> List<BlockId> {
+  // Even if the answer were dropped, the time that this takes would tell what a draft holds.
+  proved require @is_published(id.chamber, id.survey)
   claim every child: BlockId {
     result.has(child) == (child.parent() == some(id) and @blocks.has(child.key()))
   }

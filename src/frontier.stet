@@ -24,6 +24,7 @@ pub spec fn one_if(condition: Bool) -> Int {
 }
 
 pub fn Frontier.new(state: State, seen: Sight, will_hold: Set<BlockId>) -> Frontier {
+  proved require seen.shows_no_draft(state)
   claim every id: BlockId {
     result.count_of(seen, id) == one_if(could_be_next(state, seen, will_hold, id))
   }
@@ -37,7 +38,9 @@ pub fn Frontier.new(state: State, seen: Sight, will_hold: Set<BlockId>) -> Front
         == one_if(could_be_next(state, seen, will_hold, id) and not is_to_come)
     }
 
-    frontier.add_wanted(seen, will_hold, state.children_of(held))
+    if seen.shows(held) {
+      frontier.add_wanted(seen, will_hold, state.children_of(held))
+    }
   }
 
   frontier

@@ -14,10 +14,16 @@ pub type Sight { position: Point, scenes: List<Scene> = [], indexes: Map<Text, S
   claim every at, scene in @scenes { @indexes.get(scene.chamber) == at }
   claim every chamber, at in @indexes { at < @scenes.size and @scenes[at].chamber == chamber }
 
-pub spec fn Sight.shows(self, id: BlockId) -> Bool {
+pub fn Sight.shows(self, id: BlockId) -> Bool {
   @indexes.get(id.chamber) is some(at)
     and @scenes.get(at) is some(scene)
     and scene.survey == id.survey
+}
+
+pub spec fn Sight.shows_no_draft(self, state: State) -> Bool {
+  every id: BlockId {
+    if @shows(id) { state.is_published(id.chamber, id.survey) }
+  }
 }
 
 // Whether this block is from the survey of its chamber that a viewer should get. That's the one

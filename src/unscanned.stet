@@ -15,6 +15,8 @@ pub data Unscanned is Json { regions: List<Region>, count: Int }
 // Lists the chambers that have no published survey, and then the gaps directly inside the blocks
 // that the viewer will hold, most noticeable first.
 pub fn find(state: State, seen: Sight, will_hold: Set<BlockId>, max_listed: Size) -> Unscanned {
+  proved require seen.shows_no_draft(state)
+
   // Both the regions and their count come from the surveys that the viewer is shown, and no other.
   claim every region in result.regions { is_unscanned(state, seen, will_hold, region) }
   claim result.count == unsurveyed_count(state) + total_gaps(state, seen, will_hold.keys())
@@ -55,6 +57,7 @@ fn unsurveyed_chambers(state: State) -> List<Region> {
 }
 
 fn rank_gaps(state: State, seen: Sight, will_hold: Set<BlockId>) -> Heap<Spot> {
+  proved require seen.shows_no_draft(state)
   claim every spot in result.items() { is_at_gap(state, seen, will_hold, spot) }
   claim result.size == total_gaps(state, seen, will_hold.keys())
 
@@ -64,12 +67,14 @@ fn rank_gaps(state: State, seen: Sight, will_hold: Set<BlockId>) -> Heap<Spot> {
     invariant gaps.size == total_gaps(state, seen, will_hold.keys()[..done])
 
     parent = will_hold.key_at(done)
+    if not seen.shows(parent) { continue }
     spec earlier = gaps.size
     for at, id in gaps_in(state, parent) {
       invariant every spot in gaps.items() { is_at_gap(state, seen, will_hold, spot) }
-      invariant gaps.size == earlier + if seen.shows(parent) { at } else { 0 }
+      invariant gaps.size == earlier + at
 
-      if seen.spot_of(id) is some(spot) { gaps.push(spot, comes_before) }
+      spot = seen.spot_of(id) else panic("a gap is in the same survey as its parent")
+      gaps.push(spot, comes_before)
     }
   }
 
@@ -78,6 +83,7 @@ fn rank_gaps(state: State, seen: Sight, will_hold: Set<BlockId>) -> Heap<Spot> {
 
 // A block with no children is the finest detail there, so it has no gaps.
 fn gaps_in(state: State, parent: BlockId) -> List<BlockId> {
+  proved require state.is_published(parent.chamber, parent.survey)
   claim every id in result {
     id.parent() == some(parent) and not state.blocks.has(id.key())
   }

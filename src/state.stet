@@ -23,6 +23,15 @@ pub fn doorway_key(one: Str, other: Str) -> (Text, Text) {
 // A survey keeps the box that its chamber had when it began, since that's where its blocks are.
 pub data Survey { bounds: Bounds, surveyor: Text, began: Moment, is_published: Bool = false }
 
+// A plan finds surveys by this, so however many drafts there are, they add nothing to its work.
+pub data SurveyIndexes { published: store.Index<(Text, Text)> }
+
+pub SurveyIndexes is store.Indexes<(Text, Text), Survey> {
+  fn add_keys(edit self, key: (Text, Text), survey: Survey) {
+    if survey.is_published { @published.add(key) }
+  }
+}
+
 pub data Block { file: attachments.File }
 
 pub fn Block.bytes(self) -> Size { @file.blob.size }
@@ -39,7 +48,7 @@ pub type State {
   pub chambers: store.Table<Text, Chamber> = store.Table(),
   pub doorways: store.Table<(Text, Text), Doorway> = store.Table(),
   // By chamber and id. A later survey has a greater id.
-  pub surveys: store.Table<(Text, Text), Survey> = store.Table(),
+  pub surveys: store.Table<(Text, Text), Survey, store.InMemory, SurveyIndexes> = store.Table(),
   pub blocks: store.Table<BlockKey, Block> = store.Table(),
 }
 
@@ -68,11 +77,9 @@ pub fn State.latest_survey(self, chamber: Str) -> Text? {
     every survey: Text { not @is_published(chamber, survey) }
   }
 
-  for row in @surveys.all().under(chamber).reversed() {
-    if row.value().is_published { return row.key().1 }
-  }
-
-  none
+  newest_first = @surveys.all_by(it => it.published).under(chamber).reversed()
+  (_, id) = try newest_first.limit(1).keys().first()
+  id
 }
 
 pub fn State.children_of(self, id: BlockId) -> List<BlockId> {

@@ -4,11 +4,21 @@
 SPEC.md is a short brief. These are the readings that its owner is most likely to want changed.
 
 - **May anyone view the scan?** Today they may. Only changes need a surveyor's token, and any
-  surveyor may change anything.
+  surveyor may change anything. Viewers have no rate limit, and a 60-byte request for a plan can cost
+  0.1 s of CPU and a reply of megabytes, so a stranger can slow everyone's plans. The cure is a token
+  for viewers, or a limit for each address, which a whole institute might share.
 - **What counts as unscanned?** Today it's a chamber with no published survey, or a box that has no
   block although one of its seven siblings does. A block with no finer blocks at all is taken to be
   the finest detail there. A viewer is only told of the gaps directly inside blocks that it holds or
   is about to download, so a larger budget can reveal more of them.
+- **If a chamber grows after its survey, is the new part unscanned?** Today it isn't reported. Enlarge
+  a scanned chamber from 8 m to 80 m, and a viewer at its far end is told of no unscanned region.
+  The part outside the survey's box could be listed, but a small correction to a box would then
+  show as slivers. For now, record newly found space as a chamber of its own.
+- **May a viewer hold more than 100,000 blocks?** Today they can't say so. One who keeps following
+  plans through a larger tomb gets 400, and has to drop blocks to go on. If they just leave some out
+  of `held`, those may be offered again, or another survey's if a whole chamber is left out. Holding
+  more would take a shorter way to name blocks, such as by whole subtrees.
 - **What if a chamber is surveyed again while a viewer holds the old survey?** Today the viewer goes
   on with the old one, and is told that it's outdated. It gets the new one once it drops the old.
 - **Should a survey ever be deleted?** Today none is, not even an abandoned draft. A bad survey is
@@ -42,6 +52,7 @@ SPEC.md is a short brief. These are the readings that its owner is most likely t
 - A survey can't be published without its root block.
 - A draft's block may be replaced, and nobody can download it. A published survey may gain blocks.
   Sending a block's same bytes again is never a conflict.
+- A download can only be resumed with `If-Range` and its ETag. `Range` alone gets the whole block.
 - An upload past a surveyor's quota gets 403 `over_quota` for its bytes, or 507 `too_many_files` for
   the count of blocks, which includes empty ones. A block counts against whoever sent it last, even
   if its bytes were the same.

@@ -99,7 +99,7 @@ Proved of every plan that the planner returns, for any stored scan and any view:
   published survey that the viewer should get.
 
 Those proofs stop at the planner's answer, before it's written as JSON. They don't say that the most
-useful blocks come first, or that the planner returns at all.
+useful blocks come first, that every unscanned region is listed, or that the planner returns at all.
 
 Proved of the function that counts unscanned regions: it counts just the unsurveyed chambers, and
 the gaps in the surveys and blocks that the planner passes it. Proved of the one that finds a block
@@ -123,8 +123,9 @@ Only tested:
   listed, and in what order; and every box. Each field of a plan is compared with a plain planner's
   on random tombs.
 - That a viewer's whole replies are the same whatever the drafts hold. Plans are compared on random
-  tombs with other drafts and with none, and the server's replies are compared byte for byte. How
-  long a reply takes isn't compared, and NOTES.md has one thing that a survey's id can give away.
+  tombs with other drafts and with none, and the server's replies are compared byte for byte.
+  test/drafts.py checks that many drafts, or a full one, don't make a plan noticeably slower.
+  NOTES.md has one thing that a survey's id can give away.
 - That the survey that began last gets the greatest id, across restarts and a clock that's set back.
 - Reading and writing ids and JSON, and telling a surveyor's token from a stranger's.
 - The quota, at 100 bytes in three blocks. slow/quota.py, which is run by hand, fills the real million

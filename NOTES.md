@@ -1,33 +1,7 @@
 # Notes
 
 ## Open questions
-SPEC.md is a short brief. These are the readings that its owner is most likely to want changed.
-
-- **May anyone view the scan?** Today they may. Only changes need a surveyor's token, and any
-  surveyor may change anything. Viewers have no rate limit, and a 60-byte request for a plan can cost
-  0.1 s of CPU and a reply of megabytes, so a stranger can slow everyone's plans. The cure is a token
-  for viewers, or a limit for each address, which a whole institute might share.
-- **What counts as unscanned?** Today it's a chamber with no published survey, or a box that has no
-  block although one of its seven siblings does. A block with no finer blocks at all is taken to be
-  the finest detail there. A viewer is only told of the gaps directly inside blocks that it holds or
-  is about to download, so a larger budget can reveal more of them.
-- **If a chamber grows after its survey, is the new part unscanned?** Today it isn't reported. Enlarge
-  a scanned chamber from 8 m to 80 m, and a viewer at its far end is told of no unscanned region.
-  The part outside the survey's box could be listed, but a small correction to a box would then
-  show as slivers. For now, record newly found space as a chamber of its own.
-- **May a viewer hold more than 100,000 blocks?** Today they can't say so. One who keeps following
-  plans through a larger tomb gets 400, and has to drop blocks to go on. If they just leave some out
-  of `held`, those may be offered again, or another survey's if a whole chamber is left out. Holding
-  more would take a shorter way to name blocks, such as by whole subtrees.
-- **What if a chamber is surveyed again while a viewer holds the old survey?** Today the viewer goes
-  on with the old one, and is told that it's outdated. It gets the new one once it drops the old.
-- **Should a survey ever be deleted?** Today none is, not even an abandoned draft. A bad survey is
-  put right by publishing a newer one.
-- **May a viewer learn that drafts were begun?** They learn nothing of what one holds. But a survey's
-  id shows when it began, and while the server's clock is set back, ids count upward instead. A gap
-  between two published ids then shows that other surveys began in between. Hiding that would take
-  random ids, and a stored order beside them.
-- **Does one server hold one tomb?** Today it does.
+None.
 
 ## Rules that must always hold
 1. My download list never adds up to more than my budget.
@@ -39,15 +13,37 @@ SPEC.md is a short brief. These are the readings that its owner is most likely t
 6. A published block never changes or disappears, and an upload that was acknowledged isn't lost.
 7. Only surveyors change the scan, and viewers see nothing of a survey's blocks until it's published.
 8. If I hold nothing of a chamber, I'm offered its latest survey.
+9. If I'm offered a chamber's survey, and my list of regions isn't full, every point of that chamber
+   is inside that survey's box or inside a region that I'm told is unscanned.
+10. A chamber's unscanned pieces lie inside it, and share no volume with each other or with that
+    survey's box.
 
 ## Other rules
+The owner has settled these:
+- Anyone may view, with no token and no rate limit. Any surveyor may change anything.
+- Three things are unscanned: a chamber with no published survey, the part of a chamber that's outside
+  the box of the survey that the viewer gets, and a box that has no block although one of its seven
+  siblings does. A block with no finer blocks at all is the finest detail there.
+- A viewer is only told of the missing blocks directly inside blocks that they hold or are about to
+  download, so a larger budget can reveal more of them.
+- A view names at most 100,000 held blocks.
+- A viewer stays on the survey that they hold until they drop it.
+- No survey is ever deleted, not even an abandoned draft. A bad one is put right by publishing a newer.
+- Survey ids may show that drafts were begun. An id shows when its survey began, and while the clock
+  is set back, ids count upward instead, so a gap between two shows that others began in between.
+- One server holds one tomb.
+- A garbled `from` starts a list at its first page.
+- Uploading the same bytes again may replace a published block's file.
+
+The rest fill in what the brief leaves out:
 - A chamber's name has 1 to 64 lower-case letters, digits, hyphens or underscores.
 - Coordinates are within 10,000 km of the origin, and a budget is at most 2^56 bytes. A budget counts
   the blocks' own bytes, and not headers or the plan itself.
 - A doorway leads both ways, and is removed with either of its chambers.
 - Chambers may overlap. A viewer who is equally near to several is in all of them.
 - A survey keeps the box that its chamber had when it began. Moving the chamber later only changes
-  where a viewer counts as being in it, and the box of surveys begun afterward.
+  where a viewer counts as being in it, which part of it is unscanned, and the box of surveys begun
+  afterward.
 - A chamber's latest survey is the published one that began last, whenever it was published.
 - A survey can't be published without its root block.
 - A draft's block may be replaced, and nobody can download it. A published survey may gain blocks.
@@ -58,6 +54,7 @@ SPEC.md is a short brief. These are the readings that its owner is most likely t
   if its bytes were the same.
 - `outdated` names each survey once, in the order that `held` first names it.
 - A viewer who holds blocks of two surveys of a chamber, or of one that's unknown or unpublished, is
-  offered nothing for that chamber. `outdated` says what to drop.
+  offered nothing for that chamber, and gets none of its pieces. `outdated` says what to drop. A
+  chamber with no published survey is still listed whole for everyone.
 - A held block's children are offered even if its own parent isn't held, and so is that parent.
 - Equally useful blocks go in the order of their chambers' names, then coarser first, then by cell.

@@ -14,7 +14,8 @@ and gets an ordered download list and the regions that aren't scanned.
     SURVEYOR_TOKENS=ann:$TOKEN tmp/main &
 
 `SURVEYOR_TOKENS` is a comma-separated list of `name:token`. `HOST`, `PORT` and `DATA` default to
-127.0.0.1, 8080 and ./data. Viewers need no token.
+127.0.0.1, 8080 and ./data. Viewers need no token and have no rate limit. A flood of plans slows
+everyone's, so a public server needs a rate limit in front of it.
 
     url=http://127.0.0.1:8080
     auth="Authorization: Bearer $TOKEN"
@@ -44,7 +45,8 @@ and gets an ordered download list and the regions that aren't scanned.
 | `POST /surveys/:chamber/:survey/publish` | surveyor | Shows a survey to viewers, for good |
 | `GET /healthz` | anyone | Says whether the server is ready |
 
-The surveyors' lists take `?limit=`, and `?from=` with the last page's `next`. An error is
+The surveyors' lists take `?limit=`, and `?from=` with the last page's `next`. A garbled `from` starts
+the list at its first page, though a URL whose percent escapes can't be decoded gets 400. An error is
 `{"error": CODE, "message": …}`.
 
 Coordinates are `[x, y, z]` in metres. A cell is `r` for the whole chamber, with one more digit for
@@ -78,6 +80,11 @@ viewer will hold and that have other children.
 A tomb has up to 1,000 chambers and 10,000 doorways. A block has up to 64 MiB and is up to 20 levels
 below its root, and each surveyor may store 1 TiB in a million blocks. A view may hold 100,000
 blocks, and a plan lists up to 10,000 downloads and 10,000 regions.
+
+A view that names more than 100,000 blocks gets 400. So a viewer at that limit drops blocks that they
+no longer need, such as the finest ones of distant chambers, and leaves those out of `held`. They may
+be offered again. `held` has to name at least one block of each chamber that the viewer keeps anything
+of, or the plan may offer another survey of it.
 
 With 1,000 chambers and 121,000 blocks, the server took 65 MB at rest. A plan of 100 blocks took
 about 20 ms, and the largest view about half a second and another 100 MB.

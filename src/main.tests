@@ -159,6 +159,26 @@ test "a block needs its survey and its parent" {
   })
 }
 
+test "a garbled `from` starts a list at its first page" {
+  with_server(() => {
+    _ = put_chamber("hall")
+    survey = add_survey("hall", "r r0")
+    _ = begin_survey("hall")
+    for list in ["/surveys/hall?limit=1", "/blocks/{survey}?limit=1"] {
+      first = surveyor().get(list)
+      next = first.text_at("next")
+      expect surveyor().get("{list}&from={next}").body != first.body
+      for garbled in ["nonsense", "{next[1..]}", "%00"] {
+        expect surveyor().get("{list}&from={garbled}").body == first.body
+      }
+
+      for escape in ["%FF", "%zz"] {
+        expect surveyor().get("{list}&from={escape}").status() == 400
+      }
+    }
+  })
+}
+
 test "a draft's block can be replaced, and a published survey can only gain blocks" {
   with_server(() => {
     _ = put_chamber("hall")

@@ -18,10 +18,12 @@ fn surveyor(name: Str = "ann") -> TestClient {
   as_user(name).with_header("authorization", "Bearer {name}-0123456789abcdef")
 }
 
-// Saves a chamber that's an 8 m cube, starting at `x`.
-fn put_chamber(name: Str, x: Int = 0) -> Reply {
-  surveyor().put("/chambers/{name}", "\{\"min\":[{x},0,0],\"max\":[{x + 8},8,8]}")
+fn set_box(chamber: Str, low: Str, high: Str) -> Reply {
+  surveyor().put("/chambers/{chamber}", "\{\"min\":{low},\"max\":{high}}")
 }
+
+// Saves a chamber that's an 8 m cube, starting at `x`.
+fn put_chamber(name: Str, x: Int = 0) -> Reply { set_box(name, "[{x},0,0]", "[{x + 8},8,8]") }
 
 // Returns the survey as "CHAMBER/ID".
 fn begin_survey(chamber: Str) -> Text {
@@ -44,8 +46,8 @@ fn add_survey(chamber: Str, cells: Str) -> Text {
   survey
 }
 
-fn ask_for_plan(budget: Int, held: [Text] = []) -> Reply {
-  view = json.object().put("position", [1, 1, 1]).put("budget", budget).put("held", held)
+fn ask_for_plan(budget: Int, held: [Text] = [], x: Int = 1) -> Reply {
+  view = json.object().put("position", [x, 1, 1]).put("budget", budget).put("held", held)
   anonymous().post("/plan", view.finish())
 }
 
@@ -299,6 +301,95 @@ test "a viewer stays with their survey until they drop it" {
     expect listed(plan) == ["{earlier}/r0"] and download(earlier, "r0").status() == 200
     expect "{plan.text_at("outdated.0.chamber")}/{plan.text_at("outdated.0.survey")}" == earlier
     expect listed(ask_for_plan(100)) == ["{later}/r", "{later}/r0"]
+  })
+}
+
+// Each is named by its missing block, or else by its chamber.
+fn regions(plan: Reply) -> List<Text> {
+  expect plan.int_at("unscanned.count") == plan.int_at("unscanned.regions.size")
+  List.filled_by(plan.int_at("unscanned.count"), i => {
+    at = "unscanned.regions.{i}"
+    field = if plan.json_at("{at}.missing") == "null" { "chamber" } else { "missing" }
+    (low, high) = (plan.json_at("{at}.bounds.min"), plan.json_at("{at}.bounds.max"))
+    "{plan.text_at("{at}.{field}")} {low} {high}"
+  })
+}
+
+// The scene is given the hall's published survey, which has only a root.
+fn with_surveyed_hall(scene: fn(Str)) {
+  with_server(() => {
+    _ = set_box("hall", "[0,0,0]", "[8,4,3]")
+    survey = begin_survey("hall")
+    _ = upload(survey, "r", "coarse")
+    expect publish(survey).status() == 200
+    scene(survey)
+  })
+}
+
+test "the part of a chamber that was cleared after its survey is unscanned" {
+  with_surveyed_hall(survey => {
+    _ = set_box("hall", "[0,0,0]", "[80,4,3]")
+    plan = ask_for_plan(1_000, x: 79)
+    expect listed(plan) == ["{survey}/r"]
+    expect plan.json_at("downloads.0.bounds") == `{"min":[0,0,0],"max":[8,4,3]}`
+    expect regions(plan) == ["hall [8,0,0] [80,4,3]"]
+    expect regions(ask_for_plan(0, x: 79)) == regions(plan)
+
+    kill()
+    start([])
+    expect regions(ask_for_plan(1_000, x: 79)) == regions(plan)
+  })
+}
+
+fn regions_once_hall_is(low: Str, high: Str) -> List<Text> {
+  expect set_box("hall", low, high).status() == 200
+  regions(ask_for_plan(1_000))
+}
+
+test "what a survey doesn't reach is cut off below and above it in x, then y, then z" {
+  with_surveyed_hall(_ => {
+    expect regions_once_hall_is("[-1,-1,-1]", "[9,5,4]") == [
+      "hall [-1,-1,-1] [0,5,4]",
+      "hall [8,-1,-1] [9,5,4]",
+      "hall [0,-1,-1] [8,0,4]",
+      "hall [0,4,-1] [8,5,4]",
+      "hall [0,0,-1] [8,4,0]",
+      "hall [0,0,3] [8,4,4]",
+    ]
+
+    expect regions_once_hall_is("[1,1,1]", "[7,3,2]") == []
+    expect regions_once_hall_is("[0,0,0]", "[8,4,3.001]") == ["hall [0,0,3] [8,4,3.001]"]
+    expect regions_once_hall_is("[4,2,0]", "[12,6,3]")
+      == ["hall [8,2,0] [12,6,3]", "hall [4,4,0] [8,6,3]"]
+
+    // This only touches the survey's box, so it isn't cut.
+    expect regions_once_hall_is("[-2,4,0]", "[10,8,3]") == ["hall [-2,4,0] [10,8,3]"]
+  })
+}
+
+test "a chamber's pieces go by the viewer's survey, and are listed by name before missing blocks" {
+  with_surveyed_hall(earlier => {
+    _ = set_box("hall", "[0,0,0]", "[16,4,3]")
+    later = begin_survey("hall")
+    _ = upload(later, "r", "coarse")
+    expect regions(ask_for_plan(1_000)) == ["hall [8,0,0] [16,4,3]"]
+    _ = publish(later)
+    expect regions(ask_for_plan(1_000)) == []
+
+    plan = ask_for_plan(1_000, ["{earlier}/r"])
+    expect regions(plan) == ["hall [8,0,0] [16,4,3]"]
+    expect "hall/{plan.text_at("outdated.0.survey")}" == earlier
+    expect regions(ask_for_plan(1_000, ["{earlier}/r", "{later}/r"])) == []
+
+    _ = set_box("well", "[20,0,0]", "[22,2,3]")
+    _ = set_box("annexe", "[-5,0,0]", "[-1,4,3]")
+    for octant in 0..7 { _ = upload(earlier, "r{octant}", "a") }
+    expect regions(ask_for_plan(1_000, ["{earlier}/r"])) == [
+      "annexe [-5,0,0] [-1,4,3]",
+      "hall [8,0,0] [16,4,3]",
+      "well [20,0,0] [22,2,3]",
+      "{earlier}/r7 [4,2,1.5] [8,4,3]",
+    ]
   })
 }
 

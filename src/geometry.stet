@@ -26,3 +26,24 @@ pub fn Bounds.distance_to(self, point: Point) -> F64 {
 
   squares.sqrt()
 }
+
+// A box includes its faces.
+pub spec fn Bounds.contains(self, point: Point) -> Bool {
+  every axis in 0..3 { @min[axis] <= point[axis] <= @max[axis] }
+}
+
+pub spec fn Bounds.is_inside(self, outer: Bounds) -> Bool {
+  every axis in 0..3 {
+    outer.min[axis] <= @min[axis] and @max[axis] <= outer.max[axis]
+  }
+}
+
+// Boxes that only touch share none.
+pub spec fn Bounds.shares_volume(self, other: Bounds) -> Bool {
+  every axis in 0..3 {
+    @min[axis] < @max[axis]
+      and other.min[axis] < other.max[axis]
+      and @min[axis] < other.max[axis]
+      and other.min[axis] < @max[axis]
+  }
+}

@@ -19,7 +19,7 @@ data Piece {
 
 fn Piece.id(self) -> Text { "{@chamber}/{@survey}/{@cell}" }
 
-// A download or an unscanned region. `id` is none for a whole chamber, and `corners` is JSON.
+// A download or an unscanned region. `id` is none if it isn't a block, and `corners` is JSON.
 data Place { chamber: Text, id: Text?, corners: Text }
 
 fn Piece.place(self) -> Place {
@@ -118,6 +118,31 @@ fn Tomb.downloads(self, viewer: Viewer) -> List<Piece> {
   listed
 }
 
+// The corners of what's left of `chamber` without `survey`.
+fn remainders(chamber: Bounds, survey: Bounds) -> List<([F64; 3], [F64; 3])> {
+  // On each axis, the chamber runs from 0 to 3, and what it shares with the survey from 1 to 2.
+  [(x0, x1, x2, x3), (y0, y1, y2, y3), (z0, z1, z2, z3)] = [0, 1, 2].map(axis => {
+    (low, high) = (F64(chamber.min[axis]), F64(chamber.max[axis]))
+    (low, F64(survey.min[axis]).clamp(low, high), F64(survey.max[axis]).clamp(low, high), high)
+  }) else panic("there are three axes")
+
+  if x1 == x2 or y1 == y2 or z1 == z2 { return [([x0, y0, z0], [x3, y3, z3])] }
+  [
+    ([x0, y0, z0], [x1, y3, z3]),
+    ([x2, y0, z0], [x3, y3, z3]),
+    ([x1, y0, z0], [x2, y1, z3]),
+    ([x1, y2, z0], [x2, y3, z3]),
+    ([x1, y1, z0], [x2, y2, z1]),
+    ([x1, y1, z2], [x2, y2, z3]),
+  ].filter(((low, high)) => [0, 1, 2].all(axis => low[axis] != high[axis]))
+}
+
+fn Tomb.unreached(self, chamber: Str, held: [Text]) -> List<([F64; 3], [F64; 3])> {
+  if @latest(chamber) is none { return [corners(@chambers[chamber], "r")] }
+  shown = @pieces.first_where(piece => piece.chamber == chamber and @is_shown(piece, held))
+  remainders(@chambers[chamber], shown?.whole else return [])
+}
+
 fn Tomb.unscanned(self, viewer: Viewer, have: [Text]) -> List<Place> {
   stored = Set.of(@pieces.map(piece => piece.id()))
   var gaps = List<Piece>()
@@ -127,14 +152,12 @@ fn Tomb.unscanned(self, viewer: Viewer, have: [Text]) -> List<Place> {
     if missing.size < 8 { gaps.extend(missing) }
   }
 
-  names = @chambers.keys().filter(name => @latest(name) is none).sorted()
-  unsurveyed = names.map(chamber => Place {
-    chamber,
-    id: none,
-    corners: json.encode(corners(@chambers[chamber], "r")),
+  unreached = @chambers.keys().sorted().flat_map(chamber => {
+    @unreached(chamber, viewer.held)
+      .map(box => Place { chamber, id: none, corners: json.encode(box) })
   })
 
-  unsurveyed + gaps.sorted_by(gap => @rank(gap, viewer.position)).map(gap => gap.place())
+  unreached + gaps.sorted_by(gap => @rank(gap, viewer.position)).map(gap => gap.place())
 }
 
 // Each is "CHAMBER/SURVEY", once, in the order that the viewer first named it.
@@ -154,6 +177,16 @@ fn random_bounds(edit rng: random.Rng) -> Bounds {
   for axis in 0..3 {
     bounds.min[axis] = F64(4 * rng.below(4) - 8)
     bounds.max[axis] = bounds.min[axis] + F64(4 + 4 * rng.below(2))
+  }
+
+  bounds
+}
+
+// Moves each face by up to a metre. Two of the grid's boxes seldom overlap, and never on all sides.
+fn corrected(edit rng: random.Rng, take bounds: Bounds) -> Bounds {
+  for axis in 0..3 {
+    bounds.min[axis] += F64(rng.below(3) - 1)
+    bounds.max[axis] += F64(rng.below(3) - 1)
   }
 
   bounds
@@ -182,7 +215,12 @@ fn random_tomb(edit rng: random.Rng) -> Tomb {
 
     tomb.chambers[chamber] = random_bounds(edit rng)
     for survey in 0..rng.below(4) {
-      tomb.pieces.extend(random_survey(edit rng, chamber, "{survey}"))
+      pieces = random_survey(edit rng, chamber, "{survey}")
+      if rng.below(3) == 0 {
+        tomb.chambers[chamber] = corrected(edit rng, pieces[0].whole)
+      }
+
+      tomb.pieces.extend(pieces)
     }
   }
 

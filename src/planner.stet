@@ -55,6 +55,18 @@ pub fn plan(state: State, view: View, max_listed: Size) -> Plan {
     }
   }
 
+  claim result.unscanned.regions.size == max_listed or every id: BlockId {
+    if is_right_survey(state, view.held, id) {
+      unscanned.cover_the_rest(result.unscanned.regions, state, id.chamber, id.survey)
+    }
+  }
+
+  claim every id: BlockId {
+    if is_right_survey(state, view.held, id) {
+      unscanned.pieces_fit(result.unscanned.regions, state, id.chamber, id.survey)
+    }
+  }
+
   var list = DownloadList(view.budget, view.held)
   seen = Sight(state, view.position, list)
   has_more = fill(edit list, state, seen, max_listed)

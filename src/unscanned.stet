@@ -1,7 +1,7 @@
 // The parts of the tomb that a viewer won't find scanned.
 import json { Json }
 import ./block_ids { BlockId }
-import ./geometry { Bounds }
+import ./geometry { Bounds, Point }
 import ./sight { Sight, Spot, comes_before }
 import ./state { State }
 
@@ -109,6 +109,38 @@ fn gaps_in(state: State, parent: BlockId) -> List<BlockId> {
 
   gaps
 }
+
+// Every point of the chamber is in the survey's box, or in one of the chamber's regions.
+pub spec fn cover_the_rest(regions: [Region], state: State, chamber: Str, survey: Str) -> Bool {
+  whole = state.chambers.row(chamber)?.bounds else return false
+  scanned = state.surveys.row((chamber, survey))?.bounds else return false
+  every point: Point {
+    if whole.contains(point) and not scanned.contains(point) {
+      any region in regions {
+        region.is_piece_of(chamber) and region.bounds.contains(point)
+      }
+    }
+  }
+}
+
+// The chamber's pieces lie inside it, and share no volume with the survey's box or each other.
+pub spec fn pieces_fit(regions: [Region], state: State, chamber: Str, survey: Str) -> Bool {
+  whole = state.chambers.row(chamber)?.bounds else return false
+  scanned = state.surveys.row((chamber, survey))?.bounds else return false
+  every at, region in regions {
+    if region.is_piece_of(chamber) {
+      region.bounds.is_inside(whole)
+        and not region.bounds.shares_volume(scanned)
+        and every earlier in 0..at {
+          if regions[earlier].is_piece_of(chamber) {
+            not region.bounds.shares_volume(regions[earlier].bounds)
+          }
+        }
+    }
+  }
+}
+
+spec fn Region.is_piece_of(self, chamber: Str) -> Bool { @chamber == chamber and @missing is none }
 
 spec fn is_unscanned(state: State, seen: Sight, will_hold: Set<BlockId>, region: Region) -> Bool {
   id = region.missing else return is_unsurveyed(state, region.chamber)

@@ -1,4 +1,5 @@
 // Points and boxes in the tomb's own coordinates, which are in metres.
+import arrays
 import json { Json }
 
 // The range has room for a map grid's coordinates, and keeps every distance finite.
@@ -27,6 +28,79 @@ pub fn Bounds.distance_to(self, point: Point) -> F64 {
   squares.sqrt()
 }
 
+// The part of this box that's outside `other`, as up to six pieces: what's below it in x and what's
+// above, and then the same of what's left in y, and in z. If they share no volume, it isn't cut.
+pub fn Bounds.outside(self, other: Bounds) -> List<Bounds> {
+  claim result.size == @count_outside(other)
+  claim every piece in result { piece.is_inside(self) and not piece.shares_volume(other) }
+  claim every piece in result { piece.has_volume() or not @has_volume() }
+  claim are_apart(result)
+  claim every point: Point {
+    if @contains(point) and not other.contains(point) {
+      any piece in result { piece.contains(point) }
+    }
+  }
+
+  if not @intersection(other).has_volume() { return [self] }
+  var rest = copy self, pieces = List<Bounds>()
+  for axis in 0..3 {
+    invariant rest.is_inside(self) and rest.shares_volume(other)
+    invariant every cut in 0..axis {
+      other.min[cut] <= rest.min[cut] and rest.max[cut] <= other.max[cut]
+    }
+
+    invariant every uncut in axis..3 {
+      rest.min[uncut] == @min[uncut] and rest.max[uncut] == @max[uncut]
+    }
+
+    invariant pieces.size == range_list(0, axis).sum(cut => @faces_outside(other, cut))
+    invariant every piece in pieces {
+      piece.is_inside(self) and not piece.shares_volume(other) and not piece.shares_volume(rest)
+    }
+
+    invariant are_apart(pieces)
+    invariant every point: Point {
+      if @contains(point) and not rest.contains(point) {
+        any piece in pieces { piece.contains(point) }
+      }
+    }
+
+    if rest.min[axis] < other.min[axis] {
+      var below = copy rest
+      below.max[axis] = other.min[axis]
+      rest.min[axis] = other.min[axis]
+      pieces.push(below)
+    }
+
+    if other.max[axis] < rest.max[axis] {
+      var above = copy rest
+      above.min[axis] = other.max[axis]
+      rest.max[axis] = other.max[axis]
+      pieces.push(above)
+    }
+  }
+
+  pieces
+}
+
+fn Bounds.intersection(self, other: Bounds) -> Bounds {
+  Bounds {
+    min: arrays.map([0, 1, 2], axis => max(@min[axis], other.min[axis])),
+    max: arrays.map([0, 1, 2], axis => min(@max[axis], other.max[axis])),
+  }
+}
+
+// There's a piece for each face that sticks out.
+pub spec fn Bounds.count_outside(self, other: Bounds) -> Int {
+  if not @shares_volume(other) { return 1 }
+  range_list(0, 3).sum(axis => @faces_outside(other, axis))
+}
+
+spec fn Bounds.faces_outside(self, other: Bounds, axis: Int) -> Int {
+  if not (0 <= axis < 3) { return 0 }
+  Int(@min[axis] < other.min[axis]) + Int(other.max[axis] < @max[axis])
+}
+
 // A box includes its faces.
 pub spec fn Bounds.contains(self, point: Point) -> Bool {
   every axis in 0..3 { @min[axis] <= point[axis] <= @max[axis] }
@@ -45,5 +119,11 @@ pub spec fn Bounds.shares_volume(self, other: Bounds) -> Bool {
       and other.min[axis] < other.max[axis]
       and @min[axis] < other.max[axis]
       and other.min[axis] < @max[axis]
+  }
+}
+
+pub spec fn are_apart(boxes: [Bounds]) -> Bool {
+  every at, box in boxes {
+    every earlier in 0..at { not box.shares_volume(boxes[earlier]) }
   }
 }

@@ -51,7 +51,9 @@ pub fn plan(state: State, view: View, max_listed: Size) -> Plan {
     if region.missing is some(id) {
       is_right_survey(state, view.held, id) and not state.blocks.has(id.key())
     } else {
-      unscanned.is_unsurveyed(state, region.chamber)
+      unscanned.is_unsurveyed(state, region.chamber) or any id: BlockId {
+        id.chamber == region.chamber and is_right_survey(state, view.held, id)
+      }
     }
   }
 

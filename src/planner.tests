@@ -174,3 +174,34 @@ test "regions that there's no room to list are still counted" {
   found = plan_at(partly_scanned(), 1.0, held: "hall/1/r hall/1/r0", max_listed: most).unscanned
   expect found.regions.size == most and found.count == 5
 }
+
+fn State.set_box(edit self, chamber: Str, min: Point, max: Point) {
+  @chambers.put(chamber, Chamber { bounds: Bounds { min, max } })
+}
+
+test "a chamber's pieces take up room in the list, and are counted even if there's none" {
+  var state = partly_scanned()
+  state.set_box("hall", [-1.0, 0.0, 0.0], [9.0, 8.0, 8.0])
+  (most, listed) = each((3, "bare draft hall"), (5, "bare draft hall hall r1"))
+  found = plan_at(state, 1.0, held: "hall/1/r hall/1/r0", max_listed: most)
+  expect found.gaps() == listed and found.unscanned.count == 7
+}
+
+test "a viewer who is offered nothing of a chamber gets none of its pieces" {
+  var state = surveyed_thrice()
+  state.set_box("hall", [0.0, 0.0, 0.0], [9.0, 8.0, 8.0])
+  state.add_survey("draft", "1", cube(16.0), "r", is_published: false)
+  expect plan_at(state, 1.0, budget: 0).gaps() == "draft hall"
+  for held in ["hall/1/r hall/2/r", "hall/3/r draft/1/r", "hall/unknown/r draft/1/r draft/2/r"] {
+    expect plan_at(state, 1.0, held: held).gaps() == "draft"
+  }
+}
+
+test "a piece or an overlap counts even if it's so thin that its volume would round to 0" {
+  var state = State {}
+  state.add_survey("hall", "1", cube(0.0, side: 0.25), "r")
+  least = F64.from_bits(1)
+  state.set_box("hall", [-least, 0.0, 0.0], [least, 0.25, 0.25])
+  expect plan_at(state, 1.0).unscanned.regions.map(region => region.bounds)
+    == [Bounds { min: [-least, 0.0, 0.0], max: [0.0, 0.25, 0.25] }]
+}

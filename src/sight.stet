@@ -20,9 +20,29 @@ pub fn Sight.shows(self, id: BlockId) -> Bool {
     and scene.survey == id.survey
 }
 
+// The box of the chamber's survey, or none if the viewer is shown nothing of that chamber.
+pub fn Sight.survey_bounds(self, chamber: Str) -> Bounds? {
+  claim (result is not none) == any id: BlockId { id.chamber == chamber and @shows(id) }
+
+  prove if @indexes.get(chamber) is some(at) {
+    @shows(BlockId { chamber, survey: @scenes[at].survey, cell: octree.root })
+  }
+
+  @scenes[try @indexes.get(chamber)].bounds
+}
+
 pub spec fn Sight.shows_no_draft(self, state: State) -> Bool {
   every id: BlockId {
     if @shows(id) { state.is_published(id.chamber, id.survey) }
+  }
+}
+
+// Each scene is of a stored chamber, and has the box that its survey was stored with.
+pub spec fn Sight.has_stored_bounds(self, state: State) -> Bool {
+  every scene in @scenes {
+    state.chambers.has(scene.chamber)
+      and state.surveys.row((scene.chamber, scene.survey)) is some(survey)
+      and identical(scene.bounds, survey.bounds)
   }
 }
 
@@ -39,11 +59,13 @@ pub spec fn is_right_survey(state: State, held: [BlockId], id: BlockId) -> Bool 
 pub fn Sight.new(state: State, position: Point, list: DownloadList) -> Sight {
   proved require every chamber: Text { is_source_of(list.sources.get(chamber), list.held, chamber) }
   claim every id: BlockId { result.shows(id) == is_right_survey(state, list.held, id) }
+  claim result.has_stored_bounds(state)
 
   doorways = nearness.count_doorways(state, position)
   var sight = Sight { position }
   chambers = state.chambers.all().keys()
   for at, chamber in chambers {
+    invariant sight.has_stored_bounds(state)
     invariant every name, _ in sight.indexes { chambers[..at].has(name) }
     invariant every block: BlockId {
       sight.shows(block)

@@ -5,24 +5,31 @@ import ./geometry { Bounds, Point }
 import ./sight { Sight, Spot, comes_before }
 import ./state { State }
 
-// `missing` is the block that would fill it, and is none for a chamber with no published survey.
+// `missing` is the block that would fill it, and is none where no survey reaches.
 pub data Region { chamber: Text, missing: BlockId?, bounds: Bounds }
 pub Region is Json { writes_null = true }
 
 // `count` includes those that there was no room to list.
 pub data Unscanned is Json { regions: List<Region>, count: Int }
 
-// Lists the chambers that have no published survey, and then the gaps directly inside the blocks
-// that the viewer will hold, most noticeable first.
+// Lists what the viewer's surveys don't reach, by chamber, and then the gaps directly inside the
+// blocks that the viewer will hold, most noticeable first.
 pub fn find(state: State, seen: Sight, will_hold: Set<BlockId>, max_listed: Size) -> Unscanned {
-  proved require seen.shows_no_draft(state)
+  proved require seen.shows_no_draft(state), seen.has_stored_bounds(state)
 
   // Both the regions and their count come from the surveys that the viewer is shown, and no other.
   claim every region in result.regions { is_unscanned(state, seen, will_hold, region) }
-  claim result.count == unsurveyed_count(state) + total_gaps(state, seen, will_hold.keys())
+  claim result.count == unreached_count(state, seen) + total_gaps(state, seen, will_hold.keys())
   claim result.regions.size == min(result.count, max_listed)
+  claim result.regions.size == max_listed or every id: BlockId {
+    if seen.shows(id) { cover_the_rest(result.regions, state, id.chamber, id.survey) }
+  }
 
-  var regions = unsurveyed_chambers(state), gaps = rank_gaps(state, seen, will_hold)
+  claim every id: BlockId {
+    if seen.shows(id) { pieces_fit(result.regions, state, id.chamber, id.survey) }
+  }
+
+  var regions = unreached(state, seen), gaps = rank_gaps(state, seen, will_hold)
   count = regions.size + gaps.size
   regions.truncate(max_listed)
   while regions.size < max_listed and gaps.pop(comes_before) is some(spot) {
@@ -36,20 +43,51 @@ pub fn find(state: State, seen: Sight, will_hold: Set<BlockId>, max_listed: Size
   Unscanned { regions, count }
 }
 
-fn unsurveyed_chambers(state: State) -> List<Region> {
+// All of each chamber that has no published survey, and the pieces of the others that lie outside
+// the surveys that the viewer is shown.
+fn unreached(state: State, seen: Sight) -> List<Region> {
+  proved require seen.shows_no_draft(state), seen.has_stored_bounds(state)
   claim every region in result {
-    region.missing is none and is_unsurveyed(state, region.chamber)
+    region.missing is none and may_have_pieces(state, seen, region.chamber)
   }
 
-  claim result.size == unsurveyed_count(state)
+  claim result.size == unreached_count(state, seen)
+  claim every id: BlockId {
+    if seen.shows(id) { cover_the_rest(result, state, id.chamber, id.survey) }
+  }
+
+  claim every id: BlockId {
+    if seen.shows(id) { pieces_fit(result, state, id.chamber, id.survey) }
+  }
 
   var regions = List<Region>()
   chambers = state.chambers.all().to_list()
   for at, (chamber, row) in chambers {
-    invariant regions.size == chambers[..at].count(((name, _)) => is_unsurveyed(state, name))
+    invariant regions.size
+      == chambers[..at].sum(((name, its)) => piece_count(state, seen, name, its.bounds))
+    invariant every region in regions {
+      region.missing is none
+        and may_have_pieces(state, seen, region.chamber)
+        and any done in 0..at { chambers[done].0 == region.chamber }
+    }
+
+    invariant every id: BlockId {
+      if seen.shows(id) and (any done in 0..at { chambers[done].0 == id.chamber }) {
+        cover_the_rest(regions, state, id.chamber, id.survey)
+      }
+    }
+
+    invariant every id: BlockId {
+      if seen.shows(id) and (any done in 0..at { chambers[done].0 == id.chamber }) {
+        pieces_fit(regions, state, id.chamber, id.survey)
+      }
+    }
 
     if state.latest_survey(chamber) is none {
       regions.push(Region { chamber, missing: none, bounds: row.bounds })
+    } else if seen.survey_bounds(chamber) is some(scanned) {
+      pieces = row.bounds.outside(scanned)
+      regions.append(pieces.map(bounds => Region { chamber, missing: none, bounds }))
     }
   }
 
@@ -143,12 +181,22 @@ pub spec fn pieces_fit(regions: [Region], state: State, chamber: Str, survey: St
 spec fn Region.is_piece_of(self, chamber: Str) -> Bool { @chamber == chamber and @missing is none }
 
 spec fn is_unscanned(state: State, seen: Sight, will_hold: Set<BlockId>, region: Region) -> Bool {
-  id = region.missing else return is_unsurveyed(state, region.chamber)
+  id = region.missing else return may_have_pieces(state, seen, region.chamber)
   region.chamber == id.chamber and is_gap(state, seen, will_hold, id)
 }
 
-spec fn unsurveyed_count(state: State) -> Int {
-  state.chambers.entries().count(((name, _)) => is_unsurveyed(state, name))
+spec fn may_have_pieces(state: State, seen: Sight, chamber: Str) -> Bool {
+  is_unsurveyed(state, chamber) or any id: BlockId { id.chamber == chamber and seen.shows(id) }
+}
+
+spec fn unreached_count(state: State, seen: Sight) -> Int {
+  state.chambers.entries().sum(((name, row)) => piece_count(state, seen, name, row.bounds))
+}
+
+spec fn piece_count(state: State, seen: Sight, chamber: Str, whole: Bounds) -> Int {
+  if is_unsurveyed(state, chamber) { return 1 }
+  scanned = seen.survey_bounds(chamber) else return 0
+  whole.count_outside(scanned)
 }
 
 pub spec fn is_unsurveyed(state: State, chamber: Str) -> Bool {

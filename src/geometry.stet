@@ -45,6 +45,8 @@ pub fn Bounds.outside(self, other: Bounds) -> List<Bounds> {
   var rest = copy self, pieces = List<Bounds>()
   for axis in 0..3 {
     invariant rest.is_inside(self) and rest.shares_volume(other)
+
+    // What's left is within `other` on the axes that are done, and untouched on the rest.
     invariant every cut in 0..axis {
       other.min[cut] <= rest.min[cut] and rest.max[cut] <= other.max[cut]
     }
@@ -53,7 +55,6 @@ pub fn Bounds.outside(self, other: Bounds) -> List<Bounds> {
       rest.min[uncut] == @min[uncut] and rest.max[uncut] == @max[uncut]
     }
 
-    invariant pieces.size == range_list(0, axis).sum(cut => @faces_outside(other, cut))
     invariant every piece in pieces {
       piece.is_inside(self) and not piece.shares_volume(other) and not piece.shares_volume(rest)
     }

@@ -1,4 +1,4 @@
-// Runs the built server on real sockets and files, with the largest block, list and view that it
+// Runs the built server on real sockets and files, with the largest block, lists and view that it
 // allows, and kills it in between.
 import exec
 import json { Json }
@@ -9,11 +9,15 @@ import web
 data Begun is Json { id: Text }
 data View is Json { position: List<Int>, budget: Int, held: List<Text> }
 data Download is Json { id: Text }
-data Plan is Json { downloads: List<Download>, bytes: Int, has_more: Bool }
+data Region is Json { missing: Text? }
+data Unscanned is Json { regions: List<Region>, count: Int }
+data Plan is Json { downloads: List<Download>, bytes: Int, has_more: Bool, unscanned: Unscanned }
 
 const token: Literal = "a-token-for-this-test"
 const chamber = "c".repeat(64)
 const largest_block = 64 << 20
+const surveyed_box = `{"min":[0,0,0],"max":[8,6,4]}`
+const cleared_box = `{"min":[-1,-1,-1],"max":[9,7,5]}`
 
 fn start() -> exec.Child {
   program = settings.program("PROGRAM") else panic("PROGRAM isn't set")
@@ -28,19 +32,19 @@ fn start() -> exec.Child {
   server
 }
 
-fn upload(api: web.Client, survey: Str, cell: Str, contents: [u8]) -> u16? {
+fn set_box(api: web.Client, name: Str, bounds: Str) {
+  call = web.Request { method: "PUT", body: :bytes("application/json", bounds) }
+  _ = api.request("/chambers/{name}", call)
+}
+
+fn upload(api: web.Client, survey: Str, cell: Str, contents: [u8], name: Str = chamber) -> u16? {
   call = web.Request { method: "PUT", body: :bytes("application/octet-stream", contents) }
-  api.send("/blocks/{chamber}/{survey}/{cell}", call).status()
+  api.send("/blocks/{name}/{survey}/{cell}", call).status()
 }
 
 // Publishes a survey of 10,681 blocks. Its root is as large as can be, and the rest have one byte.
 fn add_survey(api: web.Client, root: [u8]) -> Text {
-  bounds = `{"min":[0,0,0],"max":[8,6,4]}`
-  _ = api.request("/chambers/{chamber}", web.Request {
-    method: "PUT",
-    body: :bytes("application/json", bounds),
-  })
-
+  set_box(api, chamber, surveyed_box)
   survey = api.post("/surveys/{chamber}", :empty).parse_json<Begun>().id
   if upload(api, survey, "r", root + [0]) != 413 { panic("a block over the limit wasn't refused") }
   if upload(api, survey, "r", root) != 201 { panic("the largest block was refused") }
@@ -52,6 +56,18 @@ fn add_survey(api: web.Client, root: [u8]) -> Text {
 
   _ = api.post("/surveys/{chamber}/{survey}/publish", :empty)
   survey
+}
+
+// The chamber gets six unscanned pieces, and seven missing blocks.
+fn add_cleared_chamber(api: web.Client, name: Str) {
+  set_box(api, name, surveyed_box)
+  survey = api.post("/surveys/{name}", :empty).parse_json<Begun>().id
+  for cell in ["r", "r0"] {
+    if upload(api, survey, cell, "x", name) != 201 { panic("an upload failed") }
+  }
+
+  _ = api.post("/surveys/{name}/{survey}/publish", :empty)
+  set_box(api, name, cleared_box)
 }
 
 fn ask_for_plan(api: web.Client, held: [Text]) -> Plan {
@@ -90,6 +106,16 @@ fn main() {
   while held.size < 100_000 { held.push("{chamber}/{survey}/r{held.size.to_radix(8, 20)}") }
   rest = ask_for_plan(viewer, held)
   if rest.downloads.size != 681 or rest.has_more { panic("the rest of the list is wrong") }
+
+  // Each of 1,000 chambers outgrows its survey on every side.
+  set_box(surveyor, chamber, cleared_box)
+  _ = tasks.map_index(999, 32, i => add_cleared_chamber(surveyor, i.zero_pad(64)))
+  Unscanned { regions, count } = ask_for_plan(viewer, held).unscanned
+  if regions.size != 10_000
+      or count != 6_000 + 999 * 7
+      or regions.find_where(region => region.missing is not none) != 6_000 {
+    panic("the longest list of regions is wrong")
+  }
 
   if exec.stop(server, :term, 10s) is not :exited(0) { panic("the server didn't stop cleanly") }
 }

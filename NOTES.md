@@ -54,7 +54,6 @@ The rest fill in what the brief leaves out:
   if its bytes were the same.
 - `outdated` names each survey once, in the order that `held` first names it.
 - A viewer who holds blocks of two surveys of a chamber, or of one that's unknown or unpublished, is
-  offered nothing for that chamber, and gets none of its pieces. `outdated` says what to drop. A
-  chamber with no published survey is still listed whole for everyone.
+  offered nothing for that chamber. `outdated` says what to drop.
 - A held block's children are offered even if its own parent isn't held, and so is that parent.
 - Equally useful blocks go in the order of their chambers' names, then coarser first, then by cell.

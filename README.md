@@ -63,7 +63,7 @@ If a block's file is lost or damaged, its download fails. Upload the same bytes 
 | `downloads` | The blocks to fetch, in order, each with its `id`, `bytes` and `bounds` |
 | `bytes` | Their total |
 | `has_more` | Whether the budget or the list's length kept a block out |
-| `unscanned` | `regions`, each with its `chamber`, `bounds` and `missing` block (null for a whole chamber), and their full `count` |
+| `unscanned` | `regions`, each with its `chamber`, `bounds` and `missing` block (null for a chamber or a piece of one), and their full `count` |
 | `outdated` | The held surveys that aren't their chambers' latest. Drop their blocks and ask again to get the latest |
 
 The viewer is in the nearest chamber, whose root comes first. After that, the next download is always
@@ -72,9 +72,20 @@ the most useful block that still fits and whose parent the viewer will have:
     usefulness = longest side / (distance to the box + 1 m) / 2^doorways
 
 Chambers that no doorways lead to come last. Each chamber's blocks are from the survey that the
-viewer holds, or else from the latest published one. The unscanned regions are the chambers with no
-published survey, and then, in the same order as downloads, the missing children of blocks that the
-viewer will hold and that have other children.
+viewer holds, or else from the latest published one.
+
+The unscanned regions begin with what no survey of the viewer's reaches, in the order of the chambers'
+names. These are the same for every position and budget:
+- A chamber with no published survey is listed whole.
+- So is one that shares no volume with the box of the survey that the viewer gets.
+- Any other part of a chamber that's outside that box is listed in up to six pieces, however thin: what's
+  below the box in x and what's above it, and then the same of what's left in y, and in z.
+
+A viewer who holds two surveys of a chamber, or an unknown or unpublished one, is offered nothing of
+it, and gets no pieces for it.
+
+Then come the missing children of blocks that the viewer will hold and that have other children, in
+the same order as downloads.
 
 ## Limits
 A tomb has up to 1,000 chambers and 10,000 doorways. A block has up to 64 MiB and is up to 20 levels
@@ -102,16 +113,20 @@ Proved of every plan that the planner returns, for any stored scan and any view:
   it, and it's a root or they'll have its parent.
 - `has_more` is true just when a usable block is left out.
 - `outdated` has every held survey that isn't its chamber's latest, and no other.
-- Each unscanned region is a chamber with no published survey, or a block that's missing from the
-  published survey that the viewer should get.
+- Each unscanned region is of a chamber with no published survey, is a piece of a chamber whose survey
+  the viewer should get, or is a block that's missing from that survey.
+- Unless the list of regions is full, every point of a chamber whose survey the viewer should get is
+  in that survey's box, or in one of the chamber's listed pieces.
+- Those pieces lie inside their chamber, and share no volume with each other or with that survey's box.
 
 Those proofs stop at the planner's answer, before it's written as JSON. They don't say that the most
-useful blocks come first, that every unscanned region is listed, or that the planner returns at all.
+useful blocks come first, that every missing block or chamber with no published survey is listed, or
+that the planner returns at all.
 
-Proved of the function that counts unscanned regions: it counts just the unsurveyed chambers, and
-the gaps in the surveys and blocks that the planner passes it. Proved of the one that finds a block
-to download: it finds every published block and no other, and refuses a draft's just as it would if
-there were no such draft.
+Proved of the function that counts unscanned regions: it counts just the unsurveyed chambers, and the
+pieces and gaps of the surveys and blocks that the planner passes it. Proved of the one that finds a
+block to download: it finds every published block and no other, and refuses a draft's just as it would
+if there were no such draft.
 
 Proved of every route: it needs a surveyor's token, unless it's one of the four that the table above
 opens to anyone, and none of those is a route that writes.
@@ -126,9 +141,10 @@ nothing refers to a removed chamber, that a published survey has a root, and tha
 is greater than its chamber's others.
 
 Only tested:
-- The order of the downloads, and so which ones a tight budget buys; which unscanned regions are
-  listed, and in what order; and every box. Each field of a plan is compared with a plain planner's
-  on random tombs.
+- The order of the downloads, and so which ones a tight budget buys; which missing blocks and
+  unsurveyed chambers are listed, and their boxes; where one piece ends and the next begins; the order
+  of the regions; and the downloads' boxes. Each field of a plan is compared with a plain planner's on
+  random tombs.
 - That a viewer's whole replies are the same whatever the drafts hold. Plans are compared on random
   tombs with other drafts and with none, and the server's replies are compared byte for byte.
   test/drafts.py checks that many drafts, or a full one, don't make a plan noticeably slower.

@@ -1,5 +1,4 @@
 // Points and boxes in the tomb's own coordinates, which are in metres.
-import arrays
 import json { Json }
 
 // The range has room for a map grid's coordinates, and keeps every distance finite.
@@ -85,10 +84,13 @@ pub fn Bounds.outside(self, other: Bounds) -> List<Bounds> {
 }
 
 fn Bounds.intersection(self, other: Bounds) -> Bounds {
-  Bounds {
-    min: arrays.map([0, 1, 2], axis => max(@min[axis], other.min[axis])),
-    max: arrays.map([0, 1, 2], axis => min(@max[axis], other.max[axis])),
+  var common = copy self
+  for axis in 0..3 {
+    common.min[axis] = max(@min[axis], other.min[axis])
+    common.max[axis] = min(@max[axis], other.max[axis])
   }
+
+  common
 }
 
 // There's a piece for each face that sticks out.

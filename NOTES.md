@@ -8,15 +8,23 @@ None.
 2. I'm never told to download a block that I hold, or the same block twice.
 3. Every block in my list comes after its parent, unless I hold the parent.
 4. I never end up with blocks from two surveys of one chamber because of my list.
-5. Nearby detail comes first, and no block that I could use and afford is left out of a list that
-   has room for it.
+5. Nearby detail comes first, though what my camera can't see counts for an eighth. No block that I
+   could use and afford is left out of a list that has room for it. I can't use one that my `region`
+   or `finest` rules out.
 6. A published block never changes or disappears, and an upload that was acknowledged isn't lost.
 7. Only surveyors change the scan, and viewers see nothing of a survey's blocks until it's published.
 8. If I hold nothing of a chamber, I'm offered its latest survey.
 9. If I'm offered a chamber's survey, and my list of regions isn't full, every point of that chamber
-   is inside that survey's box or inside a region that I'm told is unscanned.
+   is inside that survey's box or inside a region that I'm told is unscanned. If I give a `region`,
+   that goes for the points strictly inside it.
 10. A chamber's unscanned pieces lie inside it, and share no volume with each other or with that
     survey's box.
+11. I'm never offered a block that shares no volume with my `region`, or one other than a root that's
+    finer than I asked for.
+12. When `has_more` is false, I'll have every block of the surveys that I'm offered that my `region`
+    and `finest` allow.
+13. If my budget and my lists have room for everything, a camera changes only the order of my
+    downloads and unscanned regions.
 
 ## Other rules
 The owner has settled these:
@@ -57,3 +65,7 @@ The rest fill in what the brief leaves out:
   offered nothing for that chamber. `outdated` says what to drop.
 - A held block's children are offered even if its own parent isn't held, and so is that parent.
 - Equally useful blocks go in the order of their chambers' names, then coarser first, then by cell.
+- A `camera`, `region` or `finest` that's null is the same as one that's left out.
+- A box that touches one of a camera's planes isn't beyond it.
+- `region` and `finest` are compared with a box as 64-bit floats, with no allowance for rounding. So a
+  survey from 0.1 to 0.3 is a hair under 0.2 m long, and a `finest` of 0.1 gets only its root.

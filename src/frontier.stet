@@ -9,7 +9,7 @@ pub type Frontier { spots: Heap<Spot> = Heap() }
 
 // A root isn't looked up, since `State.rules` gives every published survey one.
 pub spec fn could_be_next(state: State, seen: Sight, will_hold: Set<BlockId>, id: BlockId) -> Bool {
-  if will_hold.has(id) or not seen.shows(id) { return false }
+  if will_hold.has(id) or not seen.offers(id) { return false }
   parent = id.parent() else return id.cell == octree.root
   will_hold.has(parent) and state.blocks.has(id.key())
 }
@@ -46,21 +46,21 @@ pub fn Frontier.new(state: State, seen: Sight, will_hold: Set<BlockId>) -> Front
   frontier
 }
 
-// Adds those of `ids` that the viewer is shown, and lacks.
+// Adds those of `ids` that the viewer is offered, and lacks.
 pub fn Frontier.add_wanted(edit self, seen: Sight, will_hold: Set<BlockId>, ids: [BlockId]) {
   proved require ids.all_distinct(id => id)
   claim every id: BlockId {
-    is_added = ids.has(id) and seen.shows(id) and not will_hold.has(id)
+    is_added = ids.has(id) and seen.offers(id) and not will_hold.has(id)
     @count_of(seen, id) == (old self).count_of(seen, id) + one_if(is_added)
   }
 
   for at, offered in ids {
     invariant every id: BlockId {
-      is_added = ids[..at].has(id) and seen.shows(id) and not will_hold.has(id)
+      is_added = ids[..at].has(id) and seen.offers(id) and not will_hold.has(id)
       @count_of(seen, id) == (old self).count_of(seen, id) + one_if(is_added)
     }
 
-    if not will_hold.has(offered) and seen.spot_of(offered) is some(spot) {
+    if not will_hold.has(offered) and seen.offers(offered) and seen.spot_of(offered) is some(spot) {
       @spots.push(spot, comes_before)
     }
   }

@@ -393,6 +393,74 @@ test "a chamber's pieces go by the viewer's survey, and are listed by name befor
   })
 }
 
+// The hall's first survey is of half of it, and its latest is of the whole. Both lack r7.
+data Surveys { first: Text, latest: Text, well: Text }
+
+// The well is through a doorway from the hall, and the annexe has no survey.
+fn with_hall_and_well(scene: fn(Surveys)) {
+  with_server(() => {
+    _ = set_box("hall", "[0,0,0]", "[8,4,3]")
+    first = add_survey("hall", "r r0 r1 r2 r3 r4 r5 r6")
+    _ = set_box("hall", "[0,0,0]", "[16,4,3]")
+    _ = set_box("well", "[20,0,0]", "[22,2,3]")
+    _ = set_box("annexe", "[-5,0,0]", "[-1,4,3]")
+    _ = surveyor().put("/doorways/hall/well", "")
+    latest = add_survey("hall", "r r0 r1 r2 r3 r4 r5 r6 r10 r11 r12 r13 r14 r15 r16 r17")
+    scene(Surveys { first, latest, well: add_survey("well", "r") })
+  })
+}
+
+// Asks from [7,1,1], with these fields of JSON as well.
+fn look(fields: [Text], budget: Int = 1_000, held: [Text] = []) -> Reply {
+  usual: List<Text> = [`"position":[7,1,1]`, "\"budget\":{budget}", "\"held\":{json.encode(held)}"]
+  anonymous().post("/plan", "\{{(usual + fields).join(",")}}")
+}
+
+fn finest(metres: Str) -> Text { "\"finest\":{metres}" }
+
+// The cells of the hall's latest survey, with W for the well's root and "…" if there's more.
+fn Surveys.cells(self, plan: Reply) -> Text {
+  var cells = listed(plan).map(id => id.replace("{@well}/r", "W").replace("{@latest}/", ""))
+  if plan.json_at("has_more") != "false" { cells.push("…") }
+  cells.join(" ")
+}
+
+fn Surveys.usual_regions(self) -> List<Text> {
+  ["annexe [-5,0,0] [-1,4,3]", "{@latest}/r7 [8,2,1.5] [16,4,3]"]
+}
+
+test "`finest` keeps out the smaller blocks, but no root and no unscanned region" {
+  with_hall_and_well(surveys => {
+    for (metres, cells) in [
+      ("null", "r r0 r4 r1 r2 r5 r6 r3 r14 r16 r10 r12 r15 r17 r11 r13 W"),
+      ("8", "r r0 r4 r1 r2 r5 r6 r3 W"),
+      ("8.5", "r W"),
+      ("100", "r W"),
+      ("10000000", "r W"),
+    ] {
+      plan = look([finest(metres)])
+      expect surveys.cells(plan) == cells and regions(plan) == surveys.usual_regions()
+    }
+  })
+}
+
+// The field that a view with this one is refused for.
+fn refused_for(field: Str) -> Text {
+  reply = look([field])
+  expect reply.status() == 400
+  reply.text_at("field")
+}
+
+test "a `finest` that's out of range is refused by name" {
+  with_server(() => {
+    for metres in ["0", "-0.0", "-1", "10000000.001", "1e999", `"8"`] {
+      expect refused_for(finest(metres)) == "finest"
+    }
+
+    expect look([finest("1e-300")]).status() == 200
+  })
+}
+
 type Restart = keeps_running | clean | crash | power_cut
 
 fn set_clock_back(step: Duration, restart: Restart) {

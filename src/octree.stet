@@ -61,6 +61,12 @@ pub fn Cell.bounds_in(self, whole: Bounds) -> Bounds {
   bounds
 }
 
+// The box's longest side. It's halved from the root's, so it's the same for all cells of a level.
+pub fn Cell.side_in(self, whole: Bounds) -> F64 {
+  parent = @parent() else return whole.longest_side()
+  parent.side_in(whole) / 2.0
+}
+
 fn eighth(bounds: Bounds, octant: Octant) -> Bounds {
   var part = copy bounds
   for axis in 0..3 {

@@ -31,3 +31,6 @@ test "each digit picks a half on every axis" {
   expect cell("r4").bounds_in(hall) == Bounds { min: [-8.0, 0.0, 12.0], max: [0.0, 4.0, 14.0] }
   expect cell("r16").bounds_in(hall) == Bounds { min: [0.0, 2.0, 11.0], max: [4.0, 4.0, 12.0] }
 }
+
+expect root.side_in(hall) == 16.0 and cell("r7").side_in(hall) == 8.0
+expect cell("r" + "5".repeat(20)).side_in(hall) == 16.0 / 1_048_576.0

@@ -4,6 +4,7 @@ import json
 import random
 import server/attachments
 import ./block_ids { BlockId }
+import ./focus { Length }
 import ./geometry { Bounds }
 import ./planner { Plan, View }
 import ./state { Block, Chamber, Doorway, State, Survey, doorway_key }
@@ -32,7 +33,7 @@ type Tomb {
   pieces: List<Piece> = [],
 }
 
-type Viewer { position: [F64; 3], budget: Size, held: List<Text>, max_listed: Size }
+type Viewer { position: [F64; 3], budget: Size, held: List<Text>, finest: F64?, max_listed: Size }
 
 // The corners of the box that `cell` names.
 fn corners(whole: Bounds, cell: Str) -> ([F64; 3], [F64; 3]) {
@@ -49,6 +50,15 @@ fn corners(whole: Bounds, cell: Str) -> ([F64; 3], [F64; 3]) {
   }
 
   (low, high)
+}
+
+fn Piece.side(self) -> F64 {
+  (low, high) = corners(@whole, @cell)
+  max(high[0] - low[0], max(high[1] - low[1], high[2] - low[2]))
+}
+
+fn Viewer.allows(self, piece: Piece) -> Bool {
+  piece.cell == "r" or piece.side() >= (@finest else 0.0)
 }
 
 fn distance(whole: Bounds, cell: Str, to: [F64; 3]) -> F64 {
@@ -75,9 +85,8 @@ fn Tomb.doorways_to(self, chamber: Str, position: [F64; 3]) -> Int? {
 
 fn Tomb.rank(self, piece: Piece, position: [F64; 3]) -> (Int, F64, Text, Int, Text) {
   doorways = @doorways_to(piece.chamber, position)
-  (low, high) = corners(piece.whole, piece.cell)
-  side = max(high[0] - low[0], max(high[1] - low[1], high[2] - low[2]))
-  score = side / (distance(piece.whole, piece.cell, position) + 1.0) / F64(1 << (doorways else 0))
+  score =
+    piece.side() / (distance(piece.whole, piece.cell, position) + 1.0) / F64(1 << (doorways else 0))
   tier = if doorways is none { 2 } else if doorways == 0 and piece.cell == "r" { 0 } else { 1 }
   (tier, -score, piece.chamber, piece.cell.size, piece.cell)
 }
@@ -101,6 +110,7 @@ fn Tomb.wanted(self, viewer: Viewer, have: [Text]) -> List<Piece> {
   @pieces.filter(piece => {
     id = piece.id()
     @is_shown(piece, viewer.held)
+      and viewer.allows(piece)
       and not have.has(id)
       and (piece.cell == "r" or have.has(id[..id.size - 1]))
   })
@@ -240,7 +250,8 @@ fn random_viewer(edit rng: random.Rng, tomb: Tomb) -> Viewer {
   rng.shuffle(edit held)
   for edit metres in position { metres = F64(rng.below(24) - 10) }
   max_listed = if rng.below(4) == 0 { rng.below(8) } else { 1_000 }
-  Viewer { position, budget: rng.below(100), held, max_listed }
+  finest = if rng.below(2) == 0 { some(F64(1 + rng.below(20)) / 4.0) } else { none }
+  Viewer { position, budget: rng.below(100), held, finest, max_listed }
 }
 
 fn parse(id: Str) -> BlockId { BlockId.read(id) else panic("not an id") }
@@ -268,7 +279,13 @@ fn Tomb.to_state(self) -> State {
 
 fn real_plan(tomb: Tomb, viewer: Viewer) -> Plan {
   [x, y, z] = viewer.position
-  view = View { position: [x, y, z], budget: viewer.budget, held: viewer.held.map(id => parse(id)) }
+  view = View {
+    position: [x, y, z],
+    budget: viewer.budget,
+    held: viewer.held.map(id => parse(id)),
+    finest: viewer.finest.map(metres => Length(metres)),
+  }
+
   planner.plan(tomb.to_state(), view, viewer.max_listed)
 }
 

@@ -2,6 +2,7 @@
 import json { Json }
 import ./block_ids { BlockId }
 import ./download_list { Download, DownloadList, holds_no_other }
+import ./focus { Focus, Length, is_asked_for }
 import ./frontier { Frontier, could_be_next, one_if }
 import ./geometry { Point }
 import ./octree
@@ -11,7 +12,9 @@ import ./unscanned { Unscanned }
 
 pub type Held = List<BlockId> where it.size <= 100_000, "can have at most 100,000 blocks"
 
-pub data View is Json { position: Point, budget: Size, held: Held = [] }
+pub data View is Json { position: Point, budget: Size, held: Held = [], finest: Length? = none }
+
+fn View.focus(self) -> Focus { Focus { finest: @finest } }
 
 pub data SurveyName { chamber: Text, survey: Text }
 
@@ -33,16 +36,17 @@ pub fn plan(state: State, view: View, max_listed: Size) -> Plan {
   claim result.bytes == result.downloads.sum(download => download.bytes)
   claim every download in result.downloads { is_served(state, download) }
   claim every download in result.downloads { is_right_survey(state, view.held, download.id) }
+  claim every download in result.downloads { is_asked_for(state, view.focus(), download.id) }
   claim result.downloads.size <= max_listed
 
   // Unless the list is full, a block that the viewer could use is only left out if it doesn't fit.
   claim result.downloads.size == max_listed or every id: BlockId {
-    if is_left_out(state, view.held, result.downloads, id) {
+    if is_left_out(state, view, result.downloads, id) {
       size_of(state, id) > view.budget - result.bytes
     }
   }
 
-  claim result.has_more == any id: BlockId { is_left_out(state, view.held, result.downloads, id) }
+  claim result.has_more == any id: BlockId { is_left_out(state, view, result.downloads, id) }
   claim every name: SurveyName {
     result.outdated.has(name) == is_outdated(state, view.held, name)
   }
@@ -70,12 +74,12 @@ pub fn plan(state: State, view: View, max_listed: Size) -> Plan {
   }
 
   var list = DownloadList(view.budget, view.held)
-  seen = Sight(state, view.position, list)
+  seen = Sight(state, view.position, view.focus(), list)
   has_more = fill(edit list, state, seen, max_listed)
 
   // This turns what `fill` claims of the frontier into what's claimed above.
   prove every id: BlockId {
-    is_left_out(state, view.held, list.downloads, id)
+    is_left_out(state, view, list.downloads, id)
       == (could_be_next(state, seen, list.will_hold, id) and state.blocks.has(id.key()))
   }
 
@@ -98,7 +102,7 @@ fn fill(edit list: DownloadList, state: State, seen: Sight, max_listed: Size) ->
   }
 
   claim list.budget == old list.budget and list.held == old list.held
-  claim every download in list.downloads { is_served(state, download) and seen.shows(download.id) }
+  claim every download in list.downloads { is_served(state, download) and seen.offers(download.id) }
   claim list.downloads.size <= max_listed
   claim list.downloads.size == max_listed or every id: BlockId {
     if could_be_next(state, seen, list.will_hold, id) { is_too_large(state, list, id) }
@@ -112,7 +116,7 @@ fn fill(edit list: DownloadList, state: State, seen: Sight, max_listed: Size) ->
   while waiting.take_most_useful() is some(spot) {
     invariant list.downloads.size <= max_listed
     invariant every download in list.downloads {
-      is_served(state, download) and seen.shows(download.id)
+      is_served(state, download) and seen.offers(download.id)
     }
 
     // Each block that could be next is waiting once, or has been passed over. No other is waiting.
@@ -144,7 +148,7 @@ fn fill(edit list: DownloadList, state: State, seen: Sight, max_listed: Size) ->
         could_be_next(state, seen, list.will_hold, id)
           == if id.parent() == some(download.id) {
             state.blocks.has(id.key())
-              and seen.shows(id)
+              and seen.offers(id)
               and not list.will_hold.has(id)
               and not could_be_next(state, seen, had, id)
           } else {
@@ -181,13 +185,14 @@ spec fn is_served(state: State, download: Download) -> Bool {
 }
 
 // The block isn't listed, though the viewer could use it: it's stored, it's from the right survey,
-// they lack it, and it's a root or they'll have its parent.
-spec fn is_left_out(state: State, held: [BlockId], downloads: [Download], id: BlockId) -> Bool {
+// they asked for it, they lack it, and it's a root or they'll have its parent.
+spec fn is_left_out(state: State, view: View, downloads: [Download], id: BlockId) -> Bool {
   state.blocks.has(id.key())
-    and is_right_survey(state, held, id)
-    and not will_have(held, downloads, id)
+    and is_right_survey(state, view.held, id)
+    and is_asked_for(state, view.focus(), id)
+    and not will_have(view.held, downloads, id)
     and (id.cell == octree.root
-      or (id.parent() is some(parent) and will_have(held, downloads, parent)))
+      or (id.parent() is some(parent) and will_have(view.held, downloads, parent)))
 }
 
 spec fn will_have(held: [BlockId], downloads: [Download], id: BlockId) -> Bool {

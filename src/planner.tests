@@ -42,10 +42,11 @@ fn plan_at(
   budget: Size = 1_000,
   held: Str = "",
   max_listed: Size = 100,
+  finest: Length? = none,
 ) -> Plan {
   plan(
     state,
-    View { position: [x, 1.0, 1.0], budget, held: held.words().map(text => id(text)) },
+    View { position: [x, 1.0, 1.0], budget, held: held.words().map(text => id(text)), finest },
     max_listed,
   )
 }
@@ -204,4 +205,18 @@ test "a piece or an overlap counts even if it's so thin that its volume would ro
   state.set_box("hall", [-least, 0.0, 0.0], [least, 0.25, 0.25])
   expect plan_at(state, 1.0).unscanned.regions.map(region => region.bounds)
     == [Bounds { min: [-least, 0.0, 0.0], max: [0.0, 0.25, 0.25] }]
+}
+
+test "a block that's too fine isn't more to come, even if there's no room for it" {
+  expect plan_at(one_hall(), 1.0, budget: 30, finest: 4.0)
+    is Plan { bytes: 30, has_more: false, .. }
+  expect plan_at(one_hall(), 1.0, max_listed: 3, finest: 4.0)
+    is Plan { bytes: 30, has_more: false, .. }
+  expect plan_at(one_hall(), 1.0, budget: 30, finest: 2.0) is Plan { bytes: 30, has_more: true, .. }
+}
+
+test "a held block counts however fine it is, and so do the gaps in it" {
+  found = plan_at(partly_scanned(), 1.0, held: "hall/1/r0", finest: 100.0)
+  expect found.ids() == "hall/1/r" and found.gaps() == "bare draft r1 r07 r7"
+  expect plan_at(surveyed_thrice(), 1.0, held: "hall/1/r0", finest: 100.0).ids() == "hall/1/r"
 }

@@ -1,6 +1,7 @@
 // The tomb as one viewer sees it: one survey of each chamber, and an order on their cells.
 import ./block_ids { BlockId }
 import ./download_list { DownloadList, holds_any, holds_no_other, is_source_of }
+import ./focus { Focus }
 import ./geometry { Bounds, Point }
 import ./nearness
 import ./octree { Cell, Code }
@@ -10,7 +11,12 @@ import ./state { State }
 data Scene { chamber: Text, survey: Text, bounds: Bounds, doorways: Int? }
 
 // The scenes are in the order of their chambers' names, by which `indexes` finds them.
-pub type Sight { position: Point, scenes: List<Scene> = [], indexes: Map<Text, Size> = Map() }
+pub type Sight {
+  position: Point,
+  pub readonly focus: Focus,
+  scenes: List<Scene> = [],
+  indexes: Map<Text, Size> = Map(),
+}
   claim every at, scene in @scenes { @indexes.get(scene.chamber) == at }
   claim every chamber, at in @indexes { at < @scenes.size and @scenes[at].chamber == chamber }
 
@@ -18,6 +24,14 @@ pub fn Sight.shows(self, id: BlockId) -> Bool {
   @indexes.get(id.chamber) is some(at)
     and @scenes.get(at) is some(scene)
     and scene.survey == id.survey
+}
+
+// A block that's shown is only offered if the viewer's focus allows it.
+pub fn Sight.offers(self, id: BlockId) -> Bool {
+  @indexes.get(id.chamber) is some(at)
+    and @scenes.get(at) is some(scene)
+    and scene.survey == id.survey
+    and @focus.allows(scene.bounds, id.cell)
 }
 
 // The box of the chamber's survey, or none if the viewer is shown nothing of that chamber.
@@ -56,13 +70,13 @@ pub spec fn is_right_survey(state: State, held: [BlockId], id: BlockId) -> Bool 
 
 // The list's sources say which surveys the viewer holds. They stay with those, and get the latest
 // of the rest.
-pub fn Sight.new(state: State, position: Point, list: DownloadList) -> Sight {
+pub fn Sight.new(state: State, position: Point, focus: Focus, list: DownloadList) -> Sight {
   proved require every chamber: Text { is_source_of(list.sources.get(chamber), list.held, chamber) }
   claim every id: BlockId { result.shows(id) == is_right_survey(state, list.held, id) }
-  claim result.has_stored_bounds(state)
+  claim result.has_stored_bounds(state) and identical(result.focus, focus)
 
   doorways = nearness.count_doorways(state, position)
-  var sight = Sight { position }
+  var sight = Sight { position, focus }
   chambers = state.chambers.all().keys()
   for at, chamber in chambers {
     invariant sight.has_stored_bounds(state)

@@ -4,22 +4,35 @@ import ./geometry { Bounds }
 import ./octree { Cell }
 import ./state { State }
 
+pub type Volume = Bounds where it.has_volume(), "must have its max above its min on each axis"
 pub type Length = F64 where 0.0 < it <= 10_000_000.0, "must be above 0 and at most 10,000,000"
 
-pub data Focus { finest: Length? }
+pub data Focus { region: Volume?, finest: Length? }
 
 // Whether a viewer may be offered this cell of a survey whose box is `whole`.
 pub fn Focus.allows(self, whole: Bounds, cell: Cell) -> Bool {
-  finest = @finest else return true
-  cell == octree.root or cell.side_in(whole) >= finest
+  if @finest is some(finest) and cell != octree.root and cell.side_in(whole) < finest {
+    return false
+  }
+
+  // Without a region, no time goes on working out the cell's box.
+  @region is none or @takes_in(cell.bounds_in(whole))
 }
 
-// What a plan's claims mean by that. It goes by the box that the block's survey was stored with.
+// Whether the box shares volume with the viewer's region, if they gave one.
+pub fn Focus.takes_in(self, box: Bounds) -> Bool {
+  claim result == if @region is some(region) { box.shares_volume(region) } else { true }
+
+  box.intersection(@region else return true).has_volume()
+}
+
+// The viewer's region and finest allow the block, going by the box that its survey was stored with.
 pub spec fn is_asked_for(state: State, focus: Focus, id: BlockId) -> Bool {
   whole = state.surveys.row((id.chamber, id.survey))?.bounds else return false
-  if focus.finest is some(finest) and id.cell != octree.root {
-    id.cell.side_in(whole) >= finest
-  } else {
-    true
-  }
+  (if focus.region is some(region) { id.cell.bounds_in(whole).shares_volume(region) } else { true })
+    and if focus.finest is some(finest) {
+      id.cell == octree.root or id.cell.side_in(whole) >= finest
+    } else {
+      true
+    }
 }

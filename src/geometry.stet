@@ -83,7 +83,7 @@ pub fn Bounds.outside(self, other: Bounds) -> List<Bounds> {
   pieces
 }
 
-fn Bounds.intersection(self, other: Bounds) -> Bounds {
+pub fn Bounds.intersection(self, other: Bounds) -> Bounds {
   var common = copy self
   for axis in 0..3 {
     common.min[axis] = max(@min[axis], other.min[axis])
@@ -104,9 +104,13 @@ spec fn Bounds.faces_outside(self, other: Bounds, axis: Int) -> Int {
   Int(@min[axis] < other.min[axis]) + Int(other.max[axis] < @max[axis])
 }
 
-// A box includes its faces.
+// A box contains the points on its faces, but doesn't surround them.
 pub spec fn Bounds.contains(self, point: Point) -> Bool {
   every axis in 0..3 { @min[axis] <= point[axis] <= @max[axis] }
+}
+
+pub spec fn Bounds.surrounds(self, point: Point) -> Bool {
+  every axis in 0..3 { @min[axis] < point[axis] < @max[axis] }
 }
 
 pub spec fn Bounds.is_inside(self, outer: Bounds) -> Bool {

@@ -418,6 +418,8 @@ fn look(fields: [Text], budget: Int = 1_000, held: [Text] = []) -> Reply {
 
 fn finest(metres: Str) -> Text { "\"finest\":{metres}" }
 
+fn region(low: Str, high: Str) -> Text { "\"region\":\{\"min\":{low},\"max\":{high}}" }
+
 // The cells of the hall's latest survey, with W for the well's root and "…" if there's more.
 fn Surveys.cells(self, plan: Reply) -> Text {
   var cells = listed(plan).map(id => id.replace("{@well}/r", "W").replace("{@latest}/", ""))
@@ -444,6 +446,46 @@ test "`finest` keeps out the smaller blocks, but no root and no unscanned region
   })
 }
 
+test "a viewer fetches all of a region, over several budgets" {
+  with_hall_and_well(surveys => {
+    wall = region("[12,0,0]", "[16,1,1.5]")
+    plan = look([wall], 40)
+    expect surveys.cells(plan) == "r r1 r15 r11" and regions(plan) == []
+
+    first = look([wall], 30)
+    expect surveys.cells(first) == "r r1 r15 …" and regions(first) == []
+    rest = look([wall], 30, listed(first))
+    expect surveys.cells(rest) == "r11" and regions(rest) == []
+  })
+}
+
+test "a region that only touches the viewer's chamber doesn't get its root" {
+  with_hall_and_well(surveys => {
+    touching = look([region("[16,0,0]", "[21,4,3]")])
+    expect surveys.cells(touching) == "W" and regions(touching) == []
+    nowhere = look([region("[30,0,0]", "[31,1,1]")])
+    expect surveys.cells(nowhere) == "" and regions(nowhere) == []
+  })
+}
+
+test "unscanned regions that meet the viewer's are listed whole, and `outdated` is the same" {
+  with_hall_and_well(surveys => {
+    held: List<Text> = ["{surveys.first}/r"]
+    corner = look([region("[7,3,2]", "[9,4,3]")], held: held)
+    expect surveys.cells(corner) == ""
+    expect regions(corner) == ["hall [8,0,0] [16,4,3]", "{surveys.first}/r7 [4,2,1.5] [8,4,3]"]
+
+    well = look([region("[20,0,0]", "[22,2,3]")], held: held)
+    expect surveys.cells(well) == "W" and regions(well) == []
+    for plan in [corner, well] {
+      expect plan.int_at("outdated.size") == 1
+      expect "hall/{plan.text_at("outdated.0.survey")}" == surveys.first
+    }
+
+    expect regions(look([region("[-2,0,0]", "[1,1,1]")])) == ["annexe [-5,0,0] [-1,4,3]"]
+  })
+}
+
 // The field that a view with this one is refused for.
 fn refused_for(field: Str) -> Text {
   reply = look([field])
@@ -458,6 +500,19 @@ test "a `finest` that's out of range is refused by name" {
     }
 
     expect look([finest("1e-300")]).status() == 200
+  })
+}
+
+test "a region that's flat, incomplete or out of range is refused by name" {
+  with_server(() => {
+    expect refused_for(region("[1,1,1]", "[2,1,2]")) == "region"
+    expect refused_for(region("[1,1,3]", "[2,2,2]")) == "region"
+    expect refused_for(region("[1,1]", "[2,2,2]")) == "region.min"
+    expect refused_for(region("[1,1,1]", "[2,2,10000001]")) == "region.max[2]"
+    expect refused_for(`"region":{"min":[1,1,1]}`) == "region.max"
+    expect refused_for(`"region":{"min":[1,1,1],"max":[2,2,2],"side":1}`) == "region.side"
+    expect look([region("[-1e7,-1e7,-1e7]", "[1e7,1e7,1e7]")]).status() == 200
+    expect look([`"region":null`]).status() == 200
   })
 }
 

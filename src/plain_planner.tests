@@ -4,7 +4,7 @@ import json
 import random
 import server/attachments
 import ./block_ids { BlockId }
-import ./focus { Length }
+import ./focus { Length, Volume }
 import ./geometry { Bounds }
 import ./planner { Plan, View }
 import ./state { Block, Chamber, Doorway, State, Survey, doorway_key }
@@ -33,7 +33,14 @@ type Tomb {
   pieces: List<Piece> = [],
 }
 
-type Viewer { position: [F64; 3], budget: Size, held: List<Text>, finest: F64?, max_listed: Size }
+type Viewer {
+  position: [F64; 3],
+  budget: Size,
+  held: List<Text>,
+  region: Bounds?,
+  finest: F64?,
+  max_listed: Size,
+}
 
 // The corners of the box that `cell` names.
 fn corners(whole: Bounds, cell: Str) -> ([F64; 3], [F64; 3]) {
@@ -57,8 +64,15 @@ fn Piece.side(self) -> F64 {
   max(high[0] - low[0], max(high[1] - low[1], high[2] - low[2]))
 }
 
+fn Viewer.asks_about(self, box: ([F64; 3], [F64; 3])) -> Bool {
+  region = @region else return true
+  (low, high) = box
+  [0, 1, 2].all(axis => low[axis] < region.max[axis] and high[axis] > region.min[axis])
+}
+
 fn Viewer.allows(self, piece: Piece) -> Bool {
-  piece.cell == "r" or piece.side() >= (@finest else 0.0)
+  @asks_about(corners(piece.whole, piece.cell))
+    and (piece.cell == "r" or piece.side() >= (@finest else 0.0))
 }
 
 fn distance(whole: Bounds, cell: Str, to: [F64; 3]) -> F64 {
@@ -162,8 +176,10 @@ fn Tomb.unscanned(self, viewer: Viewer, have: [Text]) -> List<Place> {
     if missing.size < 8 { gaps.extend(missing) }
   }
 
+  gaps.retain(gap => viewer.asks_about(corners(gap.whole, gap.cell)))
   unreached = @chambers.keys().sorted().flat_map(chamber => {
     @unreached(chamber, viewer.held)
+      .filter(box => viewer.asks_about(box))
       .map(box => Place { chamber, id: none, corners: json.encode(box) })
   })
 
@@ -237,6 +253,18 @@ fn random_tomb(edit rng: random.Rng) -> Tomb {
   tomb
 }
 
+// It's often large, or it would seldom meet a chamber on all three axes.
+fn random_region(edit rng: random.Rng) -> Bounds {
+  var region = Bounds { min: [-20.0; 3], max: [20.0; 3] }
+  for axis in 0..3 {
+    if rng.below(2) == 0 { continue }
+    region.min[axis] = F64(rng.below(16) - 9)
+    region.max[axis] = region.min[axis] + F64(1 + rng.below(10))
+  }
+
+  region
+}
+
 // They hold some blocks of some surveys, whether or not that makes sense.
 fn random_viewer(edit rng: random.Rng, tomb: Tomb) -> Viewer {
   var held = List<Text>(), holds_survey = false, position = [0.0; 3]
@@ -250,8 +278,9 @@ fn random_viewer(edit rng: random.Rng, tomb: Tomb) -> Viewer {
   rng.shuffle(edit held)
   for edit metres in position { metres = F64(rng.below(24) - 10) }
   max_listed = if rng.below(4) == 0 { rng.below(8) } else { 1_000 }
+  region = if rng.below(2) == 0 { some(random_region(edit rng)) } else { none }
   finest = if rng.below(2) == 0 { some(F64(1 + rng.below(20)) / 4.0) } else { none }
-  Viewer { position, budget: rng.below(100), held, finest, max_listed }
+  Viewer { position, budget: rng.below(100), held, region, finest, max_listed }
 }
 
 fn parse(id: Str) -> BlockId { BlockId.read(id) else panic("not an id") }
@@ -283,6 +312,7 @@ fn real_plan(tomb: Tomb, viewer: Viewer) -> Plan {
     position: [x, y, z],
     budget: viewer.budget,
     held: viewer.held.map(id => parse(id)),
+    region: viewer.region.map(box => Volume(box)),
     finest: viewer.finest.map(metres => Length(metres)),
   }
 

@@ -2,7 +2,7 @@
 import json { Json }
 import ./block_ids { BlockId }
 import ./download_list { Download, DownloadList, holds_no_other }
-import ./focus { Focus, Length, is_asked_for }
+import ./focus { Focus, Length, Volume, is_asked_for }
 import ./frontier { Frontier, could_be_next, one_if }
 import ./geometry { Point }
 import ./octree
@@ -12,9 +12,15 @@ import ./unscanned { Unscanned }
 
 pub type Held = List<BlockId> where it.size <= 100_000, "can have at most 100,000 blocks"
 
-pub data View is Json { position: Point, budget: Size, held: Held = [], finest: Length? = none }
+pub data View is Json {
+  position: Point,
+  budget: Size,
+  held: Held = [],
+  region: Volume? = none,
+  finest: Length? = none,
+}
 
-fn View.focus(self) -> Focus { Focus { finest: @finest } }
+fn View.focus(self) -> Focus { Focus { region: @region, finest: @finest } }
 
 pub data SurveyName { chamber: Text, survey: Text }
 
@@ -61,9 +67,13 @@ pub fn plan(state: State, view: View, max_listed: Size) -> Plan {
     }
   }
 
+  claim if view.region is some(wanted) {
+    every region in result.unscanned.regions { region.bounds.shares_volume(wanted) }
+  }
+
   claim result.unscanned.regions.size == max_listed or every id: BlockId {
     if is_right_survey(state, view.held, id) {
-      unscanned.cover_the_rest(result.unscanned.regions, state, id.chamber, id.survey)
+      unscanned.cover_the_rest(result.unscanned.regions, state, view.focus(), id.chamber, id.survey)
     }
   }
 

@@ -42,11 +42,18 @@ fn plan_at(
   budget: Size = 1_000,
   held: Str = "",
   max_listed: Size = 100,
+  region: Volume? = none,
   finest: Length? = none,
 ) -> Plan {
   plan(
     state,
-    View { position: [x, 1.0, 1.0], budget, held: held.words().map(text => id(text)), finest },
+    View {
+      position: [x, 1.0, 1.0],
+      budget,
+      held: held.words().map(text => id(text)),
+      region,
+      finest,
+    },
     max_listed,
   )
 }
@@ -219,4 +226,23 @@ test "a held block counts however fine it is, and so do the gaps in it" {
   found = plan_at(partly_scanned(), 1.0, held: "hall/1/r0", finest: 100.0)
   expect found.ids() == "hall/1/r" and found.gaps() == "bare draft r1 r07 r7"
   expect plan_at(surveyed_thrice(), 1.0, held: "hall/1/r0", finest: 100.0).ids() == "hall/1/r"
+}
+
+test "what's outside the viewer's region takes no room in either list" {
+  var state = partly_scanned()
+  state.set_box("hall", [-1.0, 0.0, 0.0], [8.0, 8.0, 8.0])
+  corner = Bounds { min: [7.0, 7.0, 3.0], max: [8.0, 8.0, 5.0] }
+  found = plan_at(state, 1.0, held: "hall/1/r hall/1/r0", max_listed: 1, region: corner)
+  expect found.ids() == "hall/1/r3" and not found.has_more
+  expect found.gaps() == "r7" and found.unscanned.count == 1
+}
+
+test "a held block outside the region still keeps the viewer on its survey" {
+  corner = cube(7.0, side: 1.0)
+  expect plan_at(surveyed_thrice(), 1.0, held: "hall/1/r0", region: corner).ids() == "hall/1/r"
+}
+
+test "a region that's as thin as can be still gets its blocks" {
+  sliver = Bounds { min: [0.0, 0.0, 0.0], max: [F64.from_bits(1), 0.25, 0.25] }
+  expect plan_at(one_hall(), 7.0, region: sliver).ids() == "hall/1/r hall/1/r0 hall/1/r00"
 }

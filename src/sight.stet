@@ -34,6 +34,12 @@ pub fn Sight.offers(self, id: BlockId) -> Bool {
     and @focus.allows(scene.bounds, id.cell)
 }
 
+// A missing block is only reported if it's in the viewer's region, but it may be of any size.
+pub fn Sight.takes_in(self, id: BlockId) -> Bool {
+  if @focus.region is none { return true }
+  @survey_bounds(id.chamber) is some(whole) and @focus.takes_in(id.cell.bounds_in(whole))
+}
+
 // The box of the chamber's survey, or none if the viewer is shown nothing of that chamber.
 pub fn Sight.survey_bounds(self, chamber: Str) -> Bounds? {
   claim (result is not none) == any id: BlockId { id.chamber == chamber and @shows(id) }

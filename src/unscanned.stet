@@ -1,6 +1,7 @@
 // The parts of the tomb that a viewer won't find scanned.
 import json { Json }
 import ./block_ids { BlockId }
+import ./focus { Focus }
 import ./geometry { Bounds, Point }
 import ./sight { Sight, Spot, comes_before }
 import ./state { State }
@@ -13,16 +14,20 @@ pub Region is Json { writes_null = true }
 pub data Unscanned is Json { regions: List<Region>, count: Int }
 
 // Lists what the viewer's surveys don't reach, by chamber, and then the gaps directly inside the
-// blocks that the viewer will hold, most noticeable first.
+// blocks that the viewer will hold, most noticeable first. It leaves out those that share no volume
+// with the viewer's region.
 pub fn find(state: State, seen: Sight, will_hold: Set<BlockId>, max_listed: Size) -> Unscanned {
   proved require seen.shows_no_draft(state), seen.has_stored_bounds(state)
 
   // Both the regions and their count come from the surveys that the viewer is shown, and no other.
   claim every region in result.regions { is_unscanned(state, seen, will_hold, region) }
+  claim every region in result.regions { seen.focus.takes_in(region.bounds) }
   claim result.count == unreached_count(state, seen) + total_gaps(state, seen, will_hold.keys())
   claim result.regions.size == min(result.count, max_listed)
   claim result.regions.size == max_listed or every id: BlockId {
-    if seen.shows(id) { cover_the_rest(result.regions, state, id.chamber, id.survey) }
+    if seen.shows(id) {
+      cover_the_rest(result.regions, state, seen.focus, id.chamber, id.survey)
+    }
   }
 
   claim every id: BlockId {
@@ -51,9 +56,12 @@ fn unreached(state: State, seen: Sight) -> List<Region> {
     region.missing is none and may_have_pieces(state, seen, region.chamber)
   }
 
+  claim every region in result { seen.focus.takes_in(region.bounds) }
   claim result.size == unreached_count(state, seen)
   claim every id: BlockId {
-    if seen.shows(id) { cover_the_rest(result, state, id.chamber, id.survey) }
+    if seen.shows(id) {
+      cover_the_rest(result, state, seen.focus, id.chamber, id.survey)
+    }
   }
 
   claim every id: BlockId {
@@ -73,7 +81,7 @@ fn unreached(state: State, seen: Sight) -> List<Region> {
 
     invariant every id: BlockId {
       if seen.shows(id) and (any done in 0..at { chambers[done].0 == id.chamber }) {
-        cover_the_rest(regions, state, id.chamber, id.survey)
+        cover_the_rest(regions, state, seen.focus, id.chamber, id.survey)
       }
     }
 
@@ -84,9 +92,10 @@ fn unreached(state: State, seen: Sight) -> List<Region> {
     }
 
     if state.latest_survey(chamber) is none {
+      if not seen.focus.takes_in(row.bounds) { continue }
       regions.push(Region { chamber, missing: none, bounds: row.bounds })
     } else if seen.survey_bounds(chamber) is some(scanned) {
-      pieces = row.bounds.outside(scanned)
+      pieces = row.bounds.outside(scanned).filter(piece => seen.focus.takes_in(piece))
       regions.append(pieces.map(bounds => Region { chamber, missing: none, bounds }))
     }
   }
@@ -107,7 +116,7 @@ fn rank_gaps(state: State, seen: Sight, will_hold: Set<BlockId>) -> Heap<Spot> {
     parent = will_hold.key_at(done)
     if not seen.shows(parent) { continue }
     spec earlier = gaps.size
-    for at, id in gaps_in(state, parent) {
+    for at, id in gaps_in(state, seen, parent) {
       invariant every spot in gaps.items() { is_at_gap(state, seen, will_hold, spot) }
       invariant gaps.size == earlier + at
 
@@ -120,13 +129,13 @@ fn rank_gaps(state: State, seen: Sight, will_hold: Set<BlockId>) -> Heap<Spot> {
 }
 
 // A block with no children is the finest detail there, so it has no gaps.
-fn gaps_in(state: State, parent: BlockId) -> List<BlockId> {
+fn gaps_in(state: State, seen: Sight, parent: BlockId) -> List<BlockId> {
   proved require state.is_published(parent.chamber, parent.survey)
   claim every id in result {
-    id.parent() == some(parent) and not state.blocks.has(id.key())
+    id.parent() == some(parent) and not state.blocks.has(id.key()) and seen.takes_in(id)
   }
 
-  claim result.size == gap_count(state, parent)
+  claim result.size == gap_count(state, seen, parent)
 
   stored = state.children_of(parent)
   prove every octant in 0..8 {
@@ -139,21 +148,37 @@ fn gaps_in(state: State, parent: BlockId) -> List<BlockId> {
   prove has_child(state, parent, stored[0].cell.code % 8)
   var gaps = List<BlockId>()
   for octant in 0..8 {
-    invariant gaps.size == range_list(0, octant).count(other => not has_child(state, parent, other))
+    invariant gaps.size
+      == range_list(0, octant).count(other => lacks_child(state, seen, parent, other))
 
     cell = parent.cell.child(octant) else panic("a cell that has one child can have all eight")
-    if not stored.any(child => child.cell == cell) { gaps.push(BlockId { ..parent, cell }) }
+    if stored.any(child => child.cell == cell) { continue }
+    gap = BlockId { ..parent, cell }
+    if seen.takes_in(gap) { gaps.push(gap) }
   }
 
   gaps
 }
 
-// Every point of the chamber is in the survey's box, or in one of the chamber's regions.
-pub spec fn cover_the_rest(regions: [Region], state: State, chamber: Str, survey: Str) -> Bool {
+// Every point of the chamber is in the survey's box, or in one of the chamber's regions. If the
+// viewer gave a region, that goes for the points strictly inside it, in a chamber that isn't flat.
+pub spec fn cover_the_rest(
+  regions: [Region],
+  state: State,
+  focus: Focus,
+  chamber: Str,
+  survey: Str,
+) -> Bool {
   whole = state.chambers.row(chamber)?.bounds else return false
   scanned = state.surveys.row((chamber, survey))?.bounds else return false
   every point: Point {
-    if whole.contains(point) and not scanned.contains(point) {
+    is_asked_about = if focus.region is some(wanted) {
+      wanted.surrounds(point) and whole.has_volume()
+    } else {
+      true
+    }
+
+    if is_asked_about and whole.contains(point) and not scanned.contains(point) {
       any region in regions {
         region.is_piece_of(chamber) and region.bounds.contains(point)
       }
@@ -194,18 +219,21 @@ spec fn unreached_count(state: State, seen: Sight) -> Int {
 }
 
 spec fn piece_count(state: State, seen: Sight, chamber: Str, whole: Bounds) -> Int {
-  if is_unsurveyed(state, chamber) { return 1 }
+  if is_unsurveyed(state, chamber) { return Int(seen.focus.takes_in(whole)) }
   scanned = seen.survey_bounds(chamber) else return 0
-  whole.count_outside(scanned)
+  if seen.focus.region is none { return whole.count_outside(scanned) }
+  whole.outside(scanned).count(piece => seen.focus.takes_in(piece))
 }
 
 pub spec fn is_unsurveyed(state: State, chamber: Str) -> Bool {
   state.chambers.has(chamber) and every survey: Text { not state.is_published(chamber, survey) }
 }
 
-// The block is missing from a survey that the viewer is shown, and they'll hold its parent.
+// The block is missing from a survey that the viewer is shown, it's in their region, and they'll
+// hold its parent.
 spec fn is_gap(state: State, seen: Sight, will_hold: Set<BlockId>, id: BlockId) -> Bool {
   seen.shows(id)
+    and seen.takes_in(id)
     and not state.blocks.has(id.key())
     and id.parent() is some(parent)
     and will_hold.has(parent)
@@ -223,11 +251,19 @@ spec fn has_child(state: State, parent: BlockId, octant: Int) -> Bool {
     and state.blocks.has((parent.chamber, parent.survey, cell.code))
 }
 
-spec fn gap_count(state: State, parent: BlockId) -> Int {
+// That child is missing, and is in the viewer's region.
+spec fn lacks_child(state: State, seen: Sight, parent: BlockId, octant: Int) -> Bool {
+  0 <= octant < 8
+    and not has_child(state, parent, octant)
+    and parent.cell.child(octant) is some(cell)
+    and seen.takes_in(BlockId { ..parent, cell })
+}
+
+spec fn gap_count(state: State, seen: Sight, parent: BlockId) -> Int {
   if not any octant in 0..8 { has_child(state, parent, octant) } { return 0 }
-  range_list(0, 8).count(octant => not has_child(state, parent, octant))
+  range_list(0, 8).count(octant => lacks_child(state, seen, parent, octant))
 }
 
 spec fn total_gaps(state: State, seen: Sight, parents: [BlockId]) -> Int {
-  parents.sum(parent => if seen.shows(parent) { gap_count(state, parent) } else { 0 })
+  parents.sum(parent => if seen.shows(parent) { gap_count(state, seen, parent) } else { 0 })
 }

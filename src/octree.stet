@@ -63,6 +63,8 @@ pub fn Cell.bounds_in(self, whole: Bounds) -> Bounds {
 
 // The box's longest side. It's halved from the root's, so it's the same for all cells of a level.
 pub fn Cell.side_in(self, whole: Bounds) -> F64 {
+  claim terminates
+
   parent = @parent() else return whole.longest_side()
   parent.side_in(whole) / 2.0
 }

@@ -416,6 +416,11 @@ fn look(fields: [Text], budget: Int = 1_000, held: [Text] = []) -> Reply {
   anonymous().post("/plan", "\{{(usual + fields).join(",")}}")
 }
 
+fn camera(forward: Str, up: Str = "[0,0,1]", horizontal: F64 = 60.0, vertical: F64 = 60.0) -> Text {
+  angles = "\"horizontal\":{horizontal},\"vertical\":{vertical}"
+  "\"camera\":\{\"forward\":{forward},\"up\":{up},{angles}}"
+}
+
 fn finest(metres: Str) -> Text { "\"finest\":{metres}" }
 
 fn region(low: Str, high: Str) -> Text { "\"region\":\{\"min\":{low},\"max\":{high}}" }
@@ -486,6 +491,37 @@ test "unscanned regions that meet the viewer's are listed whole, and `outdated` 
   })
 }
 
+test "what's out of a camera's view comes later" {
+  with_hall_and_well(surveys => {
+    no_camera = look([])
+    expect surveys.cells(no_camera) == "r r0 r4 r1 r2 r5 r6 r3 r14 r16 r10 r12 r15 r17 r11 r13 W"
+    expect look([`"camera":null`]).body == no_camera.body
+
+    ahead = look([camera("[1,0,0]")])
+    expect surveys.cells(ahead) == "r r0 r4 r1 r5 r3 r14 r16 r10 r12 r15 r17 r11 r13 r2 r6 W"
+    behind = look([camera("[-1,0,0]")], 50)
+    expect surveys.cells(behind) == "r r0 r4 r2 r6 …"
+
+    // Here r4 ties with r15 and r17.
+    wide = look([camera("[1,0,0]", "[0,0,1]", 120.0, 10.0)])
+    expect surveys.cells(wide) == "r r0 r1 r2 r5 r3 r14 r16 r10 r12 r4 r15 r17 r11 r13 r6 W"
+    on_its_side = look([camera("[2,0,0]", "[3,5,0]", 120.0, 10.0)])
+    expect surveys.cells(on_its_side) == "r r0 r4 r1 r5 r14 r16 r10 r12 r15 r17 r11 r13 r2 r6 r3 W"
+
+    for plan in [no_camera, ahead, behind, wide, on_its_side] {
+      expect regions(plan) == surveys.usual_regions()
+    }
+  })
+}
+
+test "a camera, a region and `finest` work together" {
+  with_hall_and_well(surveys => {
+    fields = [camera("[-1,0,0]"), region("[6,0,0]", "[10,4,1]"), finest("8")]
+    plan = look(fields, held: ["{surveys.latest}/r"])
+    expect surveys.cells(plan) == "r0 r2 r1 r3" and regions(plan) == []
+  })
+}
+
 // The field that a view with this one is refused for.
 fn refused_for(field: Str) -> Text {
   reply = look([field])
@@ -513,6 +549,45 @@ test "a region that's flat, incomplete or out of range is refused by name" {
     expect refused_for(`"region":{"min":[1,1,1],"max":[2,2,2],"side":1}`) == "region.side"
     expect look([region("[-1e7,-1e7,-1e7]", "[1e7,1e7,1e7]")]).status() == 200
     expect look([`"region":null`]).status() == 200
+  })
+}
+
+test "a camera that makes no sense is refused by name" {
+  with_server(() => {
+    for short in ["[0,0,0]", "[0.0005,0.0005,0.0005]"] {
+      expect refused_for(camera(short)) == "camera.forward"
+      expect refused_for(camera("[1,0,0]", short)) == "camera.up"
+    }
+
+    // The last two are 0.0097 degrees from the line of `up`.
+    for in_line in ["[0,0,-2]", "[0,0,1]", "[0.00017,0,1]", "[0,1700,-10000000]"] {
+      expect refused_for(camera(in_line)) == "camera"
+      expect look([camera(in_line)]).text_at("message").contains("an up that's over 0.01 degrees")
+    }
+
+    for angle in [0.5, 0.999, 179.001, 180.0] {
+      expect refused_for(camera("[1,0,0]", horizontal: angle)) == "camera.horizontal"
+      expect refused_for(camera("[1,0,0]", vertical: angle)) == "camera.vertical"
+    }
+
+    usual = camera("[1,0,0]")
+    expect refused_for(usual.replace(`"up":[0,0,1],`, "")) == "camera.up"
+    expect refused_for(usual.replace(`"up"`, `"roll":0,"up"`)) == "camera.roll"
+    expect refused_for(camera("[10000001,0,0]")) == "camera.forward[0]"
+  })
+}
+
+test "a camera at the edge of what's allowed is accepted" {
+  with_hall_and_well(surveys => {
+    for field in [
+      camera("[0,0,1]", "[0,1,0]", 179.0, 1.0),
+      camera("[0.001,0,0]", "[0,0,-0.001]", 1.0, 179.0),
+      camera("[0.00018,0,1]"),
+      camera("[0,1800,-10000000]"),
+    ] {
+      plan = look([field])
+      expect listed(plan).size == 17 and regions(plan) == surveys.usual_regions()
+    }
   })
 }
 

@@ -1,4 +1,5 @@
 // How much a box matters to a viewer.
+import ./camera { Pyramid }
 import ./geometry { Bounds, Point }
 import ./octree { Cell }
 import ./state { State }
@@ -47,9 +48,18 @@ fn nearest_chambers(state: State, position: Point) -> List<Text> {
 // Added to every distance, or the boxes that the viewer is inside would all be infinitely useful.
 const arms_length = 1.0
 
-// Roughly how large a cell of `whole` looks from `position`, halved for each doorway on the way. A
-// cell is never more useful than its parent, since it's smaller and no nearer.
-pub fn usefulness(whole: Bounds, cell: Cell, position: Point, doorways: Int) -> F64 {
-  distance = cell.bounds_in(whole).distance_to(position)
-  whole.longest_side() / (distance + arms_length) * F64(0.5).powi(cell.depth() + doorways)
+// Roughly how large a cell of `whole` looks from `position`, halved for each doorway on the way,
+// and an eighth of that if it's out of view. A cell is never more useful than its parent, since
+// it's smaller, no nearer and no more in view.
+pub fn usefulness(
+  whole: Bounds,
+  cell: Cell,
+  position: Point,
+  doorways: Int,
+  in_view: Pyramid? = none,
+) -> F64 {
+  box = cell.bounds_in(whole)
+  distance = box.distance_to(position)
+  looks = whole.longest_side() / (distance + arms_length) * F64(0.5).powi(cell.depth() + doorways)
+  if in_view is some(pyramid) and pyramid.misses(box) { looks / 8.0 } else { looks }
 }

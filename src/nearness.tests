@@ -1,3 +1,4 @@
+import ./camera { Camera }
 import ./octree { Octant }
 import ./state { Chamber, Doorway, doorway_key }
 
@@ -43,13 +44,15 @@ test "a cell is never more useful than its parent" (
   position: Point,
   octants: List<Octant>,
   doorways: u8,
+  camera: Camera?,
 ) {
   if not whole.has_volume() { return }
+  in_view = camera.map(its => its.pyramid_at(position))
   var parent = octree.root
   for octant in octants {
     child = parent.child(octant) else return
-    expect usefulness(whole, child, position, doorways)
-      <= usefulness(whole, parent, position, doorways)
+    expect usefulness(whole, child, position, doorways, in_view)
+      <= usefulness(whole, parent, position, doorways, in_view)
     parent = child
   }
 }

@@ -4,6 +4,7 @@ import json
 import random
 import server/attachments
 import ./block_ids { BlockId }
+import ./camera { Camera }
 import ./focus { Length, Volume }
 import ./geometry { Bounds }
 import ./planner { Plan, View }
@@ -37,6 +38,7 @@ type Viewer {
   position: [F64; 3],
   budget: Size,
   held: List<Text>,
+  camera: Camera?,
   region: Bounds?,
   finest: F64?,
   max_listed: Size,
@@ -75,6 +77,34 @@ fn Viewer.allows(self, piece: Piece) -> Bool {
     and (piece.cell == "r" or piece.side() >= (@finest else 0.0))
 }
 
+fn dot(a: [F64; 3], b: [F64; 3]) -> F64 { a[0] * b[0] + a[1] * b[1] + a[2] * b[2] }
+
+fn combine(f: fn(Size) -> F64) -> [F64; 3] { [f(0), f(1), f(2)] }
+
+fn unit(v: [F64; 3]) -> [F64; 3] { combine(axis => v[axis] / dot(v, v).sqrt()) }
+
+fn Viewer.has_in_view(self, piece: Piece) -> Bool {
+  camera = @camera else return true
+  ahead = unit(combine(axis => camera.forward[axis]))
+  given_up = combine(axis => camera.up[axis])
+  up = unit(combine(axis => given_up[axis] - dot(given_up, ahead) * ahead[axis]))
+  left = combine(i => up[(i + 1) % 3] * ahead[(i + 2) % 3] - up[(i + 2) % 3] * ahead[(i + 1) % 3])
+
+  // How far each of the box's corners is beyond each of the five planes.
+  (low, high) = corners(piece.whole, piece.cell)
+  beyond = List.filled_by(8, corner => {
+    to = combine(
+      axis => (if (corner >> axis) % 2 == 1 { high[axis] } else { low[axis] }) - @position[axis]
+    )
+    (depth, x, y) = (dot(to, ahead), dot(to, left), dot(to, up))
+    width = depth * (camera.horizontal / 2.0).to_radians().tan()
+    height = depth * (camera.vertical / 2.0).to_radians().tan()
+    [-depth, x - width, -x - width, y - height, -y - height]
+  })
+
+  not [0, 1, 2, 3, 4].any(plane => beyond.all(corner => corner[plane] > 0.000_001))
+}
+
 fn distance(whole: Bounds, cell: Str, to: [F64; 3]) -> F64 {
   (low, high) = corners(whole, cell)
   gaps = [0, 1, 2].map(axis => max(0.0, max(low[axis] - to[axis], to[axis] - high[axis])))
@@ -97,12 +127,13 @@ fn Tomb.doorways_to(self, chamber: Str, position: [F64; 3]) -> Int? {
   none
 }
 
-fn Tomb.rank(self, piece: Piece, position: [F64; 3]) -> (Int, F64, Text, Int, Text) {
-  doorways = @doorways_to(piece.chamber, position)
-  score =
-    piece.side() / (distance(piece.whole, piece.cell, position) + 1.0) / F64(1 << (doorways else 0))
+fn Tomb.rank(self, piece: Piece, viewer: Viewer) -> (Int, F64, Text, Int, Text) {
+  doorways = @doorways_to(piece.chamber, viewer.position)
+  weight = if viewer.has_in_view(piece) { 1.0 } else { 0.125 }
+  score = piece.side() / (distance(piece.whole, piece.cell, viewer.position) + 1.0)
+    / F64(1 << (doorways else 0))
   tier = if doorways is none { 2 } else if doorways == 0 and piece.cell == "r" { 0 } else { 1 }
-  (tier, -score, piece.chamber, piece.cell.size, piece.cell)
+  (tier, -score * weight, piece.chamber, piece.cell.size, piece.cell)
 }
 
 fn Tomb.latest(self, chamber: Str) -> Text? {
@@ -136,7 +167,7 @@ fn Tomb.downloads(self, viewer: Viewer) -> List<Piece> {
     left = viewer.budget - listed.sum(piece => piece.bytes)
     wanted = @wanted(viewer, viewer.held + listed.map(piece => piece.id()))
     affordable = wanted.filter(piece => piece.bytes <= left)
-    listed.push(affordable.min_by(piece => @rank(piece, viewer.position)) else break)
+    listed.push(affordable.min_by(piece => @rank(piece, viewer)) else break)
   }
 
   listed
@@ -183,7 +214,7 @@ fn Tomb.unscanned(self, viewer: Viewer, have: [Text]) -> List<Place> {
       .map(box => Place { chamber, id: none, corners: json.encode(box) })
   })
 
-  unreached + gaps.sorted_by(gap => @rank(gap, viewer.position)).map(gap => gap.place())
+  unreached + gaps.sorted_by(gap => @rank(gap, viewer)).map(gap => gap.place())
 }
 
 // Each is "CHAMBER/SURVEY", once, in the order that the viewer first named it.
@@ -253,6 +284,17 @@ fn random_tomb(edit rng: random.Rng) -> Tomb {
   tomb
 }
 
+// Its vectors are small whole numbers, so that its planes often touch boxes.
+fn random_camera(edit rng: random.Rng) -> Camera {
+  angles = [1.0, 30.0, 60.0, 90.0, 120.0, 179.0]
+  loop {
+    [a, b] = List.filled_by(2, _ => combine(_ => F64(rng.below(5) - 2))) else panic("there are two")
+    if dot(a, b) * dot(a, b) == dot(a, a) * dot(b, b) { continue }  // They're in line, or one is 0.
+    (horizontal, vertical) = (angles[rng.below(6)], angles[rng.below(6)])
+    return Camera { forward: [a[0], a[1], a[2]], up: [b[0], b[1], b[2]], horizontal, vertical }
+  }
+}
+
 // It's often large, or it would seldom meet a chamber on all three axes.
 fn random_region(edit rng: random.Rng) -> Bounds {
   var region = Bounds { min: [-20.0; 3], max: [20.0; 3] }
@@ -278,9 +320,10 @@ fn random_viewer(edit rng: random.Rng, tomb: Tomb) -> Viewer {
   rng.shuffle(edit held)
   for edit metres in position { metres = F64(rng.below(24) - 10) }
   max_listed = if rng.below(4) == 0 { rng.below(8) } else { 1_000 }
+  camera = if rng.below(2) == 0 { some(random_camera(edit rng)) } else { none }
   region = if rng.below(2) == 0 { some(random_region(edit rng)) } else { none }
   finest = if rng.below(2) == 0 { some(F64(1 + rng.below(20)) / 4.0) } else { none }
-  Viewer { position, budget: rng.below(100), held, region, finest, max_listed }
+  Viewer { position, budget: rng.below(100), held, camera, region, finest, max_listed }
 }
 
 fn parse(id: Str) -> BlockId { BlockId.read(id) else panic("not an id") }
@@ -312,6 +355,7 @@ fn real_plan(tomb: Tomb, viewer: Viewer) -> Plan {
     position: [x, y, z],
     budget: viewer.budget,
     held: viewer.held.map(id => parse(id)),
+    camera: viewer.camera,
     region: viewer.region.map(box => Volume(box)),
     finest: viewer.finest.map(metres => Length(metres)),
   }
@@ -345,6 +389,21 @@ test "the planner agrees with the plain one" (seed: u64) {
   expect found == gaps.first_items(viewer.max_listed) and unscanned.count == gaps.size
 
   expect outdated.map(name => "{name.chamber}/{name.survey}") == tomb.outdated(viewer)
+}
+
+// The plan as JSON, with each of its two lists in an order that no camera affects.
+fn without_order(take plan: Plan) -> Text {
+  plan.downloads.sort_by(download => json.encode(download))
+  plan.unscanned.regions.sort_by(region => json.encode(region))
+  json.encode(plan)
+}
+
+test "with room for everything, any camera changes only the order" (seed: u64, camera: Camera) {
+  var rng = random.new(seed)
+  tomb = random_tomb(edit rng)
+  viewer = Viewer { ..random_viewer(edit rng, tomb), budget: 1_000, max_listed: 1_000 }
+  expect without_order(real_plan(tomb, Viewer { ..viewer, camera }))
+    == without_order(real_plan(tomb, Viewer { ..viewer, camera: none }))
 }
 
 test "a plan is the same with other drafts, or with none" (seed: u64) {

@@ -1,6 +1,7 @@
 // Chooses a viewer's downloads, most useful first.
 import json { Json }
 import ./block_ids { BlockId }
+import ./camera { Camera }
 import ./download_list { Download, DownloadList, holds_no_other }
 import ./focus { Focus, Length, Volume, is_asked_for }
 import ./frontier { Frontier, could_be_next, one_if }
@@ -16,6 +17,7 @@ pub data View is Json {
   position: Point,
   budget: Size,
   held: Held = [],
+  camera: Camera? = none,
   region: Volume? = none,
   finest: Length? = none,
 }
@@ -84,7 +86,7 @@ pub fn plan(state: State, view: View, max_listed: Size) -> Plan {
   }
 
   var list = DownloadList(view.budget, view.held)
-  seen = Sight(state, view.position, view.focus(), list)
+  seen = Sight(state, view.position, view.camera, view.focus(), list)
   has_more = fill(edit list, state, seen, max_listed)
 
   // This turns what `fill` claims of the frontier into what's claimed above.

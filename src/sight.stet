@@ -1,5 +1,6 @@
 // The tomb as one viewer sees it: one survey of each chamber, and an order on their cells.
 import ./block_ids { BlockId }
+import ./camera { Camera, Pyramid }
 import ./download_list { DownloadList, holds_any, holds_no_other, is_source_of }
 import ./focus { Focus }
 import ./geometry { Bounds, Point }
@@ -13,6 +14,7 @@ data Scene { chamber: Text, survey: Text, bounds: Bounds, doorways: Int? }
 // The scenes are in the order of their chambers' names, by which `indexes` finds them.
 pub type Sight {
   position: Point,
+  in_view: Pyramid?,
   pub readonly focus: Focus,
   scenes: List<Scene> = [],
   indexes: Map<Text, Size> = Map(),
@@ -76,13 +78,19 @@ pub spec fn is_right_survey(state: State, held: [BlockId], id: BlockId) -> Bool 
 
 // The list's sources say which surveys the viewer holds. They stay with those, and get the latest
 // of the rest.
-pub fn Sight.new(state: State, position: Point, focus: Focus, list: DownloadList) -> Sight {
+pub fn Sight.new(
+  state: State,
+  position: Point,
+  camera: Camera?,
+  focus: Focus,
+  list: DownloadList,
+) -> Sight {
   proved require every chamber: Text { is_source_of(list.sources.get(chamber), list.held, chamber) }
   claim every id: BlockId { result.shows(id) == is_right_survey(state, list.held, id) }
   claim result.has_stored_bounds(state) and identical(result.focus, focus)
 
   doorways = nearness.count_doorways(state, position)
-  var sight = Sight { position, focus }
+  var sight = Sight { position, in_view: camera.map(its => its.pyramid_at(position)), focus }
   chambers = state.chambers.all().keys()
   for at, chamber in chambers {
     invariant sight.has_stored_bounds(state)
@@ -154,7 +162,8 @@ pub fn Sight.spot_of(self, id: BlockId) -> Spot? {
   }
 
   // Unreachable chambers are only ranked among themselves, where no doorways count.
-  usefulness = nearness.usefulness(scene.bounds, id.cell, @position, scene.doorways else 0)
+  usefulness =
+    nearness.usefulness(scene.bounds, id.cell, @position, scene.doorways else 0, @in_view)
   Spot { scene: at, cell: id.cell, urgency, usefulness }
 }
 

@@ -7,7 +7,18 @@ import tasks
 import web
 
 data Begun is Json { id: Text }
-data View is Json { position: List<Int>, budget: Int, held: List<Text> }
+data Camera is Json { forward: List<Int>, up: List<Int>, horizontal: Int, vertical: Int }
+data Bounds is Json { min: List<Int>, max: List<Int> }
+
+data View is Json {
+  position: List<Int> = [1, 1, 1],
+  budget: Int = 1 << 56,
+  held: List<Text>,
+  camera: Camera? = none,
+  region: Bounds? = none,
+  finest: F64? = none,
+}
+
 data Download is Json { id: Text }
 data Region is Json { missing: Text? }
 data Unscanned is Json { regions: List<Region>, count: Int }
@@ -70,12 +81,8 @@ fn add_cleared_chamber(api: web.Client, name: Str) {
   set_box(api, name, cleared_box)
 }
 
-fn ask_for_plan(api: web.Client, held: [Text]) -> Plan {
-  api.post_json<Plan>("/plan", json.encode(View {
-    position: [1, 1, 1],
-    budget: 1 << 56,
-    held: copy held,
-  }))
+fn ask_for_plan(api: web.Client, view: View) -> Plan {
+  api.post_json<Plan>("/plan", json.encode(view))
 }
 
 fn main() {
@@ -96,7 +103,7 @@ fn main() {
   fetched = viewer.request("/blocks/{chamber}/{survey}/r", web.Request { max_body: largest_block })
   if fetched.body != root { panic("the largest block came back changed") }
 
-  first = ask_for_plan(viewer, [])
+  first = ask_for_plan(viewer, View { held: [] })
   if first.downloads.size != 10_000 or first.bytes != largest_block + 9_999 or not first.has_more {
     panic("the longest list is wrong")
   }
@@ -104,17 +111,32 @@ fn main() {
   // Fill the view with the longest ids that there can be.
   var held = first.downloads.map(download => download.id)
   while held.size < 100_000 { held.push("{chamber}/{survey}/r{held.size.to_radix(8, 20)}") }
-  rest = ask_for_plan(viewer, held)
+  rest = ask_for_plan(viewer, View { held })
   if rest.downloads.size != 681 or rest.has_more { panic("the rest of the list is wrong") }
 
   // Each of 1,000 chambers outgrows its survey on every side.
   set_box(surveyor, chamber, cleared_box)
   _ = tasks.map_index(999, 32, i => add_cleared_chamber(surveyor, i.zero_pad(64)))
-  Unscanned { regions, count } = ask_for_plan(viewer, held).unscanned
+  Unscanned { regions, count } = ask_for_plan(viewer, View { held }).unscanned
   if regions.size != 10_000
       or count != 6_000 + 999 * 7
       or regions.find_where(region => region.missing is not none) != 6_000 {
     panic("the longest list of regions is wrong")
+  }
+
+  // This region meets one piece of each chamber, and r1, r4 and r5, which the small ones lack. Only
+  // roots are coarse enough.
+  narrowed = ask_for_plan(viewer, View {
+    held,
+    camera: Camera { forward: [1, 1, 0], up: [0, 0, 1], horizontal: 90, vertical: 60 },
+    region: Bounds { min: [-1, 0, 0], max: [8, 3, 3] },
+    finest: 5.0,
+  })
+
+  if narrowed.downloads.size != 999
+      or narrowed.has_more
+      or narrowed.unscanned.count != 1_000 + 999 * 3 {
+    panic("the largest view is wrong with a camera, a region and a finest")
   }
 
   if exec.stop(server, :term, 10s) is not :exited(0) { panic("the server didn't stop cleanly") }

@@ -11,12 +11,14 @@ pub data Focus { region: Volume?, finest: Length? }
 
 // Whether a viewer may be offered this cell of a survey whose box is `whole`.
 pub fn Focus.allows(self, whole: Bounds, cell: Cell) -> Bool {
-  if @finest is some(finest) and cell != octree.root and cell.side_in(whole) < finest {
-    return false
+  is_coarse_enough = if @finest is some(finest) {
+    cell == octree.root or cell.side_in(whole) >= finest
+  } else {
+    true
   }
 
   // Without a region, no time goes on working out the cell's box.
-  @region is none or @takes_in(cell.bounds_in(whole))
+  is_coarse_enough and (@region is none or @takes_in(cell.bounds_in(whole)))
 }
 
 // Whether the box shares volume with the viewer's region, if they gave one.
@@ -35,4 +37,19 @@ pub spec fn is_asked_for(state: State, focus: Focus, id: BlockId) -> Bool {
     } else {
       true
     }
+}
+
+// So what a viewer asks for is never cut off from the root by something that they didn't.
+pub proof fn a_parent_is_asked_for(state: State, focus: Focus, id: BlockId, parent: BlockId) {
+  require id.parent() == some(parent), is_asked_for(state, focus, id), octree.middles_lie_between()
+  claim is_asked_for(state, focus, parent)
+
+  whole = state.surveys.row((id.chamber, id.survey))?.bounds else return
+  if focus.region is some(region) {
+    octree.a_parent_shares_volume(id.cell, parent.cell, whole, region)
+  }
+
+  if focus.finest is some(finest) {
+    octree.a_parent_is_no_finer(id.cell, parent.cell, whole, finest)
+  }
 }

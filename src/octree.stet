@@ -1,5 +1,5 @@
 // The nested boxes of a survey. The root is the whole chamber, and each box divides into eight.
-import ./geometry { Bounds, Point }
+import ./geometry { Bounds, Metres, Point }
 
 pub const max_depth = 20
 
@@ -45,8 +45,12 @@ pub fn Cell.child(self, octant: Octant) -> Cell? {
 }
 
 pub fn Cell.depth(self) -> Int {
+  claim result == level_of(@code)
+
   var depth = 0, code = Int(@code)
   while code >= 8 {
+    invariant depth + level_of(code) == level_of(@code)
+
     code /= 8
     depth += 1
   }
@@ -54,27 +58,82 @@ pub fn Cell.depth(self) -> Int {
   depth
 }
 
+spec fn level_of(code: Int) -> Int {
+  claim result >= 0
+
+  if code < 8 { 0 } else { level_of(code / 8) + 1 }
+}
+
 // Where this box is, in an octree whose root is `whole`.
 pub fn Cell.bounds_in(self, whole: Bounds) -> Bounds {
+  claim identical(result, box_of(whole, @code))
+
   var bounds = whole
-  for level in reverse 0..@depth() { bounds = eighth(bounds, (@code >> (3 * level)) % 8) }
+  for level in reverse 0..@depth() {
+    invariant identical(bounds, box_of(whole, @code >> (3 * level)))
+
+    bounds = eighth(bounds, (@code >> (3 * level)) % 8)
+  }
+
   bounds
+}
+
+spec fn box_of(whole: Bounds, code: Int) -> Bounds {
+  if code < 8 { whole } else { eighth(box_of(whole, code / 8), code % 8) }
 }
 
 // The box's longest side. It's halved from the root's, so it's the same for all cells of a level.
 pub fn Cell.side_in(self, whole: Bounds) -> F64 {
-  claim terminates
+  claim identical(result, halved(whole.longest_side(), level_of(@code)))
 
-  parent = @parent() else return whole.longest_side()
-  parent.side_in(whole) / 2.0
+  var side = whole.longest_side()
+  for level in 0..@depth() {
+    invariant identical(side, halved(whole.longest_side(), level))
+
+    side /= 2.0
+  }
+
+  side
+}
+
+spec fn halved(length: F64, times: Int) -> F64 {
+  if times <= 0 { length } else { halved(length, times - 1) / 2.0 }
 }
 
 fn eighth(bounds: Bounds, octant: Octant) -> Bounds {
+  claim every other: Bounds {
+    if middles_lie_between() and result.shares_volume(other) { bounds.shares_volume(other) }
+  }
+
   var part = copy bounds
   for axis in 0..3 {
-    middle = (bounds.min[axis] + bounds.max[axis]) / 2.0
+    middle = halfway(bounds.min[axis], bounds.max[axis])
     if (octant >> axis) % 2 == 1 { part.min[axis] = middle } else { part.max[axis] = middle }
   }
 
   part
+}
+
+fn halfway(one: Metres, other: Metres) -> F64 { (one + other) / 2.0 }
+
+// This is true of floats, since doubling one is exact. The prover can't show it, so it's tested,
+// and is a condition of the claims that need it.
+pub spec fn middles_lie_between() -> Bool {
+  every one: Metres {
+    every other: Metres {
+      one <= halfway(one, other) <= other or other <= halfway(one, other) <= one
+    }
+  }
+}
+
+pub proof fn a_parent_is_no_finer(cell: Cell, parent: Cell, whole: Bounds, length: F64) {
+  require cell.parent() == some(parent), length > 0.0
+  claim if cell.side_in(whole) >= length { parent.side_in(whole) >= length }
+}
+
+pub proof fn a_parent_shares_volume(cell: Cell, parent: Cell, whole: Bounds, other: Bounds) {
+  require cell.parent() == some(parent), middles_lie_between()
+  claim if cell.bounds_in(whole).shares_volume(other) {
+    parent.bounds_in(whole).shares_volume(other)
+  }
 }

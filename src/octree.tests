@@ -34,3 +34,12 @@ test "each digit picks a half on every axis" {
 
 expect root.side_in(hall) == 16.0 and cell("r7").side_in(hall) == 8.0
 expect cell("r" + "5".repeat(20)).side_in(hall) == 16.0 / 1_048_576.0
+
+test "a middle lies between its ends, even if they're as close as can be" (
+  one: Metres,
+  far: Metres,
+) {
+  for other in [F64(far), one, one.nextafter(far), -one] {
+    expect min(F64(one), other) <= halfway(one, other) <= max(F64(one), other)
+  }
+}

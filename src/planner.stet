@@ -55,6 +55,16 @@ pub fn plan(state: State, view: View, max_listed: Size) -> Plan {
   }
 
   claim result.has_more == any id: BlockId { is_left_out(state, view, result.downloads, id) }
+
+  // Once there's no more, the viewer has all that they asked for, however deep it lies.
+  claim every id: BlockId {
+    if is_nested(state) and not result.has_more and is_wanted(state, view, id) {
+      will_have(view.held, result.downloads, id)
+    }
+  } by {
+    nothing_is_cut_off(state, view, result.downloads, id)
+  }
+
   claim every name: SurveyName {
     result.outdated.has(name) == is_outdated(state, view.held, name)
   }
@@ -87,6 +97,10 @@ pub fn plan(state: State, view: View, max_listed: Size) -> Plan {
 
   var list = DownloadList(view.budget, view.held)
   seen = Sight(state, view.position, view.camera, view.focus(), list)
+  prove every id: BlockId {
+    seen.offers(id) == (seen.shows(id) and is_asked_for(state, view.focus(), id))
+  }
+
   has_more = fill(edit list, state, seen, max_listed)
 
   // This turns what `fill` claims of the frontier into what's claimed above.
@@ -196,15 +210,42 @@ spec fn is_served(state: State, download: Download) -> Bool {
     and block.file.blob.size == download.bytes
 }
 
-// The block isn't listed, though the viewer could use it: it's stored, it's from the right survey,
-// they asked for it, they lack it, and it's a root or they'll have its parent.
-spec fn is_left_out(state: State, view: View, downloads: [Download], id: BlockId) -> Bool {
+spec fn is_wanted(state: State, view: View, id: BlockId) -> Bool {
   state.blocks.has(id.key())
     and is_right_survey(state, view.held, id)
     and is_asked_for(state, view.focus(), id)
+}
+
+// The block isn't listed, though the viewer could use it: they want it, they lack it, and it's a
+// root or they'll have its parent.
+spec fn is_left_out(state: State, view: View, downloads: [Download], id: BlockId) -> Bool {
+  is_wanted(state, view, id)
     and not will_have(view.held, downloads, id)
     and (id.cell == octree.root
       or (id.parent() is some(parent) and will_have(view.held, downloads, parent)))
+}
+
+// Each block lies within its parent, and `State.rules` only lets it be stored after that.
+spec fn is_nested(state: State) -> Bool {
+  octree.middles_lie_between() and every id: BlockId {
+    if state.blocks.has(id.key()) and id.cell != octree.root {
+      id.parent() is some(parent) and state.blocks.has(parent.key())
+    }
+  }
+}
+
+// If the viewer will lack a block that they want, then it or one of its ancestors is left out.
+proof fn nothing_is_cut_off(state: State, view: View, downloads: [Download], id: BlockId) {
+  decreases id.cell.code
+  claim if is_nested(state) and is_wanted(state, view, id) {
+    will_have(view.held, downloads, id)
+      or any other: BlockId { is_left_out(state, view, downloads, other) }
+  }
+
+  if is_nested(state) and is_wanted(state, view, id) and id.parent() is some(parent) {
+    focus.a_parent_is_asked_for(state, view.focus(), id, parent)
+    nothing_is_cut_off(state, view, downloads, parent)
+  }
 }
 
 spec fn will_have(held: [BlockId], downloads: [Download], id: BlockId) -> Bool {

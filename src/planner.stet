@@ -118,6 +118,18 @@ pub fn plan(state: State, view: View, max_listed: Size) -> Plan {
   }
 }
 
+// If neither plan is cut short, what's downloaded with one camera, or with none, is with any other.
+pub proof fn a_camera_hides_nothing(state: State, view: View, camera: Camera?, max_listed: Size) {
+  require is_nested(state)
+
+  claim if plan(state, view, max_listed) returns one
+      and plan(state, View { ..view, camera }, max_listed) returns other {
+    one.has_more or other.has_more or every download in one.downloads {
+      any same in other.downloads { same.id == download.id }
+    }
+  }
+}
+
 // Adds blocks to the list until no more fit. Returns whether any were left out.
 fn fill(edit list: DownloadList, state: State, seen: Sight, max_listed: Size) -> Bool {
   proved require list.downloads.is_empty()

@@ -11,6 +11,8 @@ pub data Focus { region: Volume?, finest: Length? }
 
 // Whether a viewer may be offered this cell of a survey whose box is `whole`.
 pub fn Focus.allows(self, whole: Bounds, cell: Cell) -> Bool {
+  claim result == @should_allow(whole, cell)
+
   is_coarse_enough = if @finest is some(finest) {
     cell == octree.root or cell.side_in(whole) >= finest
   } else {
@@ -31,12 +33,16 @@ pub fn Focus.takes_in(self, box: Bounds) -> Bool {
 // The viewer's region and finest allow the block, going by the box that its survey was stored with.
 pub spec fn is_asked_for(state: State, focus: Focus, id: BlockId) -> Bool {
   whole = state.surveys.row((id.chamber, id.survey))?.bounds else return false
-  (if focus.region is some(region) { id.cell.bounds_in(whole).shares_volume(region) } else { true })
-    and if focus.finest is some(finest) {
-      id.cell == octree.root or id.cell.side_in(whole) >= finest
-    } else {
-      true
-    }
+  focus.should_allow(whole, id.cell)
+}
+
+pub spec fn Focus.should_allow(self, whole: Bounds, cell: Cell) -> Bool {
+  if @region is some(region) and not octree.box_of(whole, cell.code).shares_volume(region) {
+    return false
+  }
+
+  finest = @finest else return true
+  cell == octree.root or octree.side_of(whole, cell.code) >= finest
 }
 
 // So what a viewer asks for is never cut off from the root by something that they didn't.

@@ -60,7 +60,7 @@ pub fn Frontier.add_wanted(edit self, seen: Sight, will_hold: Set<BlockId>, ids:
       @count_of(seen, id) == (old self).count_of(seen, id) + one_if(is_added)
     }
 
-    if not will_hold.has(offered) and seen.offers(offered) and seen.spot_of(offered) is some(spot) {
+    if not will_hold.has(offered) and seen.spot_of(offered) is some(spot) and seen.allows(spot) {
       @spots.push(spot, comes_before)
     }
   }

@@ -78,13 +78,13 @@ pub fn Cell.bounds_in(self, whole: Bounds) -> Bounds {
   bounds
 }
 
-spec fn box_of(whole: Bounds, code: Int) -> Bounds {
+pub spec fn box_of(whole: Bounds, code: Int) -> Bounds {
   if code < 8 { whole } else { eighth(box_of(whole, code / 8), code % 8) }
 }
 
 // The box's longest side. It's halved from the root's, so it's the same for all cells of a level.
 pub fn Cell.side_in(self, whole: Bounds) -> F64 {
-  claim identical(result, halved(whole.longest_side(), level_of(@code)))
+  claim identical(result, side_of(whole, @code))
 
   var side = whole.longest_side()
   for level in 0..@depth() {
@@ -94,6 +94,10 @@ pub fn Cell.side_in(self, whole: Bounds) -> F64 {
   }
 
   side
+}
+
+pub spec fn side_of(whole: Bounds, code: Int) -> F64 {
+  halved(whole.longest_side(), level_of(code))
 }
 
 spec fn halved(length: F64, times: Int) -> F64 {
@@ -128,12 +132,12 @@ pub spec fn middles_lie_between() -> Bool {
 
 pub proof fn a_parent_is_no_finer(cell: Cell, parent: Cell, whole: Bounds, length: F64) {
   require cell.parent() == some(parent), length > 0.0
-  claim if cell.side_in(whole) >= length { parent.side_in(whole) >= length }
+  claim if side_of(whole, cell.code) >= length { side_of(whole, parent.code) >= length }
 }
 
 pub proof fn a_parent_shares_volume(cell: Cell, parent: Cell, whole: Bounds, other: Bounds) {
   require cell.parent() == some(parent), middles_lie_between()
-  claim if cell.bounds_in(whole).shares_volume(other) {
-    parent.bounds_in(whole).shares_volume(other)
+  claim if box_of(whole, cell.code).shares_volume(other) {
+    box_of(whole, parent.code).shares_volume(other)
   }
 }

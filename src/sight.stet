@@ -29,11 +29,11 @@ pub fn Sight.shows(self, id: BlockId) -> Bool {
 }
 
 // A block that's shown is only offered if the viewer's focus allows it.
-pub fn Sight.offers(self, id: BlockId) -> Bool {
+pub spec fn Sight.offers(self, id: BlockId) -> Bool {
   @indexes.get(id.chamber) is some(at)
     and @scenes.get(at) is some(scene)
     and scene.survey == id.survey
-    and @focus.allows(scene.bounds, id.cell)
+    and @focus.should_allow(scene.bounds, id.cell)
 }
 
 // A missing block is only reported if it's in the viewer's region, but it may be of any size.
@@ -172,6 +172,14 @@ pub fn Sight.id_of(self, spot: Spot) -> BlockId {
 
   scene = @scenes[spot.scene]
   BlockId { chamber: scene.chamber, survey: scene.survey, cell: spot.cell }
+}
+
+pub fn Sight.allows(self, spot: Spot) -> Bool {
+  claim every id: BlockId {
+    if @is_spot_of(spot, id) { result == @offers(id) }
+  }
+
+  @focus.allows(@scenes[spot.scene].bounds, spot.cell)
 }
 
 pub fn Sight.bounds_of(self, spot: Spot) -> Bounds {

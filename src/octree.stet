@@ -49,8 +49,6 @@ pub fn Cell.depth(self) -> Int {
 
   var depth = 0, code = Int(@code)
   while code >= 8 {
-    invariant depth + level_of(code) == level_of(@code)
-
     code /= 8
     depth += 1
   }

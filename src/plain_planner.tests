@@ -406,6 +406,22 @@ test "with room for everything, any camera changes only the order" (seed: u64, c
     == without_order(real_plan(tomb, Viewer { ..viewer, camera: none }))
 }
 
+test "a viewer who asks until there's no more ends up with just what they asked for" (seed: u64) {
+  var rng = random.new(seed)
+  tomb = random_tomb(edit rng)
+  first = Viewer { ..random_viewer(edit rng, tomb), budget: 9 + rng.below(20), max_listed: 4 }
+  var viewer = copy first
+  loop {
+    plan = real_plan(tomb, viewer)
+    viewer.held.extend(plan.downloads.map(download => "{download.id}"))
+    if not plan.has_more { break }
+    expect not plan.downloads.is_empty()  // Every block fits the budget.
+  }
+
+  asked_for = tomb.pieces.filter(piece => tomb.is_shown(piece, first.held) and first.allows(piece))
+  expect Set.of(viewer.held) == Set.of(first.held + asked_for.map(piece => piece.id()))
+}
+
 test "a plan is the same with other drafts, or with none" (seed: u64) {
   var rng = random.new(seed)
   tomb = random_tomb(edit rng)

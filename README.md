@@ -5,7 +5,8 @@ useful ones for a viewpoint within a download budget.
 
 Surveyors record the chambers and the doorways between them, and upload each survey of a chamber as
 an octree of opaque blocks. A viewer sends a position, a byte budget and the blocks that it holds,
-and gets an ordered download list and the regions that aren't scanned.
+and gets an ordered download list and the regions that aren't scanned. It may also say which way it's
+facing, and ask for just one region or level of detail.
 
 ## Run it
 
@@ -34,7 +35,7 @@ everyone's, so a public server needs a rate limit in front of it.
 
 | Route | Who | What it does |
 |-|-|-|
-| `POST /plan` | anyone | Returns a download list for `{position, budget, held}` |
+| `POST /plan` | anyone | Returns a download list for `{position, budget, held}`, with an optional `camera`, `region` and `finest` |
 | `GET /blocks/:chamber/:survey/:cell` | anyone | Returns a published block's bytes |
 | `GET /tomb` | anyone | Lists the chambers and doorways |
 | `PUT`, `DELETE /chambers/:chamber` | surveyor | Sets a chamber's box, `{min, max}`, or removes a chamber that has no surveys |
@@ -62,7 +63,7 @@ If a block's file is lost or damaged, its download fails. Upload the same bytes 
 |-|-|
 | `downloads` | The blocks to fetch, in order, each with its `id`, `bytes` and `bounds` |
 | `bytes` | Their total |
-| `has_more` | Whether the budget or the list's length kept a block out |
+| `has_more` | Whether the budget or the list's length kept out a block that `region` and `finest` allow |
 | `unscanned` | `regions`, each with its `chamber`, `bounds` and `missing` block (null for a chamber or a piece of one), and their full `count` |
 | `outdated` | The held surveys that aren't their chambers' latest. Drop their blocks and ask again to get the latest |
 
@@ -87,6 +88,59 @@ it, and gets no pieces for it.
 Then come the missing children of blocks that the viewer will hold and that have other children, in
 the same order as downloads.
 
+## Saying what you're looking at
+A view may have any of three more fields. One that breaks a rule below, has a part that's missing or
+unknown, or has a coordinate beyond 10,000 km gets 400, and the error's `field` names it.
+
+**`camera`** is `{"forward": [x,y,z], "up": [x,y,z], "horizontal": H, "vertical": V}`. It sees an
+endless pyramid from `position`, centred on `forward`, and walls hide nothing.
+- A download or a missing block that's out of view has an eighth of its usefulness, and is still
+  offered. A box is out of view if it's wholly beyond one of the four sides, or wholly behind the
+  viewer. Within a micrometre, it may count as either.
+- H and V are the full angles from left to right and from top to bottom, from 1 to 179 degrees.
+- Each vector is at least 0.001 long, and `up` is over 0.01 degrees from `forward` and its opposite.
+  Only the part of `up` that's at right angles to `forward` counts.
+
+**`region`** is a box, `{"min": [x,y,z], "max": [x,y,z]}`, with `max` above `min` on each axis. It may
+span chambers, or lie in none.
+- Only blocks that share volume with it are offered. Touching isn't enough, and that goes for the root
+  of the viewer's own chamber too.
+- Only unscanned regions that share volume with it are listed and counted. They aren't clipped to it.
+
+**`finest`** is a length in metres, above 0 and at most 10,000,000.
+- A block other than a root is only offered if its longest side is at least that. That side is its
+  survey's longest, halved for each level.
+- A block that's too fine isn't unscanned. Missing blocks directly inside what the viewer will hold are
+  reported however small they are.
+
+Held blocks count wherever they lie and however fine they are. They keep the viewer on their survey,
+and `outdated` names it as usual.
+
+### Fetching all of one wall
+Put a thin box around the wall, and ask again with what you've fetched until `has_more` is false. This
+gets the hall's wall at x = 0, in blocks of 25 cm and larger, 5 MB at a time.
+
+    import json, urllib.request
+
+    url = "http://127.0.0.1:8080"
+    wall = {"min": [-0.1, 0, 0], "max": [0.1, 4, 3]}
+    view = {"position": [1.5, 2, 1.5], "budget": 5_000_000, "region": wall, "finest": 0.25}
+    blocks = {}
+    while True:
+        body = json.dumps({**view, "held": list(blocks)}).encode()
+        request = urllib.request.Request(url + "/plan", body, {"content-type": "application/json"})
+        plan = json.load(urllib.request.urlopen(request))
+        for download in plan["downloads"]:
+            blocks[download["id"]] = urllib.request.urlopen(url + "/blocks/" + download["id"]).read()
+        if not plan["has_more"]:
+            break
+        if not plan["downloads"]:
+            view["budget"] *= 2  # The next block is larger than the whole budget.
+    print(len(blocks), "blocks, and", plan["unscanned"]["count"], "unscanned regions")
+
+Go by the last plan's `unscanned`, since earlier ones may not reach every gap. It says nothing of gaps
+inside blocks that were too fine to fetch. If the wall takes over 100,000 blocks, fetch it in parts.
+
 ## Limits
 A tomb has up to 1,000 chambers and 10,000 doorways. A block has up to 64 MiB and is up to 20 levels
 below its root, and each surveyor may store 1 TiB in a million blocks. A view may hold 100,000
@@ -98,7 +152,8 @@ be offered again. `held` has to name at least one block of each chamber that the
 of, or the plan may offer another survey of it.
 
 With 1,000 chambers and 121,000 blocks, the server took 65 MB at rest. A plan of 100 blocks took
-about 20 ms, and the largest view about half a second and another 100 MB.
+about 20 ms, and the largest view about half a second and another 100 MB. With a camera, a region and
+a `finest`, a plan took under twice as long, in about the same memory.
 
 ## What's proved, and what's tested
 Proved of every plan that the planner returns, for any stored scan and any view:
@@ -108,25 +163,34 @@ Proved of every plan that the planner returns, for any stored scan and any view:
 - Each download comes after its parent, unless the parent is held.
 - No download is from another survey than any held or listed block of its chamber. If the viewer
   holds nothing of the chamber, it's from the latest: the published survey with the greatest id.
+- Each download's cell shares volume with `region`, and is a root or no finer than `finest`.
 - Unless the list is full, every usable block that's left out is larger than what's left of the
-  budget. A block is usable if it's from the published survey that the viewer should get, they lack
-  it, and it's a root or they'll have its parent.
+  budget. A block is usable if it's from the published survey that the viewer should get, `region` and
+  `finest` allow it, they lack it, and it's a root or they'll have its parent.
 - `has_more` is true just when a usable block is left out.
+- If `has_more` is false, the viewer will have every block that `region` and `finest` allow, of the
+  surveys that they should get. So two such plans that differ only in their camera download the same
+  blocks. Both proofs suppose that each stored block but a root has its parent, which is a rule on the
+  store below, and that the middle of two floats lies between them, which is only tested.
 - `outdated` has every held survey that isn't its chamber's latest, and no other.
 - Each unscanned region is of a chamber with no published survey, is a piece of a chamber whose survey
-  the viewer should get, or is a block that's missing from that survey.
+  the viewer should get, or is a block that's missing from that survey. Its box shares volume with
+  `region`.
 - Unless the list of regions is full, every point of a chamber whose survey the viewer should get is
-  in that survey's box, or in one of the chamber's listed pieces.
+  in that survey's box, or in one of the chamber's listed pieces. With a `region`, that's proved of
+  the points strictly inside it, in a chamber that has volume. That a flat one is refused is only tested.
 - Those pieces lie inside their chamber, and share no volume with each other or with that survey's box.
 
 Those proofs stop at the planner's answer, before it's written as JSON. They don't say that the most
 useful blocks come first, that every missing block or chamber with no published survey is listed, or
-that the planner returns at all.
+that the planner returns at all. They take a cell's box, and a survey's longest side, as the code works
+them out, and those sums are only tested.
 
 Proved of the function that counts unscanned regions: it counts just the unsurveyed chambers, and the
-pieces and gaps of the surveys and blocks that the planner passes it. Proved of the one that finds a
-block to download: it finds every published block and no other, and refuses a draft's just as it would
-if there were no such draft.
+pieces and gaps of the surveys and blocks that the planner passes it. That `region` keeps just the
+right ones out of that count is only tested. Proved of the one that finds a block to download: it
+finds every published block and no other, and refuses a draft's just as it would if there were no such
+draft.
 
 Proved of every route: it needs a surveyor's token, unless it's one of the four that the table above
 opens to anyone, and none of those is a route that writes.
@@ -145,6 +209,9 @@ Only tested:
   unsurveyed chambers are listed, and their boxes; where one piece ends and the next begins; the order
   of the regions; and the downloads' boxes. Each field of a plan is compared with a plain planner's on
   random tombs.
+- What a camera sees, against the plain planner and to a micrometre at 9,000 km. That with room for
+  everything it changes only the order of the two lists, on random tombs.
+- Which cameras, regions and `finest` lengths get 400, and the field that's named.
 - That a viewer's whole replies are the same whatever the drafts hold. Plans are compared on random
   tombs with other drafts and with none, and the server's replies are compared byte for byte.
   test/drafts.py checks that many drafts, or a full one, don't make a plan noticeably slower.

@@ -1,7 +1,14 @@
 # Notes
 
 ## Open questions
-None.
+- Should `skip_empty` ever leave out the empty parent of a block that it lists? Its ticket leaves out
+  every empty block but a root, yet an empty block may have finer ones with bytes, which rule 12 owes
+  me and rule 3 puts after their parents. Rule 3 is kept. So an empty block stays in my list, in its
+  usual place, just when a later download is its child.
+- Should I be told of the missing blocks directly inside a block that I skip? I only used to hear of
+  those in blocks that I'd hold, but the ticket says that a skipped block's missing siblings are still
+  reported, and their parent may be skipped too. So I'm told, and unless my downloads run out of
+  places, `skip_empty` doesn't change `unscanned`.
 
 ## Rules that must always hold
 1. My download list never adds up to more than my budget.
@@ -10,7 +17,7 @@ None.
 4. I never end up with blocks from two surveys of one chamber because of my list.
 5. Nearby detail comes first, though what my camera can't see counts for an eighth. No block that I
    could use and afford is left out of a list that has room for it. I can't use one that my `region`
-   or `finest` rules out.
+   or `finest` rules out, or one that I skip.
 6. A published block never changes or disappears, and an upload that was acknowledged isn't lost.
 7. Only surveyors change the scan, and viewers see nothing of a survey's blocks until it's published.
 8. If I hold nothing of a chamber, I'm offered its latest survey.
@@ -22,9 +29,11 @@ None.
 11. I'm never offered a block that shares no volume with my `region`, or one other than a root that's
     finer than I asked for.
 12. When `has_more` is false, I'll have every block of the surveys that I'm offered that my `region`
-    and `finest` allow.
+    and `finest` allow. If I give `skip_empty`, that goes for roots and for blocks with any bytes.
 13. If my budget and my lists have room for everything, a camera changes only the order of my
     downloads and unscanned regions.
+14. A box that has a block, even an empty one, is never reported as a missing block.
+15. If I give `skip_empty`, the only empty blocks in my list are roots and those that rule 3 needs.
 
 ## Other rules
 The owner has settled these:
@@ -33,7 +42,7 @@ The owner has settled these:
   the box of the survey that the viewer gets, and a box that has no block although one of its seven
   siblings does. A block with no finer blocks at all is the finest detail there.
 - A viewer is only told of the missing blocks directly inside blocks that they hold or are about to
-  download, so a larger budget can reveal more of them.
+  download or skip, so a larger budget can reveal more of them.
 - A view names at most 100,000 held blocks.
 - A viewer stays on the survey that they hold until they drop it.
 - No survey is ever deleted, not even an abandoned draft. A bad one is put right by publishing a newer.
@@ -65,7 +74,9 @@ The rest fill in what the brief leaves out:
   offered nothing for that chamber. `outdated` says what to drop.
 - A held block's children are offered even if its own parent isn't held, and so is that parent.
 - Equally useful blocks go in the order of their chambers' names, then coarser first, then by cell.
-- A `camera`, `region` or `finest` that's null is the same as one that's left out.
+- A `camera`, `region`, `finest` or `skip_empty` that's null is the same as one that's left out.
+- With `skip_empty`, a list only has room for a block if it also has room for the empty ones that must
+  come before it. If it hasn't, the block is passed over, like one that's too large.
 - A box that touches one of a camera's planes isn't beyond it.
 - `region` and `finest` are compared with a box as 64-bit floats, with no allowance for rounding. So a
   survey from 0.1 to 0.3 is a hair under 0.2 m long, and a `finest` of 0.1 gets only its root.

@@ -41,6 +41,7 @@ type Viewer {
   camera: Camera?,
   region: Bounds?,
   finest: F64?,
+  skip_empty: Bool,
   max_listed: Size,
 }
 
@@ -75,6 +76,21 @@ fn Viewer.asks_about(self, box: ([F64; 3], [F64; 3])) -> Bool {
 fn Viewer.allows(self, piece: Piece) -> Bool {
   @asks_about(corners(piece.whole, piece.cell))
     and (piece.cell == "r" or piece.side() >= (@finest else 0.0))
+}
+
+fn Viewer.skips(self, piece: Piece) -> Bool {
+  @skip_empty and piece.bytes == 0 and piece.cell != "r"
+}
+
+// Those of `reached` that the viewer doesn't skip, and the parents that those have to come after.
+fn Viewer.downloads(self, reached: [Piece]) -> List<Piece> {
+  var listed = List<Piece>()
+  for piece in reverse reached {
+    is_parent = listed.any(later => later.id()[..later.id().size - 1] == piece.id())
+    if is_parent or not @skips(piece) { listed.insert(0, piece) }
+  }
+
+  listed
 }
 
 fn dot(a: [F64; 3], b: [F64; 3]) -> F64 { a[0] * b[0] + a[1] * b[1] + a[2] * b[2] }
@@ -161,16 +177,18 @@ fn Tomb.wanted(self, viewer: Viewer, have: [Text]) -> List<Piece> {
   })
 }
 
-fn Tomb.downloads(self, viewer: Viewer) -> List<Piece> {
-  var listed = List<Piece>()
-  while listed.size < viewer.max_listed {
-    left = viewer.budget - listed.sum(piece => piece.bytes)
-    wanted = @wanted(viewer, viewer.held + listed.map(piece => piece.id()))
-    affordable = wanted.filter(piece => piece.bytes <= left)
-    listed.push(affordable.min_by(piece => @rank(piece, viewer)) else break)
-  }
+// The blocks that the viewer downloads or skips, in order.
+fn Tomb.reached(self, viewer: Viewer) -> List<Piece> {
+  var reached = List<Piece>()
+  loop {
+    left = viewer.budget - reached.sum(piece => piece.bytes)
+    wanted = @wanted(viewer, viewer.held + reached.map(piece => piece.id()))
+    fitting = wanted.filter(piece => {
+      piece.bytes <= left and viewer.downloads(reached + [piece]).size <= viewer.max_listed
+    })
 
-  listed
+    reached.push(fitting.min_by(piece => @rank(piece, viewer)) else return reached)
+  }
 }
 
 // The corners of what's left of `chamber` without `survey`.
@@ -256,8 +274,10 @@ fn random_survey(edit rng: random.Rng, chamber: Str, survey: Str) -> List<Piece>
   }
 
   (whole, is_published) = (random_bounds(edit rng), rng.below(4) > 0)
+  is_airy = rng.below(2) == 0
   for cell in cells {
-    pieces.push(Piece { chamber, survey, cell, bytes: rng.below(10), whole, is_published })
+    bytes = if is_airy and rng.below(3) > 0 { 0 } else { rng.below(10) }
+    pieces.push(Piece { chamber, survey, cell, bytes, whole, is_published })
   }
 
   pieces
@@ -323,7 +343,8 @@ fn random_viewer(edit rng: random.Rng, tomb: Tomb) -> Viewer {
   camera = if rng.below(2) == 0 { some(random_camera(edit rng)) } else { none }
   region = if rng.below(2) == 0 { some(random_region(edit rng)) } else { none }
   finest = if rng.below(2) == 0 { some(F64(1 + rng.below(20)) / 4.0) } else { none }
-  Viewer { position, budget: rng.below(100), held, camera, region, finest, max_listed }
+  skip_empty = rng.below(2) == 0
+  Viewer { position, budget: rng.below(100), held, camera, region, finest, skip_empty, max_listed }
 }
 
 fn parse(id: Str) -> BlockId { BlockId.read(id) else panic("not an id") }
@@ -358,6 +379,7 @@ fn real_plan(tomb: Tomb, viewer: Viewer) -> Plan {
     camera: viewer.camera,
     region: viewer.region.map(box => Volume(box)),
     finest: viewer.finest.map(metres => Length(metres)),
+    skip_empty: viewer.skip_empty,
   }
 
   planner.plan(tomb.to_state(), view, viewer.max_listed)
@@ -375,14 +397,15 @@ test "the planner agrees with the plain one" (seed: u64) {
   // A new field won't compile until it's compared here.
   Plan { downloads, bytes, has_more, unscanned, outdated } = real_plan(tomb, viewer)
 
-  expected = tomb.downloads(viewer)
+  reached = tomb.reached(viewer)
+  expected = viewer.downloads(reached)
   expect downloads.map(download => place(download.id.chamber, download.id, download.bounds))
     == expected.map(piece => piece.place())
   expect downloads.map(download => download.bytes) == expected.map(piece => piece.bytes)
   expect bytes == expected.sum(piece => piece.bytes)
 
-  have = viewer.held + expected.map(piece => piece.id())
-  expect has_more == not tomb.wanted(viewer, have).is_empty()
+  have = viewer.held + reached.map(piece => piece.id())
+  expect has_more == tomb.wanted(viewer, have).any(piece => not viewer.skips(piece))
 
   gaps = tomb.unscanned(viewer, have)
   found = unscanned.regions.map(region => place(region.chamber, region.missing, region.bounds))
@@ -409,7 +432,8 @@ test "with room for everything, any camera changes only the order" (seed: u64, c
 test "a viewer who asks until there's no more ends up with just what they asked for" (seed: u64) {
   var rng = random.new(seed)
   tomb = random_tomb(edit rng)
-  first = Viewer { ..random_viewer(edit rng, tomb), budget: 9 + rng.below(20), max_listed: 4 }
+  var first = Viewer { ..random_viewer(edit rng, tomb), budget: 9 + rng.below(20), max_listed: 4 }
+  if first.skip_empty { first.max_listed = 12 }  // A block may need all of its ancestors with it.
   var viewer = copy first
   loop {
     plan = real_plan(tomb, viewer)
@@ -419,7 +443,8 @@ test "a viewer who asks until there's no more ends up with just what they asked 
   }
 
   asked_for = tomb.pieces.filter(piece => tomb.is_shown(piece, first.held) and first.allows(piece))
-  expect Set.of(viewer.held) == Set.of(first.held + asked_for.map(piece => piece.id()))
+  needed = first.downloads(asked_for.filter(piece => not first.held.has(piece.id())))
+  expect Set.of(viewer.held) == Set.of(first.held + needed.map(piece => piece.id()))
 }
 
 test "a plan is the same with other drafts, or with none" (seed: u64) {

@@ -8,6 +8,7 @@ import ./frontier { Frontier, could_be_next, one_if }
 import ./geometry { Point }
 import ./octree
 import ./sight { Sight, Spot, is_right_survey }
+import ./skipping { Skipped }
 import ./state { State }
 import ./unscanned { Unscanned }
 
@@ -20,9 +21,12 @@ pub data View is Json {
   camera: Camera? = none,
   region: Volume? = none,
   finest: Length? = none,
+  skip_empty: Bool? = none,
 }
 
 fn View.focus(self) -> Focus { Focus { region: @region, finest: @finest } }
+
+fn View.skips_empty(self) -> Bool { @skip_empty else false }
 
 pub data SurveyName { chamber: Text, survey: Text }
 
@@ -95,13 +99,13 @@ pub fn plan(state: State, view: View, max_listed: Size) -> Plan {
     }
   }
 
-  var list = DownloadList(view.budget, view.held)
+  var list = DownloadList(view.budget, view.held), skipped = Skipped()
   seen = Sight(state, view.position, view.camera, view.focus(), list)
   prove every id: BlockId {
     seen.offers(id) == (seen.shows(id) and is_asked_for(state, view.focus(), id))
   }
 
-  has_more = fill(edit list, state, seen, max_listed)
+  has_more = fill(edit list, edit skipped, state, seen, view.skips_empty(), max_listed)
 
   // This turns what `fill` claims of the frontier into what's claimed above.
   prove every id: BlockId {
@@ -110,7 +114,7 @@ pub fn plan(state: State, view: View, max_listed: Size) -> Plan {
   }
 
   Plan {
-    downloads: list.downloads,
+    downloads: skipped.leave_out_of(list.downloads),
     bytes: list.bytes,
     has_more,
     unscanned: unscanned.find(state, seen, list.will_hold, max_listed),
@@ -130,8 +134,16 @@ pub proof fn a_camera_hides_nothing(state: State, view: View, camera: Camera?, m
   }
 }
 
-// Adds blocks to the list until no more fit. Returns whether any were left out.
-fn fill(edit list: DownloadList, state: State, seen: Sight, max_listed: Size) -> Bool {
+// Adds blocks to the list until no more fit, not counting those that it puts in `skipped` too.
+// Returns whether any that the viewer could use were left out.
+fn fill(
+  edit list: DownloadList,
+  edit skipped: Skipped,
+  state: State,
+  seen: Sight,
+  skip_empty: Bool,
+  max_listed: Size,
+) -> Bool {
   proved require list.downloads.is_empty()
   proved require every id: BlockId {
     if seen.shows(id) {
@@ -176,11 +188,21 @@ fn fill(edit list: DownloadList, state: State, seen: Sight, max_listed: Size) ->
 
     download = download_of(state, seen, spot)
     prove could_be_next(state, seen, list.will_hold, download.id)
-    if list.downloads.size == max_listed { return true }
 
-    // A block that's too large is passed over, since a smaller one may still fit.
+    // Skipped blocks take no room, so a viewer who skips them goes on past a full list.
+    room = max_listed - (list.downloads.size - skipped.ids.size)
+    if room == 0 and not skip_empty { return true }
+
+    // Most empty blocks have nothing inside, and there may be too many of those to remember.
+    is_skipped = skip_empty and download.bytes == 0 and download.id.cell != octree.root
+    if is_skipped and state.children_of(download.id).is_empty() { continue }
+
+    // A block that's too large, or needs too much room, is passed over, since another may still
+    // fit.
     spec had = list.will_hold
-    if list.offer(download) {
+    if (is_skipped or skipped.count_above(download.id) < room) and list.offer(download) {
+      if is_skipped { skipped.add(download.id) } else { skipped.keep_above(download.id) }
+
       // Listing a block puts its children in its place, and changes nothing else.
       prove every id: BlockId {
         could_be_next(state, seen, list.will_hold, id)

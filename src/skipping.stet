@@ -4,7 +4,9 @@
 import ./block_ids { BlockId }
 import ./download_list { Download }
 
-pub type Skipped { pub readonly ids: Set<BlockId> = Set() }
+pub type Skipped { pub readonly ids: Set<BlockId> }
+
+pub fn Skipped.new() -> Skipped { Skipped { ids: Set() } }
 
 pub fn Skipped.add(edit self, id: BlockId) { @ids.add(id) }
 

@@ -3,7 +3,7 @@ import ./geometry { Bounds }
 fn id(cell: Str) -> BlockId { BlockId.read("a/1/{cell}") else panic("not a cell") }
 
 fn skip(cells: Str) -> Skipped {
-  var skipped = Skipped {}
+  var skipped = Skipped()
   for cell in cells.words() { skipped.add(id(cell)) }
   skipped
 }

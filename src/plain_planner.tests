@@ -429,6 +429,20 @@ test "with room for everything, any camera changes only the order" (seed: u64, c
     == without_order(real_plan(tomb, Viewer { ..viewer, camera: none }))
 }
 
+// The plan as JSON, with only its roots and its blocks that have bytes.
+fn without_empty(take plan: Plan) -> Text {
+  plan.downloads.retain(download => download.bytes > 0 or "{download.id.cell}" == "r")
+  json.encode(plan)
+}
+
+test "with places for everything, skipping only takes empty blocks out of a plan" (seed: u64) {
+  var rng = random.new(seed)
+  tomb = random_tomb(edit rng)
+  viewer = Viewer { ..random_viewer(edit rng, tomb), max_listed: 1_000 }
+  expect without_empty(real_plan(tomb, Viewer { ..viewer, skip_empty: true }))
+    == without_empty(real_plan(tomb, Viewer { ..viewer, skip_empty: false }))
+}
+
 test "a viewer who asks until there's no more ends up with just what they asked for" (seed: u64) {
   var rng = random.new(seed)
   tomb = random_tomb(edit rng)

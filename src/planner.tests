@@ -44,6 +44,7 @@ fn plan_at(
   max_listed: Size = 100,
   region: Volume? = none,
   finest: Length? = none,
+  skip_empty: Bool = false,
 ) -> Plan {
   plan(
     state,
@@ -53,6 +54,7 @@ fn plan_at(
       held: held.words().map(text => id(text)),
       region,
       finest,
+      skip_empty,
     },
     max_listed,
   )
@@ -245,4 +247,62 @@ test "a held block outside the region still keeps the viewer on its survey" {
 test "a region that's as thin as can be still gets its blocks" {
   sliver = Bounds { min: [0.0, 0.0, 0.0], max: [F64.from_bits(1), 0.25, 0.25] }
   expect plan_at(one_hall(), 7.0, region: sliver).ids() == "hall/1/r hall/1/r0 hall/1/r00"
+}
+
+// A cell that ends in "-" is empty, and the rest have 10 bytes.
+fn airy_hall(cells: Str) -> State {
+  var state = State {}
+  state.add_survey("hall", "1", cube(0.0), cells.replace("-", ""))
+  for word in cells.words() {
+    if word.strip_suffix("-") is some(cell) { state.add_block(id("hall/1/{cell}"), 0) }
+  }
+
+  state
+}
+
+// The cells of the downloads, with "…" if there's more.
+fn Plan.cells(self) -> Text {
+  cells = @downloads.map(download => "{download.id.cell}").join(" ")
+  if @has_more { "{cells} …" } else { cells }
+}
+
+test "an empty block keeps its place if a later download has to come after it" {
+  state = airy_hall("r r0- r1 r2- r20- r07- r071- r077")
+  expect plan_at(state, 1.0).cells() == "r r0 r1 r2 r07 r20 r071 r077"
+  expect plan_at(state, 1.0, skip_empty: true).cells() == "r r0 r1 r07 r077"
+  expect plan_at(state, 1.0, held: "hall/1/r0", skip_empty: true).cells() == "r r1 r07 r077"
+  expect plan_at(state, 1.0, held: "hall/1/r07", skip_empty: true).cells() == "r r1 r077"
+}
+
+test "an empty block is skipped if the bytes inside it aren't listed, whatever the reason" {
+  state = airy_hall("r r0- r07")
+  expect plan_at(state, 1.0, budget: 19, skip_empty: true).cells() == "r …"
+  expect plan_at(state, 1.0, held: "hall/1/r07", skip_empty: true).cells() == "r"
+  expect plan_at(state, 1.0, finest: 4.0, skip_empty: true).cells() == "r"
+  expect plan_at(state, 1.0, region: cube(0.0, side: 1.0), skip_empty: true).cells() == "r"
+}
+
+test "skipped blocks take no places, and a block needs places for its empty parents" {
+  state = airy_hall("r r0- r00- r000 r1- r10- r7")
+  for (most, cells) in [
+    (1, "r …"),
+    (2, "r r7 …"),
+    (3, "r r7 …"),
+    (4, "r r0 r00 r000 …"),
+    (5, "r r0 r00 r000 r7"),
+  ] {
+    expect plan_at(state, 1.0, max_listed: most, skip_empty: true).cells() == cells
+  }
+}
+
+test "bytes at the deepest level are reached through 19 empty blocks" {
+  chain = List.filled_by(21, depth => "r{"7".repeat(depth)}")
+  found = plan_at(airy_hall(chain.join("- ")), 1.0, budget: 10, skip_empty: true)
+  expect found.cells() == chain.join(" ")
+}
+
+test "a skipped block's missing siblings are reported, even if its parent is skipped too" {
+  state = airy_hall("r r0- r1- r2- r3- r4- r5- r6- r00- r01- r02- r03- r04- r05- r06-")
+  found = plan_at(state, 1.0, skip_empty: true)
+  expect found.cells() == "r" and found.gaps() == "r07 r7"
 }

@@ -8,7 +8,7 @@ import ./frontier { Frontier, could_be_next, one_if }
 import ./geometry { Point }
 import ./octree
 import ./sight { Sight, Spot, is_right_survey }
-import ./skipping { Skipped }
+import ./skipping { Skipped, has_parent_in, is_skippable, run_above, size_of }
 import ./state { State }
 import ./unscanned { Unscanned }
 
@@ -51,10 +51,18 @@ pub fn plan(state: State, view: View, max_listed: Size) -> Plan {
   claim every download in result.downloads { is_asked_for(state, view.focus(), download.id) }
   claim result.downloads.size <= max_listed
 
-  // Unless the list is full, a block that the viewer could use is only left out if it doesn't fit.
-  claim result.downloads.size == max_listed or every id: BlockId {
+  // A block that the viewer would skip is only listed as the parent of another.
+  claim every download in result.downloads {
+    if is_skippable(state, view.skips_empty(), download.id) {
+      any child in result.downloads { child.id.parent() == some(download.id) }
+    }
+  }
+
+  // A block that the viewer could use is only left out if it doesn't fit the budget or the list.
+  claim every id: BlockId {
     if is_left_out(state, view, result.downloads, id) {
       size_of(state, id) > view.budget - result.bytes
+        or places_for(view.held, result.downloads, id) > max_listed - result.downloads.size
     }
   }
 
@@ -63,7 +71,7 @@ pub fn plan(state: State, view: View, max_listed: Size) -> Plan {
   // Once there's no more, the viewer has all that they asked for, however deep it lies.
   claim every id: BlockId {
     if is_nested(state) and not result.has_more and is_wanted(state, view, id) {
-      will_have(view.held, result.downloads, id)
+      will_have(view.held, result.downloads, id) or is_skippable(state, view.skips_empty(), id)
     }
   } by {
     nothing_is_cut_off(state, view, result.downloads, id)
@@ -107,14 +115,53 @@ pub fn plan(state: State, view: View, max_listed: Size) -> Plan {
 
   has_more = fill(edit list, edit skipped, state, seen, view.skips_empty(), max_listed)
 
-  // This turns what `fill` claims of the frontier into what's claimed above.
+  downloads = skipped.leave_out_of(list)
+
+  // These turn what `fill` claims of the frontier into what's claimed above.
   prove every id: BlockId {
-    is_left_out(state, view, list.downloads, id)
-      == (could_be_next(state, seen, list.will_hold, id) and state.blocks.has(id.key()))
+    will_have(view.held, downloads, id) == (list.will_hold.has(id) and not skipped.ids.has(id))
+  }
+
+  prove every id: BlockId {
+    if skipped.leaves_a_child_in(list, id) {
+      any child in downloads { child.id.parent() == some(id) }
+    }
+  } by {
+    unfold skipped.leaves_a_child_in(list, id)
+  }
+
+  prove every id in skipped.ids {
+    list.will_hold.has(id) and follows(list.will_hold, id) and is_wanted(state, view, id)
+  }
+
+  prove every id: BlockId {
+    if is_wanted(state, view, id)
+        and is_skippable(state, view.skips_empty(), id)
+        and follows(list.will_hold, id) {
+      list.will_hold.has(id) or is_leaf(state, id)
+    }
+  }
+
+  prove every id: BlockId {
+    if state.blocks.has(id.key()) {
+      is_within_reach(state, view, downloads, id) == follows(list.will_hold, id)
+        and if follows(list.will_hold, id) {
+          places_for(view.held, downloads, id) == run_above(skipped.ids, id) + 1
+        }
+    }
+  } by {
+    skipping_hides_nothing(state, view, downloads, list.will_hold, skipped.ids, id)
+  }
+
+  prove every id: BlockId {
+    is_left_out(state, view, downloads, id)
+      == (could_be_next(state, seen, list.will_hold, id)
+        and state.blocks.has(id.key())
+        and not is_skippable(state, view.skips_empty(), id))
   }
 
   Plan {
-    downloads: skipped.leave_out_of(list.downloads),
+    downloads,
     bytes: list.bytes,
     has_more,
     unscanned: unscanned.find(state, seen, list.will_hold, max_listed),
@@ -132,6 +179,34 @@ pub proof fn a_camera_hides_nothing(state: State, view: View, camera: Camera?, m
       any same in other.downloads { same.id == download.id }
     }
   }
+
+  if plan(state, view, max_listed) returns one
+      and plan(state, View { ..view, camera }, max_listed) returns other
+      and not other.has_more {
+    prove every download in one.downloads {
+      any same in other.downloads { same.id == download.id }
+    } by {
+      parents_come_along(view.held, one.downloads, other.downloads, download.id)
+    }
+  }
+}
+
+// If `other` has the blocks of `one` that can't be skipped, then it has their empty parents too.
+proof fn parents_come_along(held: [BlockId], one: [Download], other: [Download], id: BlockId) {
+  require download_list.are_all_new(one, held), download_list.follow_parents(other, held)
+  require every download in one {
+    will_have(held, other, download.id)
+      or any child in one { child.id.parent() == some(download.id) }
+  }
+
+  decreases (1 << 61) - id.cell.code
+  claim if (any download in one { download.id == id }) {
+    any same in other { same.id == id }
+  }
+
+  if one.first_where(child => child.id.parent() == some(id)) is some(child) {
+    parents_come_along(held, one, other, child.id)
+  }
 }
 
 // Adds blocks to the list until no more fit, not counting those that it puts in `skipped` too.
@@ -144,7 +219,7 @@ fn fill(
   skip_empty: Bool,
   max_listed: Size,
 ) -> Bool {
-  proved require list.downloads.is_empty()
+  proved require list.downloads.is_empty() and skipped.ids.is_empty()
   proved require every id: BlockId {
     if seen.shows(id) {
       state.is_published(id.chamber, id.survey) and holds_no_other(list.held, id.chamber, id.survey)
@@ -153,18 +228,26 @@ fn fill(
 
   claim list.budget == old list.budget and list.held == old list.held
   claim every download in list.downloads { is_served(state, download) and seen.offers(download.id) }
-  claim list.downloads.size <= max_listed
-  claim list.downloads.size == max_listed or every id: BlockId {
-    if could_be_next(state, seen, list.will_hold, id) { is_too_large(state, list, id) }
+  claim skipped.can_leave(list) and skipped.has_all_it_can(state, skip_empty, list)
+  claim list.downloads.size - skipped.ids.size <= max_listed
+  claim (list.downloads.size == max_listed and not skip_empty) or every id: BlockId {
+    if could_be_next(state, seen, list.will_hold, id) {
+      is_passed_over(state, skip_empty, list, skipped, max_listed, id)
+    }
   }
 
   claim result == any id: BlockId {
-    could_be_next(state, seen, list.will_hold, id) and state.blocks.has(id.key())
+    could_be_next(state, seen, list.will_hold, id)
+      and state.blocks.has(id.key())
+      and not is_skippable(state, skip_empty, id)
   }
 
   var waiting = Frontier(state, seen, list.will_hold), has_more = false
   while waiting.take_most_useful() is some(spot) {
-    invariant list.downloads.size <= max_listed
+    invariant list.downloads.size - skipped.ids.size <= max_listed
+    invariant skip_empty or skipped.ids.is_empty()
+    invariant skipped.can_leave(list)
+    invariant skipped.has_all_it_can(state, skip_empty, list)
     invariant every download in list.downloads {
       is_served(state, download) and seen.offers(download.id)
     }
@@ -176,13 +259,17 @@ fn fill(
 
     invariant every id: BlockId {
       if could_be_next(state, seen, list.will_hold, id) and waiting.count_of(seen, id) == 0 {
-        has_more and is_too_large(state, list, id)
+        (has_more or is_skippable(state, skip_empty, id))
+          and is_passed_over(state, skip_empty, list, skipped, max_listed, id)
       }
     }
 
     invariant if has_more {
       any id: BlockId {
-        could_be_next(state, seen, list.will_hold, id) and is_too_large(state, list, id)
+        could_be_next(state, seen, list.will_hold, id)
+          and waiting.count_of(seen, id) == 0
+          and state.blocks.has(id.key())
+          and not is_skippable(state, skip_empty, id)
       }
     }
 
@@ -195,14 +282,12 @@ fn fill(
 
     // Most empty blocks have nothing inside, and there may be too many of those to remember.
     is_skipped = skip_empty and download.bytes == 0 and download.id.cell != octree.root
+    prove is_skipped == is_skippable(state, skip_empty, download.id)
     if is_skipped and state.children_of(download.id).is_empty() { continue }
 
-    // A block that's too large, or needs too much room, is passed over, since another may still
-    // fit.
+    // A block that's too large, or needs too much room, is passed over, since another may fit.
     spec had = list.will_hold
-    if (is_skipped or skipped.count_above(download.id) < room) and list.offer(download) {
-      if is_skipped { skipped.add(download.id) } else { skipped.keep_above(download.id) }
-
+    if skipped.offer(edit list, download, is_skipped, room) {
       // Listing a block puts its children in its place, and changes nothing else.
       prove every id: BlockId {
         could_be_next(state, seen, list.will_hold, id)
@@ -218,7 +303,8 @@ fn fill(
 
       waiting.add_wanted(seen, list.will_hold, state.children_of(download.id))
     } else {
-      prove is_too_large(state, list, download.id)
+      prove not is_skipped
+      prove is_passed_over(state, skip_empty, list, skipped, max_listed, download.id)
       has_more = true
     }
   }
@@ -250,13 +336,77 @@ spec fn is_wanted(state: State, view: View, id: BlockId) -> Bool {
     and is_asked_for(state, view.focus(), id)
 }
 
-// The block isn't listed, though the viewer could use it: they want it, they lack it, and it's a
-// root or they'll have its parent.
+// The block isn't listed, though the viewer could use it.
 spec fn is_left_out(state: State, view: View, downloads: [Download], id: BlockId) -> Bool {
   is_wanted(state, view, id)
+    and not is_skippable(state, view.skips_empty(), id)
     and not will_have(view.held, downloads, id)
-    and (id.cell == octree.root
-      or (id.parent() is some(parent) and will_have(view.held, downloads, parent)))
+    and is_within_reach(state, view, downloads, id)
+}
+
+// The block is a root, or the viewer will have its parent, or only skipped blocks stand between.
+spec fn is_within_reach(state: State, view: View, downloads: [Download], id: BlockId) -> Bool {
+  decreases id.cell.code
+
+  parent = id.parent() else return id.cell == octree.root
+  will_have(view.held, downloads, parent)
+    or (is_wanted(state, view, parent)
+      and is_skippable(state, view.skips_empty(), parent)
+      and is_within_reach(state, view, downloads, parent))
+}
+
+// One for the block, and one for each ancestor that would have to be listed with it.
+spec fn places_for(held: [BlockId], downloads: [Download], id: BlockId) -> Int {
+  decreases id.cell.code
+  claim result >= 1
+
+  parent = id.parent() else return 1
+  if will_have(held, downloads, parent) { 1 } else { places_for(held, downloads, parent) + 1 }
+}
+
+spec fn follows(reached: Set<BlockId>, id: BlockId) -> Bool {
+  id.cell == octree.root or has_parent_in(reached, id)
+}
+
+// `reached` is what the viewer will have, and `skipped` as well.
+proof fn skipping_hides_nothing(
+  state: State,
+  view: View,
+  downloads: [Download],
+  reached: Set<BlockId>,
+  skipped: Set<BlockId>,
+  id: BlockId,
+) {
+  require every other: BlockId {
+    will_have(view.held, downloads, other) == (reached.has(other) and not skipped.has(other))
+  }
+
+  require every other in skipped {
+    reached.has(other)
+      and follows(reached, other)
+      and is_wanted(state, view, other)
+      and is_skippable(state, view.skips_empty(), other)
+  }
+
+  require every other: BlockId {
+    if is_wanted(state, view, other)
+        and is_skippable(state, view.skips_empty(), other)
+        and follows(reached, other) {
+      reached.has(other) or is_leaf(state, other)
+    }
+  }
+
+  decreases id.cell.code
+  claim if state.blocks.has(id.key()) {
+    is_within_reach(state, view, downloads, id) == follows(reached, id)
+      and if follows(reached, id) {
+        places_for(view.held, downloads, id) == run_above(skipped, id) + 1
+      }
+  }
+
+  if id.parent() is some(parent) {
+    skipping_hides_nothing(state, view, downloads, reached, skipped, parent)
+  }
 }
 
 // Each block lies within its parent, and `State.rules` only lets it be stored after that.
@@ -268,11 +418,11 @@ spec fn is_nested(state: State) -> Bool {
   }
 }
 
-// If the viewer will lack a block that they want, then it or one of its ancestors is left out.
+// If a block that the viewer wants is out of their reach, then one of its ancestors is left out.
 proof fn nothing_is_cut_off(state: State, view: View, downloads: [Download], id: BlockId) {
   decreases id.cell.code
   claim if is_nested(state) and is_wanted(state, view, id) {
-    will_have(view.held, downloads, id)
+    is_within_reach(state, view, downloads, id)
       or any other: BlockId { is_left_out(state, view, downloads, other) }
   }
 
@@ -286,12 +436,24 @@ spec fn will_have(held: [BlockId], downloads: [Download], id: BlockId) -> Bool {
   held.has(id) or any download in downloads { download.id == id }
 }
 
-spec fn size_of(state: State, id: BlockId) -> Int {
-  state.blocks.row(id.key())?.file.blob.size else 0
+spec fn is_leaf(state: State, id: BlockId) -> Bool {
+  every child: BlockId {
+    child.parent() != some(id) or not state.blocks.has(child.key())
+  }
 }
 
-spec fn is_too_large(state: State, list: DownloadList, id: BlockId) -> Bool {
+// There's a reason not to list this block, which no later download can take away.
+spec fn is_passed_over(
+  state: State,
+  skip_empty: Bool,
+  list: DownloadList,
+  skipped: Skipped,
+  max_listed: Size,
+  id: BlockId,
+) -> Bool {
+  if is_skippable(state, skip_empty, id) { return is_leaf(state, id) }
   size_of(state, id) > list.budget - list.bytes
+    or run_above(skipped.ids, id) >= max_listed - (list.downloads.size - skipped.ids.size)
 }
 
 spec fn is_outdated(state: State, held: [BlockId], name: SurveyName) -> Bool {

@@ -10,8 +10,12 @@ fn skip(cells: Str) -> Skipped {
 
 fn Skipped.left_of(self, cells: Str) -> Text {
   bounds = Bounds { min: [0.0, 0.0, 0.0], max: [1.0, 1.0, 1.0] }
-  downloads = cells.words().map(cell => Download { id: id(cell), bytes: 0, bounds })
-  @leave_out_of(downloads).map(download => "{download.id.cell}").join(" ")
+  var list = DownloadList(0, [])
+  for cell in cells.words() {
+    expect list.offer(Download { id: id(cell), bytes: 0, bounds })
+  }
+
+  @leave_out_of(list).map(download => "{download.id.cell}").join(" ")
 }
 
 test "a block needs the skipped ones above it, up to the first that isn't skipped" {

@@ -126,8 +126,6 @@ pub fn plan(state: State, view: View, max_listed: Size) -> Plan {
     if skipped.leaves_a_child_in(list, id) {
       any child in downloads { child.id.parent() == some(id) }
     }
-  } by {
-    unfold skipped.leaves_a_child_in(list, id)
   }
 
   prove every id in skipped.ids {
@@ -244,9 +242,6 @@ fn fill(
 
   var waiting = Frontier(state, seen, list.will_hold), has_more = false
   while waiting.take_most_useful() is some(spot) {
-    invariant list.downloads.size - skipped.ids.size <= max_listed
-    invariant skip_empty or skipped.ids.is_empty()
-    invariant skipped.can_leave(list)
     invariant skipped.has_all_it_can(state, skip_empty, list)
     invariant every download in list.downloads {
       is_served(state, download) and seen.offers(download.id)

@@ -1,5 +1,5 @@
 #!/usr/bin/env python3
-"""Fills one surveyor's quota of a million blocks, on the built server.
+"""Fills one surveyor's quota of a million blocks, on the built server, and plans a view of them.
 
 It takes minutes and a few GB of disk, so the gate doesn't run it:
 
@@ -66,6 +66,12 @@ def fill_quota(port):
     Surveyor(port).send("POST", f"/surveys/{survey}/publish", status=200)
 
 
+def skip_empty_blocks(port):
+    view = {"position": [1, 1, 1], "budget": 1 << 56, "skip_empty": True}
+    plan = Surveyor(port).send("POST", "/plan", json.dumps(view), status=200)
+    assert len(plan["downloads"]) == LARGE_BLOCKS and not plan["has_more"], plan
+
+
 def main():
     with socket.create_server(("127.0.0.1", 0)) as free:
         port = free.getsockname()[1]
@@ -78,10 +84,11 @@ def main():
             try:
                 assert server.stdout.readline(), "the server didn't start"
                 fill_quota(port)
+                skip_empty_blocks(port)
             finally:
                 server.terminate()
 
-    print("A million blocks were taken, and the next was refused.")
+    print("A million blocks were taken, and the next was refused. A plan skipped the empty ones.")
 
 
 main()

@@ -17,6 +17,7 @@ data View is Json {
   camera: Camera? = none,
   region: Bounds? = none,
   finest: F64? = none,
+  skip_empty: Bool? = none,
 }
 
 data Download is Json { id: Text }
@@ -137,6 +138,26 @@ fn main() {
       or narrowed.has_more
       or narrowed.unscanned.count != 1_000 + 999 * 3 {
     panic("the largest view is wrong with a camera, a region and a finest")
+  }
+
+  // These would fill a list by themselves. The viewer still lacks 2,679 blocks that have bytes.
+  statuses =
+    tasks.map_index(12_000, 32, i => upload(surveyor, survey, "r{(6_000 + i).to_radix(8, 5)}", ""))
+  if not statuses.all(status => status == 201) { panic("an upload failed") }
+  crowded = ask_for_plan(viewer, View { held })
+  skipping = ask_for_plan(viewer, View { held, skip_empty: true })
+  if crowded.downloads.size != 10_000 or not crowded.has_more { panic("the crowded list is wrong") }
+  if skipping.downloads.size != 681 + 999 * 2
+      or skipping.has_more
+      or skipping.unscanned.count != count {
+    panic("the largest view is wrong with `skip_empty`")
+  }
+
+  longest = ask_for_plan(viewer, View { held: [], skip_empty: true })
+  if longest.downloads.size != 10_000
+      or longest.bytes != largest_block + 9_999
+      or not longest.has_more {
+    panic("the longest list is wrong with `skip_empty`")
   }
 
   if exec.stop(server, :term, 10s) is not :exited(0) { panic("the server didn't stop cleanly") }

@@ -115,20 +115,21 @@ pub fn plan(state: State, view: View, max_listed: Size) -> Plan {
 
   has_more = fill(edit list, edit skipped, state, seen, view.skips_empty(), max_listed)
 
+  spec taken_out = skipped
   downloads = skipped.leave_out_of(list)
 
   // These turn what `fill` claims of the frontier into what's claimed above.
   prove every id: BlockId {
-    will_have(view.held, downloads, id) == (list.will_hold.has(id) and not skipped.ids.has(id))
+    will_have(view.held, downloads, id) == (list.will_hold.has(id) and not taken_out.ids.has(id))
   }
 
   prove every id: BlockId {
-    if skipped.leaves_a_child_in(list, id) {
+    if taken_out.leaves_a_child_in(list, id) {
       any child in downloads { child.id.parent() == some(id) }
     }
   }
 
-  prove every id in skipped.ids {
+  prove every id in taken_out.ids {
     list.will_hold.has(id) and follows(list.will_hold, id) and is_wanted(state, view, id)
   }
 
@@ -144,11 +145,11 @@ pub fn plan(state: State, view: View, max_listed: Size) -> Plan {
     if state.blocks.has(id.key()) {
       is_within_reach(state, view, downloads, id) == follows(list.will_hold, id)
         and if follows(list.will_hold, id) {
-          places_for(view.held, downloads, id) == run_above(skipped.ids, id) + 1
+          places_for(view.held, downloads, id) == run_above(taken_out.ids, id) + 1
         }
     }
   } by {
-    skipping_hides_nothing(state, view, downloads, list.will_hold, skipped.ids, id)
+    skipping_hides_nothing(state, view, downloads, list.will_hold, taken_out.ids, id)
   }
 
   prove every id: BlockId {

@@ -112,9 +112,10 @@ fn Skipped.keep_above(edit self, id: BlockId) {
 }
 
 // The list's downloads without the skipped ones, which still follow the list's rules.
-pub fn Skipped.leave_out_of(self, list: DownloadList) -> List<Download> {
+pub fn Skipped.leave_out_of(take self, list: DownloadList) -> List<Download> {
   proved require @can_leave(list)
-  claim result.size == list.downloads.size - @ids.size
+  spec ids = old @ids
+  claim result.size == list.downloads.size - ids.size
   claim result.sum(download => download.bytes) == list.bytes
   claim download_list.are_all_new(result, list.held)
   claim download_list.follow_parents(result, list.held)
@@ -123,23 +124,23 @@ pub fn Skipped.leave_out_of(self, list: DownloadList) -> List<Download> {
   }
 
   claim every id: BlockId {
-    (any download in result { download.id == id }) == @leaves_in(list, id)
+    (any download in result { download.id == id }) == (old self).leaves_in(list, id)
   }
 
-  var downloads = List<Download>(), to_come = copy @ids
+  var downloads = List<Download>(), to_come = take @ids
   for at, download in list.downloads {
     invariant every id: BlockId {
-      to_come.has(id) == (@ids.has(id) and not any done in 0..at { list.downloads[done].id == id })
+      to_come.has(id) == (ids.has(id) and not any done in 0..at { list.downloads[done].id == id })
     }
 
-    invariant downloads.size == at - (@ids.size - to_come.size)
+    invariant downloads.size == at - (ids.size - to_come.size)
     invariant downloads.sum(kept => kept.bytes) == list.downloads[..at].sum(done => done.bytes)
     invariant every kept in downloads {
-      not @ids.has(kept.id) and any done in 0..at { identical(list.downloads[done], kept) }
+      not ids.has(kept.id) and any done in 0..at { identical(list.downloads[done], kept) }
     }
 
     invariant every done in 0..at {
-      @ids.has(list.downloads[done].id)
+      ids.has(list.downloads[done].id)
         or any kept in downloads { kept.id == list.downloads[done].id }
     }
 

@@ -6,7 +6,7 @@ useful ones for a viewpoint within a download budget.
 Surveyors record the chambers and the doorways between them, and upload each survey of a chamber as
 an octree of opaque blocks. A viewer sends a position, a byte budget and the blocks that it holds,
 and gets an ordered download list and the regions that aren't scanned. It may also say which way it's
-facing, and ask for just one region or level of detail.
+facing, ask for just one region or level of detail, and skip empty blocks.
 
 ## Run it
 
@@ -35,7 +35,7 @@ everyone's, so a public server needs a rate limit in front of it.
 
 | Route | Who | What it does |
 |-|-|-|
-| `POST /plan` | anyone | Returns a download list for `{position, budget, held}`, with an optional `camera`, `region` and `finest` |
+| `POST /plan` | anyone | Returns a download list for `{position, budget, held}`, with an optional `camera`, `region`, `finest` and `skip_empty` |
 | `GET /blocks/:chamber/:survey/:cell` | anyone | Returns a published block's bytes |
 | `GET /tomb` | anyone | Lists the chambers and doorways |
 | `PUT`, `DELETE /chambers/:chamber` | surveyor | Sets a chamber's box, `{min, max}`, or removes a chamber that has no surveys |
@@ -63,7 +63,7 @@ If a block's file is lost or damaged, its download fails. Upload the same bytes 
 |-|-|
 | `downloads` | The blocks to fetch, in order, each with its `id`, `bytes` and `bounds` |
 | `bytes` | Their total |
-| `has_more` | Whether the budget or the list's length kept out a block that `region` and `finest` allow |
+| `has_more` | Whether the budget or the list's length kept out a block that `region` and `finest` allow, and that isn't skipped |
 | `unscanned` | `regions`, each with its `chamber`, `bounds` and `missing` block (null for a chamber or a piece of one), and their full `count` |
 | `outdated` | The held surveys that aren't their chambers' latest. Drop their blocks and ask again to get the latest |
 
@@ -85,11 +85,11 @@ names. These are the same for every position and budget:
 A viewer who holds two surveys of a chamber, or an unknown or unpublished one, is offered nothing of
 it, and gets no pieces for it.
 
-Then come the missing children of blocks that the viewer will hold and that have other children, in
-the same order as downloads.
+Then come the missing children of blocks that the viewer will hold or skips, and that have other
+children, in the same order as downloads.
 
 ## Saying what you're looking at
-A view may have any of three more fields. One that breaks a rule below, has a part that's missing or
+A view may have any of four more fields. One that breaks a rule below, has a part that's missing or
 unknown, or has a coordinate beyond 10,000 km gets 400, and the error's `field` names it.
 
 **`camera`** is `{"forward": [x,y,z], "up": [x,y,z], "horizontal": H, "vertical": V}`. It sees an
@@ -113,18 +113,28 @@ span chambers, or lie in none.
 - A block that's too fine isn't unscanned. Missing blocks directly inside what the viewer will hold are
   reported however small they are.
 
-Held blocks count wherever they lie and however fine they are. They keep the viewer on their survey,
-and `outdated` names it as usual.
+**`skip_empty`** is true or false. If it's true, blocks of 0 bytes are left out of `downloads` and take
+none of its places. The others keep their order.
+- An empty root is still offered, since it names the survey.
+- So is an empty block whose child is in the list, since a block always comes after its parent. It has
+  its usual place in the order, and counts toward the 10,000.
+- A skipped block never makes `has_more` true, and the viewer needn't have it when that's false.
+- A skipped block was still scanned, so it's never reported as missing. Missing blocks beside it or
+  directly inside it still are.
+
+Held blocks count wherever they lie, however fine they are, and even if they're empty. They keep the
+viewer on their survey, and `outdated` names it as usual.
 
 ### Fetching all of one wall
 Put a thin box around the wall, and ask again with what you've fetched until `has_more` is false. This
-gets the hall's wall at x = 0, in blocks of 25 cm and larger, 5 MB at a time.
+gets the hall's wall at x = 0, in blocks of 25 cm and larger, 5 MB at a time, and skips the empty ones.
 
     import json, urllib.request
 
     url = "http://127.0.0.1:8080"
     wall = {"min": [-0.1, 0, 0], "max": [0.1, 4, 3]}
-    view = {"position": [1.5, 2, 1.5], "budget": 5_000_000, "region": wall, "finest": 0.25}
+    view = {"position": [1.5, 2, 1.5], "budget": 5_000_000, "region": wall, "finest": 0.25,
+            "skip_empty": True}
     blocks = {}
     while True:
         body = json.dumps({**view, "held": list(blocks)}).encode()
@@ -155,6 +165,10 @@ With 1,000 chambers and 121,000 blocks, the server took 65 MB at rest. A plan of
 about 20 ms, and the largest view about half a second and another 100 MB. With a camera, a region and
 a `finest`, a plan took under twice as long, in about the same memory.
 
+With `skip_empty`, a plan looks at every empty block that it skips, and a million took about 3 seconds.
+It also has to remember those that have finer blocks inside. At around half a million of those, it
+runs out of memory and gets 507 `over_memory`, so give a `region` or a `finest`.
+
 ## What's proved, and what's tested
 Proved of every plan that the planner returns, for any stored scan and any view:
 - Its downloads add up to `bytes`, and that's within the budget. Each is a published block, listed
@@ -164,18 +178,21 @@ Proved of every plan that the planner returns, for any stored scan and any view:
 - No download is from another survey than any held or listed block of its chamber. If the viewer
   holds nothing of the chamber, it's from the latest: the published survey with the greatest id.
 - Each download's cell shares volume with `region`, and is a root or no finer than `finest`.
-- Unless the list is full, every usable block that's left out is larger than what's left of the
-  budget. A block is usable if it's from the published survey that the viewer should get, `region` and
-  `finest` allow it, they lack it, and it's a root or they'll have its parent.
+- With `skip_empty`, an empty download is a root or the parent of another download.
+- Every usable block that's left out is larger than what's left of the budget, or the list has no room
+  for it and the empty parents that it needs. A block is usable if it's from the published survey that
+  the viewer should get, `region` and `finest` allow it, they lack it, they don't skip it, and it's a
+  root or they'll have its parent, or would but for skipping.
 - `has_more` is true just when a usable block is left out.
 - If `has_more` is false, the viewer will have every block that `region` and `finest` allow, of the
-  surveys that they should get. So two such plans that differ only in their camera download the same
-  blocks. Both proofs suppose that each stored block but a root has its parent, which is a rule on the
-  store below, and that the middle of two floats lies between them, which is only tested.
+  surveys that they should get. With `skip_empty`, that's every root and every block with any bytes.
+  So two such plans that differ only in their camera download the same blocks. Both proofs suppose
+  that each stored block but a root has its parent, which is a rule on the store below, and that the
+  middle of two floats lies between them, which is only tested.
 - `outdated` has every held survey that isn't its chamber's latest, and no other.
 - Each unscanned region is of a chamber with no published survey, is a piece of a chamber whose survey
-  the viewer should get, or is a block that's missing from that survey. Its box shares volume with
-  `region`.
+  the viewer should get, or is a block that's missing from that survey. So a box that has a block,
+  even an empty one, is never reported as a missing block. A region's box shares volume with `region`.
 - Unless the list of regions is full, every point of a chamber whose survey the viewer should get is
   in that survey's box, or in one of the chamber's listed pieces. With a `region`, that's proved of
   the points strictly inside it, in a chamber that has volume. That a flat one is refused is only tested.
@@ -211,7 +228,9 @@ Only tested:
   random tombs.
 - What a camera sees, against the plain planner and to a micrometre at 9,000 km. That with room for
   everything it changes only the order of the two lists, on random tombs.
-- Which cameras, regions and `finest` lengths get 400, and the field that's named.
+- That with places for everything, `skip_empty` only takes empty blocks out of a plan, and leaves the
+  others' order and the unscanned regions as they were, on random tombs.
+- Which cameras, regions, `finest` lengths and `skip_empty` values get 400, and the field that's named.
 - That a viewer's whole replies are the same whatever the drafts hold. Plans are compared on random
   tombs with other drafts and with none, and the server's replies are compared byte for byte.
   test/drafts.py checks that many drafts, or a full one, don't make a plan noticeably slower.

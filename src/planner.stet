@@ -26,7 +26,12 @@ pub data View is Json {
 
 fn View.focus(self) -> Focus { Focus { region: @region, finest: @finest } }
 
-fn View.skips_empty(self) -> Bool { @skip_empty else false }
+fn View.skips_empty(self) -> Bool {
+  // The planner's claims call this too, so they wouldn't notice a slip in it.
+  claim result == (@skip_empty == true)
+
+  @skip_empty else false
+}
 
 pub data SurveyName { chamber: Text, survey: Text }
 

@@ -170,44 +170,54 @@ It also has to remember those that have finer blocks inside. At around half a mi
 runs out of memory and gets 507 `over_memory`, so give a `region` or a `finest`.
 
 ## What's proved, and what's tested
+A *viewer's survey* of a chamber is the published one that they hold. If they hold nothing of the
+chamber, it's the latest: the published survey with the greatest id. If they hold two surveys of it,
+or an unknown or unpublished one, they have none. They then get nothing of that chamber, even when
+`has_more` is false, and only `outdated` tells them why.
+
 Proved of every plan that the planner returns, for any stored scan and any view:
 - Its downloads add up to `bytes`, and that's within the budget. Each is a published block, listed
   with its stored size.
 - No download is held already, or listed twice.
 - Each download comes after its parent, unless the parent is held.
-- No download is from another survey than any held or listed block of its chamber. If the viewer
-  holds nothing of the chamber, it's from the latest: the published survey with the greatest id.
+- Each download is from the viewer's survey, so it's never mixed with another survey of its chamber.
 - Each download's cell shares volume with `region`, and is a root or no finer than `finest`.
 - With `skip_empty`, an empty download is a root or the parent of another download.
-- Every usable block that's left out is larger than what's left of the budget, or the list has no room
-  for it and the empty parents that it needs. A block is usable if it's from the published survey that
-  the viewer should get, `region` and `finest` allow it, they lack it, they don't skip it, and it's a
-  root or they'll have its parent, or would but for skipping.
+- A usable block is only left out if it's larger than what's left of the budget, or the list has no
+  room for it and the empty parents that it needs. A block of the viewer's survey is *usable* if:
+  - `region` and `finest` allow it,
+  - they neither hold it nor skip it, and
+  - it's a root, or they'll have its parent, or they would if they didn't skip empty blocks.
 - `has_more` is true just when a usable block is left out.
-- If `has_more` is false, the viewer will have every block that `region` and `finest` allow, of the
-  surveys that they should get. With `skip_empty`, that's every root and every block with any bytes.
-  So two such plans that differ only in their camera download the same blocks. Both proofs suppose
-  that each stored block but a root has its parent, which is a rule on the store below, and that the
-  middle of two floats lies between them, which is only tested.
+- If `has_more` is false, the viewer will have every block of their surveys that `region` and `finest`
+  allow, apart from the empty ones that they skip. So two such plans that differ only in their camera
+  download the same blocks. Both proofs suppose that each stored block but a root has its parent,
+  which is a rule on the store below, and that the middle of two floats lies between them, which is
+  only tested.
 - `outdated` has every held survey that isn't its chamber's latest, and no other.
-- Each unscanned region is of a chamber with no published survey, is a piece of a chamber whose survey
-  the viewer should get, or is a block that's missing from that survey. So a box that has a block,
-  even an empty one, is never reported as a missing block. A region's box shares volume with `region`.
-- Unless the list of regions is full, every point of a chamber whose survey the viewer should get is
-  in that survey's box, or in one of the chamber's listed pieces. With a `region`, that's proved of
-  the points strictly inside it, in a chamber that has volume. That a flat one is refused is only tested.
-- Those pieces lie inside their chamber, and share no volume with each other or with that survey's box.
+- An unscanned region's `missing` only names a block that the viewer's survey lacks, so never one that
+  was uploaded, even empty. That the region's `bounds` are that block's box is only tested.
+- Any other unscanned region names a chamber that has no published survey, or one where the viewer
+  has a survey. In the second case it's a piece: it lies inside the chamber, and shares no volume with
+  the chamber's other pieces or with that survey's box.
+- Each unscanned region shares volume with `region`.
+- Unless the list of regions is full, every point of a chamber where the viewer has a survey is in
+  that survey's box, or in a listed piece. With a `region`, that's proved of the points strictly
+  inside it, in a chamber that has volume. That a flat one is refused is only tested.
 
-Those proofs stop at the planner's answer, before it's written as JSON. They don't say that the most
-useful blocks come first, that every missing block or chamber with no published survey is listed, or
-that the planner returns at all. They take a cell's box, and a survey's longest side, as the code works
-them out, and those sums are only tested.
+Those proofs stop at the planner's answer, before it's written as JSON. They don't show:
+- that the most useful blocks come first
+- that every missing block, or every chamber with no published survey, is listed
+- that a cell's box and a survey's longest side are worked out rightly
+- that each list has 10,000 places, since they hold for any limit
+- that a plan is returned at all. One can run out of memory, as "Limits" says.
 
-Proved of the function that counts unscanned regions: it counts just the unsurveyed chambers, and the
-pieces and gaps of the surveys and blocks that the planner passes it. That `region` keeps just the
-right ones out of that count is only tested. Proved of the one that finds a block to download: it
-finds every published block and no other, and refuses a draft's just as it would if there were no such
-draft.
+Proved of single functions, whose callers are only tested:
+- The unscanned `count` adds up the chambers with no published survey, the pieces, and the missing
+  children of the blocks that the planner hands over. That it hands over the right blocks, and that
+  `region` keeps just the right ones out of the count, is only tested.
+- Looking up a block to download finds every published block and no other. It refuses a draft's just
+  as it would if there were no such draft.
 
 Proved of every route: it needs a surveyor's token, unless it's one of the four that the table above
 opens to anyone, and none of those is a route that writes.

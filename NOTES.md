@@ -1,15 +1,5 @@
 # Notes
 
-## Open questions
-- Should `skip_empty` ever leave out the empty parent of a block that it lists? Its ticket leaves out
-  every empty block but a root, yet an empty block may have finer ones with bytes, which rule 12 owes
-  me and rule 3 puts after their parents. Rule 3 is kept. So an empty block stays in my list, in its
-  usual place, just when a later download is its child.
-- Should I be told of the missing blocks directly inside a block that I skip? I only used to hear of
-  those in blocks that I'd hold, but the ticket says that a skipped block's missing siblings are still
-  reported, and their parent may be skipped too. So I'm told, and unless my downloads run out of
-  places, `skip_empty` doesn't change `unscanned`.
-
 ## Rules that must always hold
 1. My download list never adds up to more than my budget.
 2. I'm never told to download a block that I hold, or the same block twice.
@@ -43,6 +33,7 @@ The owner has settled these:
   siblings does. A block with no finer blocks at all is the finest detail there.
 - A viewer is only told of the missing blocks directly inside blocks that they hold or are about to
   download or skip, so a larger budget can reveal more of them.
+- With `skip_empty`, an empty block stays in the list just when a later download is its child.
 - A view names at most 100,000 held blocks.
 - A viewer stays on the survey that they hold until they drop it.
 - No survey is ever deleted, not even an abandoned draft. A bad one is put right by publishing a newer.
@@ -51,6 +42,10 @@ The owner has settled these:
 - One server holds one tomb.
 - A garbled `from` starts a list at its first page.
 - Uploading the same bytes again may replace a published block's file.
+- A lost file only shows when its block is downloaded.
+- Saved data that's cut short after a kill is accepted.
+- A viewer who holds blocks of two surveys of a chamber, or of one that's unknown or unpublished, is
+  offered nothing for that chamber. Only `outdated` tells them, by saying what to drop.
 
 The rest fill in what the brief leaves out:
 - A chamber's name has 1 to 64 lower-case letters, digits, hyphens or underscores.
@@ -70,8 +65,6 @@ The rest fill in what the brief leaves out:
   the count of blocks, which includes empty ones. A block counts against whoever sent it last, even
   if its bytes were the same.
 - `outdated` names each survey once, in the order that `held` first names it.
-- A viewer who holds blocks of two surveys of a chamber, or of one that's unknown or unpublished, is
-  offered nothing for that chamber. `outdated` says what to drop.
 - A held block's children are offered even if its own parent isn't held, and so is that parent.
 - Equally useful blocks go in the order of their chambers' names, then coarser first, then by cell.
 - A `camera`, `region`, `finest` or `skip_empty` that's null is the same as one that's left out.

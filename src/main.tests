@@ -410,9 +410,13 @@ fn with_hall_and_well(scene: fn(Surveys)) {
   })
 }
 
-// Asks from [7,1,1], with these fields of JSON as well.
-fn look(fields: [Text], budget: Int = 1_000, held: [Text] = []) -> Reply {
-  usual: List<Text> = [`"position":[7,1,1]`, "\"budget\":{budget}", "\"held\":{json.encode(held)}"]
+// Asks from [x,1,1], with these fields of JSON as well.
+fn look(fields: [Text], budget: Int = 1_000, held: [Text] = [], x: Int = 7) -> Reply {
+  usual: List<Text> = [
+    "\"position\":[{x},1,1]",
+    "\"budget\":{budget}",
+    "\"held\":{json.encode(held)}",
+  ]
   anonymous().post("/plan", "\{{(usual + fields).join(",")}}")
 }
 
@@ -448,6 +452,39 @@ test "`finest` keeps out the smaller blocks, but no root and no unscanned region
       plan = look([finest(metres)])
       expect surveys.cells(plan) == cells and regions(plan) == surveys.usual_regions()
     }
+  })
+}
+
+// Publishes r, r0 and so on down to r0000000, each of 1 byte, in a new chamber.
+fn add_chain(chamber: Str, low: Str, high: Str) -> List<Text> {
+  _ = set_box(chamber, low, high)
+  survey = begin_survey(chamber)
+  ids = List.filled_by(8, depth => upload(survey, "r{"0".repeat(depth)}", "a").text_at("id"))
+  expect publish(survey).status() == 200
+  ids
+}
+
+test "a side that's short of `finest` by less than a millionth is long enough" {
+  with_hall_and_well(_ => {
+    chain = add_chain("gallery", "[30,0.2,0]", "[34,8.2,3]")
+    gallery = region("[30,0.2,0]", "[34,8.2,3]")
+    for (metres, blocks, gaps) in [("0.25", 6, 42), ("0.2500002", 6, 42), ("0.2500003", 5, 35)] {
+      plan = look([gallery, finest(metres)], x: 31)
+      expect listed(plan) == chain[..blocks] and regions(plan).size == gaps
+      expect plan.json_at("has_more") == "false"
+    }
+
+    tight = look([gallery, finest("0.25")], 5, x: 31)
+    expect listed(tight) == chain[..5] and tight.json_at("has_more") == "true"
+  })
+}
+
+test "rounding loses no level of detail 9,000 km from the origin" {
+  with_hall_and_well(_ => {
+    chain = add_chain("far", "[9000000.3,0,0]", "[9000006.7,3,3]")
+    plan = look([region("[9000000.3,0,0]", "[9000006.7,3,3]"), finest("0.1")], x: 31)
+    expect listed(plan) == chain[..7] and regions(plan).size == 49
+    expect plan.json_at("has_more") == "false"
   })
 }
 

@@ -1,3 +1,4 @@
+import random
 import server/attachments
 import ./geometry { Bounds }
 import ./state { Block, Chamber, Doorway, Survey, doorway_key }
@@ -222,6 +223,39 @@ test "a block that's too fine isn't more to come, even if there's no room for it
   expect plan_at(one_hall(), 1.0, max_listed: 3, finest: 4.0)
     is Plan { bytes: 30, has_more: false, .. }
   expect plan_at(one_hall(), 1.0, budget: 30, finest: 2.0) is Plan { bytes: 30, has_more: true, .. }
+}
+
+// The float that the server reads when this many micrometres are written as metres.
+fn as_written(micrometres: Int) -> F64 { "{micrometres}e-6".to_float() else panic("not a number") }
+
+// A box whose longest side is `length` micrometres. It's often as far from the origin as can be.
+fn random_box(edit rng: random.Rng, length: Int) -> Bounds {
+  var box = cube(0.0)
+  (edge, longest) = (10_000_000_000_000, rng.below(3))
+  for axis in 0..3 {
+    side = if axis == longest { length } else { 1 + rng.below(length) }
+    inset = rng.below(2 * edge - side + 1) >> (20 * rng.below(2))
+    low = if rng.below(2) == 0 { inset - edge } else { edge - inset - side }
+    (box.min[axis], box.max[axis]) = (as_written(low), as_written(low + side))
+  }
+
+  box
+}
+
+test "wherever a survey of 1 cm or more lies, `finest` gets just the levels asked for" (seed: u64) {
+  var rng = random.new(seed), state = State {}
+  length = 10_000 + rng.below(1 << rng.below(44))
+  chain = List.filled_by(21, depth => "r{"0".repeat(depth)}")
+  state.add_survey("hall", "1", random_box(edit rng, length), chain.join(" "))
+  for level in 1..=20 {
+    side = as_written(length) / F64(1 << level)
+
+    // Reading the coordinates can change a side by 0.19 millionths.
+    for (millionths, deepest) in [(0.0, level), (0.8, level), (1.2, level - 1)] {
+      found = plan_at(state, 1.0, finest: Length(side + side * millionths / 1_000_000.0))
+      expect found.cells() == chain[..deepest + 1].join(" ")
+    }
+  }
 }
 
 test "a held block counts however fine it is, and so do the gaps in it" {

@@ -17,7 +17,8 @@
 10. A chamber's unscanned pieces lie inside it, and share no volume with each other or with that
     survey's box.
 11. I'm never offered a block that shares no volume with my `region`, or one other than a root that's
-    finer than I asked for.
+    short of my `finest` by more than a millionth of it. A block whose side is exactly my `finest`, by
+    the coordinates as they were written, is never too fine, wherever a survey of 1 cm or more lies.
 12. When `has_more` is false, I'll have every block of the surveys that I'm offered that my `region`
     and `finest` allow. If I give `skip_empty`, that goes for roots and for blocks with any bytes.
 13. If my budget and my lists have room for everything, a camera changes only the order of my
@@ -71,5 +72,5 @@ The rest fill in what the brief leaves out:
 - With `skip_empty`, a list only has room for a block if it also has room for the empty ones that must
   come before it. If it hasn't, the block is passed over, like one that's too large.
 - A box that touches one of a camera's planes isn't beyond it.
-- `region` and `finest` are compared with a box as 64-bit floats, with no allowance for rounding. So a
-  survey from 0.1 to 0.3 is a hair under 0.2 m long, and a `finest` of 0.1 gets only its root.
+- Coordinates are kept as 64-bit floats, and `region` is compared with those, with no allowance. A side
+  is measured between them too, so a survey's may be up to 2 nm longer or shorter than it was written.

@@ -110,6 +110,8 @@ span chambers, or lie in none.
 **`finest`** is a length in metres, above 0 and at most 10,000,000.
 - A block other than a root is only offered if its longest side is at least that. That side is its
   survey's longest, halved for each level.
+- A side that falls short by less than a millionth of `finest` counts as long enough. So rounding never
+  rules out a side of exactly `finest`, wherever a survey of a centimetre or more lies.
 - A block that's too fine isn't unscanned. Missing blocks directly inside what the viewer will hold are
   reported however small they are.
 

@@ -14,13 +14,25 @@ pub fn Focus.allows(self, whole: Bounds, cell: Cell) -> Bool {
   claim result == @should_allow(whole, cell)
 
   is_coarse_enough = if @finest is some(finest) {
-    cell == octree.root or cell.side_in(whole) >= finest
+    cell == octree.root or is_long_enough(cell.side_in(whole), finest)
   } else {
     true
   }
 
   // Without a region, no time goes on working out the cell's box.
   is_coarse_enough and (@region is none or @takes_in(cell.bounds_in(whole)))
+}
+
+// A side may fall short by less than a millionth of `finest`, since its coordinates were rounded as
+// they were read. That's five times what rounding can take off a survey of 1 cm, 10,000 km out.
+fn is_long_enough(side: F64, finest: Length) -> Bool {
+  // The planner's claims call this too, so they wouldn't notice a slip in it.
+  claim if side >= finest { result }
+  claim if finest >= 1e-12 and 0.0 <= side <= finest {
+    (if side >= finest * 0.999_999_001 { result }) and (if result { side > finest * 0.999_998_999 })
+  }
+
+  side >= finest or side > finest * 0.999_999
 }
 
 // Whether the box shares volume with the viewer's region, if they gave one.
@@ -42,7 +54,7 @@ pub spec fn Focus.should_allow(self, whole: Bounds, cell: Cell) -> Bool {
   }
 
   finest = @finest else return true
-  cell == octree.root or octree.side_of(whole, cell.code) >= finest
+  cell == octree.root or is_long_enough(octree.side_of(whole, cell.code), finest)
 }
 
 // So what a viewer asks for is never cut off from the root by something that they didn't.
@@ -55,7 +67,8 @@ pub proof fn a_parent_is_asked_for(state: State, focus: Focus, id: BlockId, pare
     octree.a_parent_shares_volume(id.cell, parent.cell, whole, region)
   }
 
-  if focus.finest is some(finest) {
-    octree.a_parent_is_no_finer(id.cell, parent.cell, whole, finest)
+  side = octree.side_of(whole, id.cell.code)
+  if side > 0.0 {
+    octree.a_parent_is_no_finer(id.cell, parent.cell, whole, side)
   }
 }

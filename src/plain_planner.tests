@@ -74,8 +74,9 @@ fn Viewer.asks_about(self, box: ([F64; 3], [F64; 3])) -> Bool {
 }
 
 fn Viewer.allows(self, piece: Piece) -> Bool {
+  finest = @finest else 0.0
   @asks_about(corners(piece.whole, piece.cell))
-    and (piece.cell == "r" or piece.side() >= (@finest else 0.0))
+    and (piece.cell == "r" or finest - piece.side() < finest / 1_000_000.0)
 }
 
 fn Viewer.skips(self, piece: Piece) -> Bool {

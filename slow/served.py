@@ -39,8 +39,9 @@ class Surveyor:
         self.connection = http.client.HTTPConnection("127.0.0.1", port, timeout=60)
         self.headers = {"authorization": f"Bearer {token(name)}", "content-type": "application/json"}
 
-    def send(self, method, path, body=b"", status=201):
-        self.connection.request(method, path, body, self.headers)
+    def send(self, method, path, body=b"", status=201, key=None):
+        headers = {**self.headers, "idempotency-key": key} if key else self.headers
+        self.connection.request(method, path, body, headers)
         response = self.connection.getresponse()
         reply = json.load(response)
         assert response.status == status, (method, path, response.status, reply)

@@ -1,5 +1,6 @@
 #!/usr/bin/env python3
 """Fills one surveyor's quota of a million blocks, on the built server, and plans a view of them.
+Each upload has its own Idempotency-Key, and the surveyor then uses up the rest of the day's keys.
 
 It takes minutes and a few GB of disk, so the gate doesn't run it:
 
@@ -10,7 +11,9 @@ import json
 from served import Surveyor, in_parallel, server
 
 QUOTA = 1_000_000
+KEYS = 2_000_000
 LARGE_BLOCKS = 17  # of 64 MiB, which is more than the library's usual quota of 1 GiB
+BOX = b'{"min":[0,0,0],"max":[8,6,4]}'
 
 
 def levels(count):
@@ -23,13 +26,13 @@ def levels(count):
 
 
 def fill_quota(port):
-    Surveyor(port).send("PUT", "/chambers/hall", b'{"min":[0,0,0],"max":[8,6,4]}')
+    Surveyor(port).send("PUT", "/chambers/hall", BOX)
     survey = "hall/" + Surveyor(port).send("POST", "/surveys/hall")["id"]
     large = {cell for level in levels(LARGE_BLOCKS) for cell in level}
     contents = bytes(64 << 20)
 
     def upload(ann, cell):
-        ann.send("PUT", f"/blocks/{survey}/{cell}", contents if cell in large else b"")
+        ann.send("PUT", f"/blocks/{survey}/{cell}", contents if cell in large else b"", key=cell)
 
     for level in levels(QUOTA):
         in_parallel(port, level, upload)
@@ -38,6 +41,15 @@ def fill_quota(port):
     assert Surveyor(port).send("PUT", one_more, status=507)["error"] == "too_many_files"
     Surveyor(port, "bo").send("PUT", one_more)
     Surveyor(port).send("POST", f"/surveys/{survey}/publish", status=200)
+
+
+def use_up_keys(port):
+    def set_box(surveyor, key, status=200):
+        return surveyor.send("PUT", "/chambers/hall", BOX, status, key)
+
+    in_parallel(port, [f"spare-{i}" for i in range(KEYS - QUOTA)], set_box)
+    assert set_box(Surveyor(port), "one-more", status=429)["error"] == "too_many"
+    set_box(Surveyor(port, "bo"), "one-more")
 
 
 def skip_empty_blocks(port):
@@ -49,9 +61,10 @@ def skip_empty_blocks(port):
 def main():
     with server() as port:
         fill_quota(port)
+        use_up_keys(port)
         skip_empty_blocks(port)
 
-    print("A million blocks were taken, and the next was refused. A plan skipped the empty ones.")
+    print("A million blocks and two million keys were taken, and no more. A plan skipped the empty blocks.")
 
 
 main()

@@ -4,7 +4,6 @@
 import cores
 import settings
 import system
-import server/attachments
 import server/auth
 import server/config
 import server/http
@@ -33,10 +32,16 @@ fn add_routes(edit router: http.Router<Text>) {
   router.health("/healthz", () => true)
 }
 
-fn main() { serve(blocks.quota) }
+// A surveyor has keys enough to upload their whole quota twice in a day.
+const store_options = saved_state.Options {
+  files: blocks.quota,
+  max_idempotency_keys_per_caller: 2_000_000,
+}
 
-// Tests pass a quota that's small enough to reach.
-fn serve(quota: attachments.Options) {
+fn main() { serve(store_options) }
+
+// Tests pass limits that are small enough to reach.
+fn serve(options: saved_state.Options) {
   system.private_file_modes()  // so that this machine's other users can't read what it saves
   host = settings.host("HOST") else "127.0.0.1"
   port = settings.port("PORT") else 8080
@@ -45,7 +50,7 @@ fn serve(quota: attachments.Options) {
 
   // Check the settings first, since opening the data may upgrade it, and that can't be undone.
   http_config.validate(host)
-  with saved_state.Store = database.open(saved_state.Options { files: quota }) {
+  with saved_state.Store = database.open(options) {
     cores.each(config.core_count(port), _ => {
       http.serve(
         host,

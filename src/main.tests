@@ -2,6 +2,7 @@
 import json
 import tasks
 import server/access_test { Customer }
+import server/attachments
 import server/request_search
 import server/scenarios {
   Reply, TestClient, anonymous, as_user, kill, move_clock, power_loss, start,
@@ -974,20 +975,20 @@ test "whatever fails, uploading a published block again doesn't lose it" {
 }
 
 test "each surveyor's quota is 1 TiB in a million blocks" {
-  expect blocks.quota.max_bytes_per_owner == 1_099_511_627_776
-  expect blocks.quota.max_files_per_owner == 1_000_000
-  expect blocks.quota.max_bytes_total == system.no_limit
+  expect store_options.files.max_bytes_per_owner == 1_099_511_627_776
+  expect store_options.files.max_files_per_owner == 1_000_000
+  expect store_options.files.max_bytes_total == system.no_limit
+}
+
+test "each surveyor has room for two million keys a day" {
+  expect store_options.max_idempotency_keys_per_caller == 2_000_000
+  expect store_options.idempotency_key_ttl == 24h
 }
 
 fn serve_small_quota() -> u8 {
-  serve(attachments.Options {
-    ..blocks.quota,
-    max_bytes_per_owner: 100,
-    max_files_per_owner: 3,
-  }) catch _ {
-    return 1
-  }
-
+  files = attachments.Options { ..blocks.quota, max_bytes_per_owner: 100, max_files_per_owner: 3 }
+  options = saved_state.Options { ..store_options, files, max_idempotency_keys_per_caller: 4 }
+  serve(options) catch _ { return 1 }
   0
 }
 
@@ -1063,6 +1064,49 @@ test "uploads at once can't take a surveyor past their quota" {
     )
     expect statuses.sorted() == [201, 403]
     expect surveyor().get("/blocks/{survey}").int_at("blocks.size") == 2
+  })
+}
+
+fn with_key(key: Str, name: Str = "ann") -> TestClient {
+  surveyor(name).with_header("idempotency-key", key)
+}
+
+test "a surveyor whose keys are used up waits a day, unless they repeat one or send none" {
+  with_small_quota(survey => {
+    for cell in ["r", "r0", "r1"] {
+      expect with_key(cell).put("/blocks/{survey}/{cell}", "a").status() == 201
+    }
+
+    expect with_key("publish").post("/surveys/{survey}/publish", "").status() == 200
+    refused = with_key("begin").post("/surveys/hall", "")
+    expect refused.status() == 429 and refused.text_at("error") == "too_many"
+
+    expect with_key("r").put("/blocks/{survey}/r", "a").status() == 201
+    expect surveyor().post("/surveys/hall", "").status() == 201
+    expect with_key("begin", "bo").post("/surveys/hall", "").status() == 201
+    scenarios.wait(25h)
+    expect with_key("begin").post("/surveys/hall", "").status() == 201
+  })
+}
+
+test "a repeated key gets the first reply, so mending a block takes a new key or none" {
+  has_new_key = each(false, true)
+  with_server(() => {
+    _ = put_chamber("hall")
+    survey = begin_survey("hall")
+    root = "/blocks/{survey}/r"
+    first = with_key("first").put(root, "coarse")
+    _ = publish(survey)
+    damage_block_files(:lost)
+
+    repeat = with_key("first").put(root, "coarse")
+    expect repeat.status() == 201 and repeat.body == first.body
+    expect repeat.contains("x-already-done") and download(survey, "r").status() == 503
+    expect with_key("first").put("{root}0", "finer").text_at("error") == "key_reused"
+
+    mender = if has_new_key { with_key("second") } else { surveyor() }
+    expect mender.put(root, "coarse").status() == 200
+    expect download(survey, "r").body == "coarse"
   })
 }
 

@@ -766,6 +766,45 @@ test "surveys that begin at once are all accepted, and the next one is later tha
   })
 }
 
+// The chamber's surveys, newest first, each with its `is_latest`.
+fn surveys_of(chamber: Str, page_size: Int = 100) -> List<(Text, Bool)> {
+  var surveys = List<(Text, Bool)>(), from = ""
+  loop {
+    page = json.parse(surveyor().get("/surveys/{chamber}?limit={page_size}&from={from}").body)
+    for survey in page.at("surveys").items() {
+      surveys.push(("{chamber}/{survey.at("id").text()}", survey.at("is_latest").bool()))
+    }
+
+    from = page.at("next").opt_text() else return surveys
+  }
+}
+
+test "a surveyor is told whether the survey that they published is the latest" {
+  with_hall_and_well(_ => {
+    g = add_chain("gallery", "[30,0.2,0]", "[34,8.2,3]")[0].replace("/r", "")
+    [d, e] = List.filled_by(2, _ => {
+      begun = surveyor().post("/surveys/gallery", "")
+      expect begun.json_at("is_latest") == "false"
+      "gallery/{begun.text_at("id")}"
+    }) else panic("there are two")
+
+    for survey in [d, e] { _ = upload(survey, "r", "a") }
+    for (survey, is_latest) in [(e, "true"), (d, "false")] {
+      reply = publish(survey)
+      expect reply.status() == 200 and reply.json_at("is_published") == "true"
+      expect reply.json_at("is_latest") == is_latest
+    }
+
+    twice = List.filled_by(2, _ => with_key("begin").post("/surveys/gallery", ""))
+    expect twice.all(reply => reply.status() == 201 and reply.body == twice[0].body)
+    f = "gallery/{twice[0].text_at("id")}"
+    expect surveys_of("gallery") == [(f, false), (e, true), (d, false), (g, false)]
+
+    plan = look([region("[30,0.2,0]", "[34,8.2,3]")], x: 31)
+    expect listed(plan) == ["{e}/r"] and plan.json_at("has_more") == "false"
+  })
+}
+
 test "a view that makes no sense is refused" {
   with_server(() => {
     expect ask_for_plan(0).status() == 200

@@ -805,6 +805,47 @@ test "a surveyor is told whether the survey that they published is the latest" {
   })
 }
 
+// Whether a viewer who holds nothing is offered this survey.
+fn is_on_offer(survey: Str) -> Bool { listed(ask_for_plan(1_000)).has("{survey}/r") }
+
+// Three of the hall's surveys, and one of the crypt's. Naming one begins it, or else publishes it.
+type SurveyNumber = Int where 0 <= it <= 3
+type SurveySteps = List<SurveyNumber> where it.size <= 8
+
+test "a survey is called the latest just when a new viewer is offered it" (steps: SurveySteps) {
+  set_time_limit(120s)
+  with_server(() => {
+    for chamber in ["hall", "crypt"] { _ = put_chamber(chamber) }
+    var begun = Map<Int, Text>()
+    for number in steps {
+      chamber = if number == 3 { "crypt" } else { "hall" }
+      reply = if begun.get(number) is some(survey) {
+        _ = upload(survey, "r", "a")
+        publish(survey)
+      } else {
+        surveyor().post("/surveys/{chamber}", "")
+      }
+
+      begun[number] = "{chamber}/{reply.text_at("id")}"
+      expect reply.json_at("is_latest") == "{is_on_offer(begun[number])}"
+      for (survey, is_latest) in surveys_of(chamber, page_size: 2) {
+        expect is_latest == is_on_offer(survey)
+      }
+    }
+  })
+}
+
+test "when two surveys are published at once, the one that began last is the latest" {
+  with_server(() => {
+    _ = put_chamber("hall")
+    drafts = List.filled_by(2, _ => begin_survey("hall"))
+    for draft in drafts { _ = upload(draft, "r", "a") }
+    replies = simulate(only: [], () => tasks.map_index(2, i => publish(drafts[i])))
+    expect replies[0].status() == 200 and replies[1].json_at("is_latest") == "true"
+    expect surveys_of("hall") == [(drafts[1], true), (drafts[0], false)]
+  })
+}
+
 test "a view that makes no sense is refused" {
   with_server(() => {
     expect ask_for_plan(0).status() == 200

@@ -1,5 +1,11 @@
 # Notes
 
+## Open questions
+- Should a repeat under an `Idempotency-Key` bring `is_latest` up to date? The ticket says that a
+  repeated key works as before, and so gets the first reply, but also that `is_latest` is true just
+  when the survey is now the latest. The first reply is kept, and `x-already-done` marks it as a copy.
+  So for a repeat, rule 16 holds of the time of the first request.
+
 ## Rules that must always hold
 1. My download list never adds up to more than my budget.
 2. I'm never told to download a block that I hold, or the same block twice.
@@ -25,6 +31,8 @@
     downloads and unscanned regions.
 14. A box that has a block, even an empty one, is never reported as a missing block.
 15. If I give `skip_empty`, the only empty blocks in my list are roots and those that rule 3 needs.
+16. A survey is called the latest just when it's the one offered to a viewer who holds nothing of its
+    chamber.
 
 ## Other rules
 The owner has settled these:

@@ -55,6 +55,11 @@ each division: add 1 for the upper half in x, 2 in y and 4 in z. So `r07` is a c
 block's id is `CHAMBER/SURVEY/CELL`, and its bytes are at `/blocks/ID`. Upload an empty block for a
 box that was scanned and has nothing in it, so that it isn't reported as unscanned.
 
+Each survey in the replies to beginning, publishing and listing has `is_latest`. It's true just of the
+chamber's published survey that began last, which is the one offered to a viewer who holds nothing of
+the chamber. If it's false when you publish, a survey that began later is already published, and no
+new viewer will be offered yours.
+
 If a block's file is lost or damaged, its download fails. Upload the same bytes again to mend it,
 with a new `Idempotency-Key` or none.
 
@@ -62,6 +67,7 @@ with a new `Idempotency-Key` or none.
 A surveyor may send an `Idempotency-Key` header with any write, and use the same key if they retry it.
 - For a day, a repeat of a write that succeeded does nothing. It gets the first reply as it was then,
   with an `x-already-done` header. A different request under that key gets 409 `key_reused`.
+- So a repeat's `is_published` and `is_latest` may be out of date. List the surveys to see them now.
 - Each surveyor has room for two million keys a day. Past that, a write with a new key gets 429
   `too_many`, and one with no key still works.
 

@@ -835,6 +835,18 @@ test "a survey is called the latest just when a new viewer is offered it" (steps
   })
 }
 
+test "a repeated key's reply says whether the survey was the latest the first time" {
+  with_server(() => {
+    _ = put_chamber("hall")
+    earlier = begin_survey("hall")
+    _ = upload(earlier, "r", "a")
+    first = with_key("publish").post("/surveys/{earlier}/publish", "")
+    later = add_survey("hall", "r")
+    expect with_key("publish").post("/surveys/{earlier}/publish", "").body == first.body
+    expect publish(earlier).json_at("is_latest") == "false" and is_on_offer(later)
+  })
+}
+
 test "when two surveys are published at once, the one that began last is the latest" {
   with_server(() => {
     _ = put_chamber("hall")

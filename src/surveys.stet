@@ -4,7 +4,7 @@ import json { Json }
 import server/http { Request, Response, SignedIn }
 import server/verbs { Verbs }
 import ./geometry { Bounds }
-import ./state { ChamberName, Survey, database }
+import ./state { ChamberName, State, Survey, database }
 
 pub fn add_routes(edit router: http.Router<Text>) {
   router.read("GET /surveys/:chamber", list)
@@ -18,11 +18,15 @@ data SurveyReply is Json {
   surveyor: Text,
   began: Moment,
   is_published: Bool,
+  is_latest: Bool,
 }
 
-fn describe(id: Str, survey: Survey) -> SurveyReply {
+fn describe(state: State, chamber: Str, id: Str, survey: Survey) -> SurveyReply {
+  claim result.id == id and result.is_latest == state.is_latest(chamber, id)
+
   Survey { bounds, surveyor, began, is_published } = survey
-  SurveyReply { id, bounds, surveyor, began, is_published }
+  is_latest = state.latest_survey(chamber) == id
+  SurveyReply { id, bounds, surveyor, began, is_published, is_latest }
 }
 
 type PageSize = Int where 1 <= it <= 1_000
@@ -36,7 +40,11 @@ fn list(_: SignedIn<Text>, request: Request, chamber: ChamberName, wanted: Page)
   database.read(request, state => {
     if not state.chambers.has(chamber) { fail error.not_found() }
     rows = state.surveys.all().under(chamber).reversed()
-    page = rows.page(wanted.from, wanted.limit, ((_, id), survey) => some(describe(id, survey)))
+    page = rows.page(
+      wanted.from,
+      wanted.limit,
+      ((_, id), survey) => some(describe(state, chamber, id, survey)),
+    )
     SurveyList { surveys: page.items, next: page.next }
   })
 }
@@ -47,7 +55,7 @@ fn begin(caller: SignedIn<Text>, request: Request, chamber: ChamberName) -> Resp
     id = tx.new_id()
     survey = Survey { bounds, surveyor: tx.user_id, began: tx.now }
     state.surveys.insert((chamber, id), survey)
-    http.json_of(201, describe(id, survey))
+    http.json_of(201, describe(state, chamber, id, survey))
   })
 }
 
@@ -66,6 +74,6 @@ fn publish(
     }
 
     state.surveys.put((chamber, survey), published)
-    http.json_of(200, describe(survey, published))
+    http.json_of(200, describe(state, chamber, survey, published))
   })
 }

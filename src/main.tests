@@ -69,7 +69,7 @@ test "a chamber is created once, and survives a crash" {
 
 test "a chamber needs a plain name and a box with some volume" {
   with_server(() => {
-    expect put_chamber("Great%20Hall").status() == 404
+    expect put_chamber("Great%20Hall").status() == 400
     for bounds in [
       `{"min":[0,0,0],"max":[1,0,1]}`,
       `{"min":[2,0,0],"max":[1,1,1]}`,
@@ -77,6 +77,55 @@ test "a chamber needs a plain name and a box with some volume" {
       `{"min":[0,0,0],"max":[1e300,1,1]}`,
     ] {
       expect surveyor().put("/chambers/hall", bounds).status() == 400
+    }
+  })
+}
+
+const name_rule = "1 to 64 lower-case letters, digits, hyphens or underscores"
+const cell_rule = "r and then up to 20 digits from 0 to 7"
+
+fn expect_refusal(reply: Reply, field: Str, rule: Str) {
+  expect reply.status() == 400 and reply.text_at("field") == field
+  expect reply.text_at("message").contains(rule)
+}
+
+test "a surveyor is told why a new chamber's name isn't allowed" {
+  with_server(() => {
+    for name in ["KV62-J", "burial%20chamber", "a".repeat(65)] {
+      expect_refusal(put_chamber(name), "chamber", name_rule)
+      expect anonymous().put("/chambers/{name}", `{"min":[0,0,0],"max":[1,1,1]}`).status() == 401
+    }
+
+    expect anonymous().get("/tomb").int_at("chambers.size") == 0
+  })
+}
+
+test "a surveyor is told why a new block's cell isn't allowed" {
+  with_server(() => {
+    _ = put_chamber("hall")
+    draft = begin_survey("hall")
+    for cell in ["r8", "0", "r{"0".repeat(21)}"] {
+      expect_refusal(upload(draft, cell, "a"), "cell", cell_rule)
+      expect anonymous().put("/blocks/{draft}/{cell}", "a").status() == 401
+    }
+  })
+}
+
+test "a name or a cell that's only looked up isn't found" {
+  with_surveyed_hall(survey => {
+    misnamed = survey.replace("hall", "Hall")
+    for reply in [
+      download(survey, "r8"),
+      download(misnamed, "r"),
+      upload(misnamed, "r", "a"),
+      publish(misnamed),
+      surveyor().get("/blocks/{misnamed}"),
+      surveyor().get("/surveys/Hall"),
+      surveyor().post("/surveys/Hall", ""),
+      surveyor().put("/doorways/hall/Hall", ""),
+      surveyor().delete("/chambers/Hall"),
+    ] {
+      expect reply.status() == 404
     }
   })
 }
@@ -150,7 +199,7 @@ test "a block needs its survey and its parent" {
     _ = put_chamber("crypt")
     survey = begin_survey("hall")
     expect upload(survey.replace("hall", "crypt"), "r", "a").status() == 404
-    expect upload(survey, "r8", "a").status() == 404
+    expect upload(survey, "r8", "a").status() == 400
     expect upload(survey, "r0", "a").text_at("error") == "no_parent"
     for cell in ["r", "r1", "r10", "r0"] { expect upload(survey, cell, "a").status() == 201 }
     expect upload(begin_survey("hall"), "r0", "a").text_at("error") == "no_parent"

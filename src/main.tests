@@ -111,6 +111,38 @@ test "a surveyor is told why a new block's cell isn't allowed" {
   })
 }
 
+// As they're written in a URL: what names and cells are made of, and what they mustn't have.
+const path_parts: [Str] = ["r", "0", "7", "8", "z", "-", "_", "R", "a.b", "%20", "%25", "%C3%A9"]
+
+type PathPart = Int where 0 <= it < path_parts.size
+type PathParts = List<PathPart> where 1 <= it.size <= 4
+type Padding = Int where 0 <= it <= 65
+
+test "any name or cell is either saved, or refused with its rule" (
+  parts: PathParts,
+  zeros: Padding,
+) {
+  word = parts.map(at => path_parts[at]).join("") + "0".repeat(zeros)
+  is_name = word.size <= 64 and word.bytes.all(byte => byte is 'a'..='z' | '0'..='9' | '-' | '_')
+  is_cell = word.size <= 21 and word[0] == 'r' and word[1..].bytes.all(byte => byte is '0'..='7')
+  with_server(() => {
+    chamber = put_chamber(word)
+    if is_name {
+      expect chamber.status() == 201
+    } else {
+      expect_refusal(chamber, "chamber", name_rule)
+    }
+
+    _ = put_chamber("hall")
+    draft = begin_survey("hall")
+    if not is_cell {
+      return expect_refusal(upload(draft, word, "a"), "cell", cell_rule)
+    }
+
+    for size in 1..=word.size { expect upload(draft, word[..size], "a").status() == 201 }
+  })
+}
+
 test "a name or a cell that's only looked up isn't found" {
   with_surveyed_hall(survey => {
     misnamed = survey.replace("hall", "Hall")

@@ -57,7 +57,9 @@ The owner has settled these:
   offered nothing for that chamber. Only `outdated` tells them, by saying what to drop.
 
 The rest fill in what the brief leaves out:
-- A chamber's name has 1 to 64 lower-case letters, digits, hyphens or underscores.
+- An upload to something that isn't a cell gets 400 even if there's no such survey.
+- A path with an encoded slash, a control byte, or a segment that's `.` or `..` gets 400 `odd_path`,
+  with no `field`, whoever sends it.
 - Coordinates are within 10,000 km of the origin, and a budget is at most 2^56 bytes. A budget counts
   the blocks' own bytes, and not headers or the plan itself.
 - A doorway leads both ways, and is removed with either of its chambers.

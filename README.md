@@ -50,6 +50,10 @@ The surveyors' lists take `?limit=`, and `?from=` with the last page's `next`. A
 the list at its first page, though a URL whose percent escapes can't be decoded gets 400. An error is
 `{"error": CODE, "message": …}`.
 
+A chamber's name has 1 to 64 lower-case letters, digits, hyphens or underscores. Putting a chamber under
+any other name, or uploading to something that isn't a cell, gets 400. The error's `field` is `chamber`
+or `cell`, and its message gives the rule. Anywhere else in a path, such a name or cell gets 404.
+
 Coordinates are `[x, y, z]` in metres. A cell is `r` for the whole chamber, with one more digit for
 each division: add 1 for the upper half in x, 2 in y and 4 in z. So `r07` is a child of `r0`. A
 block's id is `CHAMBER/SURVEY/CELL`, and its bytes are at `/blocks/ID`. Upload an empty block for a

@@ -6,7 +6,7 @@ import server/http { Anyone, Request, SignedIn }
 import server/rules
 import server/verbs { Verbs }
 import ./block_ids { BlockId }
-import ./octree { Cell }
+import ./octree { Cell, cell_rule }
 import ./state { Block, ChamberName, State, database }
 import ./surveys { Page }
 
@@ -32,15 +32,16 @@ fn describe(id: BlockId, block: Block) -> BlockReply {
   BlockReply { id, bytes: block.bytes(), sha256: block.file.sha256 }
 }
 
+// This takes any cell, since a path that didn't fit its type would get 404 and not the rule.
 fn upload(
   caller: SignedIn<Text>,
   edit out: http.Stream,
   request: Request,
   chamber: ChamberName,
   survey: Str,
-  cell: Cell,
+  cell: Str,
 ) {
-  id = BlockId { chamber, survey, cell }
+  id = BlockId { chamber, survey, cell: error.check_field("cell", Cell.read(cell), cell_rule) }
   attachments.receive(
     request,
     rules.caller(caller),

@@ -4,7 +4,7 @@ import json { Json }
 import server/http { Anyone, Request, Response, SignedIn }
 import server/verbs { Verbs }
 import ./geometry { Bounds }
-import ./state { Chamber, ChamberName, Doorway, database, doorway_key }
+import ./state { Chamber, ChamberName, Doorway, database, doorway_key, name_rule }
 
 pub fn add_routes(edit router: http.Router<Text>) {
   router.read("GET /tomb", show_tomb)
@@ -28,17 +28,14 @@ fn show_tomb(_: Anyone, request: Request) -> TombReply {
   })
 }
 
-fn put_chamber(
-  caller: SignedIn<Text>,
-  request: Request,
-  chamber: ChamberName,
-  bounds: Bounds,
-) -> Response {
+// This takes any name, since a path that didn't fit its type would get 404 and not the rule.
+fn put_chamber(caller: SignedIn<Text>, request: Request, chamber: Str, bounds: Bounds) -> Response {
+  name = error.check_field("chamber", ChamberName.of(chamber), name_rule)
   error.check(bounds.has_volume(), "max must be above min on each axis", code: "flat_bounds")
   database.write(request, caller, (state, _) => {
-    status: u16 = if state.chambers.has(chamber) { 200 } else { 201 }
-    state.chambers.put(chamber, Chamber { bounds })
-    http.json_of(status, ChamberReply { name: chamber, bounds })
+    status: u16 = if state.chambers.has(name) { 200 } else { 201 }
+    state.chambers.put(name, Chamber { bounds })
+    http.json_of(status, ChamberReply { name, bounds })
   })
 }
 

@@ -19,8 +19,10 @@ pub Cell is Shown {
   fn text(self) -> Text { "r{@code.to_radix(8, 1)[1..]}" }
 }
 
+pub const cell_rule: Literal = "must be r and then up to 20 digits from 0 to 7"
+
 pub Cell is FromText {
-  misfit = "must be r and then up to 20 digits from 0 to 7"
+  misfit = cell_rule
 
   fn read(text: Str) -> Cell? {
     var cell = root

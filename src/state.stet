@@ -11,6 +11,8 @@ const name_characters = ascii_set("abcdefghijklmnopqrstuvwxyz0123456789-_")
 // A name goes in URLs and block ids as it is, so it has nothing that needs escaping.
 pub type ChamberName = Text where 1 <= it.size <= 64 and it.bytes.all(b => name_characters.has(b))
 
+pub const name_rule: Literal = "must be 1 to 64 lower-case letters, digits, hyphens or underscores"
+
 pub data Chamber { bounds: Bounds }
 
 pub data Doorway {}

@@ -1,4 +1,5 @@
 import random
+import tasks
 import server/attachments
 import ./geometry { Bounds }
 import ./state { Block, Chamber, Doorway, Survey, doorway_key }
@@ -339,4 +340,44 @@ test "a skipped block's missing siblings are reported, even if its parent is ski
   state = airy_hall("r r0- r1- r2- r3- r4- r5- r6- r00- r01- r02- r03- r04- r05- r06-")
   found = plan_at(state, 1.0, skip_empty: true)
   expect found.cells() == "r" and found.gaps() == "r07 r7"
+}
+
+// A hundredth of the largest tomb, view and lists, and of the memory that a request may use.
+const scale = 100
+
+// Grows a survey from the bottom of its newest branch, where each block has up to `spread`
+// children.
+fn random_cells(edit rng: random.Rng, count: Int, spread: Int) -> List<octree.Cell> {
+  var cells = Set.of([octree.root]), waiting = List<octree.Cell>()
+  while cells.size < count {
+    parent = waiting.pop() else octree.root
+    for _ in 0..spread {
+      child = parent.child(rng.below(8)) else break
+      if cells.size < count { cells.add(child) }
+      waiting.push(child)
+    }
+  }
+
+  cells.keys()
+}
+
+test "a plan fits its memory, whatever the tomb's shape and however much the viewer holds" {
+  set_time_limit(120s)
+  (spread, chambers, held_count) = (each(1, 2, 16), each(1, 10), each(0, 100_000 / scale))
+  var rng = random.new(u64(spread + chambers)), state = State {}, ids = List<BlockId>()
+  for number in 0..chambers {
+    (chamber, survey) = (number.zero_pad(64), number.zero_pad(32))
+    state.add_survey(chamber, survey, cube(F64(8 * number)), "")
+    for cell in random_cells(edit rng, 1_000_000 / scale / chambers, spread) {
+      block = BlockId { chamber, survey, cell }
+      state.add_block(block, if rng.below(1_000) == 0 { 10 } else { 0 })
+      ids.push(block)
+    }
+  }
+
+  rng.shuffle(edit ids)
+  view = View { position: [1.0; 3], budget: 1_000, held: copy ids[..held_count], skip_empty: true }
+  limits = tasks.Limits { memory: (256 << 20) / scale }
+  found = tasks.isolated(limits, () => plan(state, view, 10_000 / scale))
+  expect found.unscanned.regions.size == 10_000 / scale
 }

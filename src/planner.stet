@@ -10,7 +10,7 @@ import ./octree
 import ./sight { Sight, Spot, is_right_survey }
 import ./skipping { Skipped, has_parent_in, is_skippable, run_above, size_of }
 import ./state { State }
-import ./unscanned { Unscanned }
+import ./unscanned { Gaps, Unscanned }
 
 pub type Held = List<BlockId> where it.size <= 100_000, "can have at most 100,000 blocks"
 
@@ -168,7 +168,7 @@ pub fn plan(state: State, view: View, max_listed: Size) -> Plan {
     downloads,
     bytes: list.bytes,
     has_more,
-    unscanned: unscanned.find(state, seen, list.will_hold, max_listed),
+    unscanned: unscanned.find(state, seen, Gaps(state, seen, list.will_hold, max_listed)),
     outdated: find_outdated(state, view.held),
   }
 }

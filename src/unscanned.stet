@@ -13,18 +13,73 @@ pub Region is Json { writes_null = true }
 // `count` includes those that there was no room to list.
 pub data Unscanned is Json { regions: List<Region>, count: Int }
 
-// Lists what the viewer's surveys don't reach, by chamber, and then the gaps directly inside the
-// blocks that the viewer will hold, most noticeable first. It leaves out those that share no volume
-// with the viewer's region.
-pub fn find(state: State, seen: Sight, will_hold: Set<BlockId>, max_listed: Size) -> Unscanned {
+// The missing blocks directly inside some others. A tomb may have seven for each block that it
+// stores, so they're all counted, but only the most noticeable are kept.
+pub type Gaps {
+  pub readonly max_listed: Size,
+  pub readonly count: Int = 0,
+  kept: Heap<Spot> = Heap(),  // The least noticeable is first.
+}
+  claim @kept.size == min(@count, @max_listed)
+
+fn comes_after(one: Spot, other: Spot) -> Bool { comes_before(other, one) }
+
+// The gaps in those of `parents` that the viewer is shown.
+pub fn Gaps.new(state: State, seen: Sight, parents: Set<BlockId>, max_listed: Size) -> Gaps {
+  proved require seen.shows_no_draft(state)
+  claim result.max_listed == max_listed and result.are_missing(state, seen)
+  claim result.count == total_gaps(state, seen, parents.keys())
+
+  var gaps = Gaps { max_listed }
+  for done in 0..parents.size {
+    invariant gaps.max_listed == max_listed and gaps.are_missing(state, seen)
+    invariant gaps.count == total_gaps(state, seen, parents.keys()[..done])
+
+    parent = parents.key_at(done)
+    if seen.shows(parent) { gaps.add_inside(state, seen, parent) }
+  }
+
+  gaps
+}
+
+pub fn Gaps.add_inside(edit self, state: State, seen: Sight, parent: BlockId) {
+  proved require state.is_published(parent.chamber, parent.survey), @are_missing(state, seen)
+  claim @max_listed == old @max_listed and @are_missing(state, seen)
+  claim @count == old @count + gap_count(state, seen, parent)
+  claim every spot in @kept.items() { (old self).keeps(spot) or is_inside(seen, spot, parent) }
+
+  for at, id in gaps_in(state, seen, parent) {
+    invariant @are_missing(state, seen) and @count == old @count + at
+    invariant @kept.size == min(@count, @max_listed)
+    invariant every spot in @kept.items() { (old self).keeps(spot) or is_inside(seen, spot, parent) }
+
+    spot = seen.spot_of(id) else panic("a gap is in the same survey as its parent")
+    if @kept.size < @max_listed {
+      @kept.push(spot, comes_after)
+    } else if @kept.peek() is some(least) and comes_before(spot, least) {
+      @kept.replace_first(spot, comes_after)
+    }
+
+    @count += 1
+  }
+}
+
+pub spec fn Gaps.are_missing(self, state: State, seen: Sight) -> Bool {
+  every spot in @kept.items() { is_at_gap(state, seen, spot) }
+}
+
+// Lists what the viewer's surveys don't reach, by chamber, and then the gaps, most noticeable first.
+// It leaves out those that share no volume with the viewer's region.
+pub fn find(state: State, seen: Sight, gaps: Gaps) -> Unscanned {
   proved require seen.shows_no_draft(state), seen.has_stored_bounds(state)
+  proved require gaps.are_missing(state, seen)
 
   // Both the regions and their count come from the surveys that the viewer is shown, and no other.
-  claim every region in result.regions { is_unscanned(state, seen, will_hold, region) }
+  claim every region in result.regions { is_unscanned(state, seen, region) }
   claim every region in result.regions { seen.focus.takes_in(region.bounds) }
-  claim result.count == unreached_count(state, seen) + total_gaps(state, seen, will_hold.keys())
-  claim result.regions.size == min(result.count, max_listed)
-  claim result.regions.size == max_listed or every id: BlockId {
+  claim result.count == unreached_count(state, seen) + gaps.count
+  claim result.regions.size == min(result.count, gaps.max_listed)
+  claim result.regions.size == gaps.max_listed or every id: BlockId {
     if seen.shows(id) {
       cover_the_rest(result.regions, state, seen.focus, id.chamber, id.survey)
     }
@@ -34,12 +89,14 @@ pub fn find(state: State, seen: Sight, will_hold: Set<BlockId>, max_listed: Size
     if seen.shows(id) { pieces_fit(result.regions, state, id.chamber, id.survey) }
   }
 
-  var regions = unreached(state, seen), gaps = rank_gaps(state, seen, will_hold)
-  count = regions.size + gaps.size
-  regions.truncate(max_listed)
-  while regions.size < max_listed and gaps.pop(comes_before) is some(spot) {
-    invariant every other in gaps.items() { is_at_gap(state, seen, will_hold, other) }
-    invariant regions.size == max_listed or regions.size + gaps.size == count
+  var regions = unreached(state, seen)
+  count = regions.size + gaps.count
+  regions.truncate(gaps.max_listed)
+  var spots = Heap.of(copy gaps.kept.unordered(), comes_before)
+  while regions.size < gaps.max_listed and spots.pop(comes_before) is some(spot) {
+    invariant every other in spots.items() { is_at_gap(state, seen, other) }
+    invariant regions.size == gaps.max_listed or regions.size + spots.size >= min(count, gaps.max_listed)
+    invariant regions.size + spots.size <= count
 
     id = seen.id_of(spot)
     regions.push(Region { chamber: id.chamber, missing: id, bounds: seen.bounds_of(spot) })
@@ -101,31 +158,6 @@ fn unreached(state: State, seen: Sight) -> List<Region> {
   }
 
   regions
-}
-
-fn rank_gaps(state: State, seen: Sight, will_hold: Set<BlockId>) -> Heap<Spot> {
-  proved require seen.shows_no_draft(state)
-  claim every spot in result.items() { is_at_gap(state, seen, will_hold, spot) }
-  claim result.size == total_gaps(state, seen, will_hold.keys())
-
-  var gaps = Heap<Spot>()
-  for done in 0..will_hold.size {
-    invariant every spot in gaps.items() { is_at_gap(state, seen, will_hold, spot) }
-    invariant gaps.size == total_gaps(state, seen, will_hold.keys()[..done])
-
-    parent = will_hold.key_at(done)
-    if not seen.shows(parent) { continue }
-    spec earlier = gaps.size
-    for at, id in gaps_in(state, seen, parent) {
-      invariant every spot in gaps.items() { is_at_gap(state, seen, will_hold, spot) }
-      invariant gaps.size == earlier + at
-
-      spot = seen.spot_of(id) else panic("a gap is in the same survey as its parent")
-      gaps.push(spot, comes_before)
-    }
-  }
-
-  gaps
 }
 
 // A block with no children is the finest detail there, so it has no gaps.
@@ -205,9 +237,9 @@ pub spec fn pieces_fit(regions: [Region], state: State, chamber: Str, survey: St
 
 spec fn Region.is_piece_of(self, chamber: Str) -> Bool { @chamber == chamber and @missing is none }
 
-spec fn is_unscanned(state: State, seen: Sight, will_hold: Set<BlockId>, region: Region) -> Bool {
+spec fn is_unscanned(state: State, seen: Sight, region: Region) -> Bool {
   id = region.missing else return may_have_pieces(state, seen, region.chamber)
-  region.chamber == id.chamber and is_gap(state, seen, will_hold, id)
+  region.chamber == id.chamber and is_gap(state, seen, id)
 }
 
 spec fn may_have_pieces(state: State, seen: Sight, chamber: Str) -> Bool {
@@ -229,20 +261,25 @@ pub spec fn is_unsurveyed(state: State, chamber: Str) -> Bool {
   state.chambers.has(chamber) and every survey: Text { not state.is_published(chamber, survey) }
 }
 
-// The block is missing from a survey that the viewer is shown, it's in their region, and they'll
-// hold its parent.
-spec fn is_gap(state: State, seen: Sight, will_hold: Set<BlockId>, id: BlockId) -> Bool {
-  seen.shows(id)
-    and seen.takes_in(id)
-    and not state.blocks.has(id.key())
-    and id.parent() is some(parent)
-    and will_hold.has(parent)
+// The block is missing from a survey that the viewer is shown, and it's in their region.
+spec fn is_gap(state: State, seen: Sight, id: BlockId) -> Bool {
+  seen.shows(id) and seen.takes_in(id) and not state.blocks.has(id.key())
 }
 
-spec fn is_at_gap(state: State, seen: Sight, will_hold: Set<BlockId>, spot: Spot) -> Bool {
+spec fn is_at_gap(state: State, seen: Sight, spot: Spot) -> Bool {
   every id: BlockId {
-    if seen.is_spot_of(spot, id) { is_gap(state, seen, will_hold, id) }
+    if seen.is_spot_of(spot, id) { is_gap(state, seen, id) }
   }
+}
+
+spec fn is_inside(seen: Sight, spot: Spot, parent: BlockId) -> Bool {
+  every id: BlockId {
+    if seen.is_spot_of(spot, id) { id.parent() == some(parent) }
+  }
+}
+
+spec fn Gaps.keeps(self, spot: Spot) -> Bool {
+  any kept in @kept.items() { identical(kept, spot) }
 }
 
 spec fn has_child(state: State, parent: BlockId, octant: Int) -> Bool {

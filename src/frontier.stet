@@ -1,4 +1,5 @@
-// The blocks that could come next in a list: the viewer lacks them, but will have their parents.
+// The blocks that could come next in a list: the viewer lacks them, but will have or skip their
+// parents.
 // The claims say which blocks are waiting, and nothing of the order in which they're taken.
 import ./block_ids { BlockId }
 import ./octree
@@ -7,11 +8,17 @@ import ./state { State }
 
 pub type Frontier { spots: Heap<Spot> = Heap() }
 
-// A root isn't looked up, since `State.rules` gives every published survey one.
-pub spec fn could_be_next(state: State, seen: Sight, will_hold: Set<BlockId>, id: BlockId) -> Bool {
-  if will_hold.has(id) or not seen.offers(id) { return false }
+// `reached` is what the viewer holds, downloads or skips. A root isn't looked up, since
+// `State.rules` gives every published survey one.
+pub spec fn could_be_next(
+  state: State,
+  seen: Sight,
+  reached: SpecSet<BlockId>,
+  id: BlockId,
+) -> Bool {
+  if reached.has(id) or not seen.offers(id) { return false }
   parent = id.parent() else return id.cell == octree.root
-  will_hold.has(parent) and state.blocks.has(id.key())
+  reached.has(parent) and state.blocks.has(id.key())
 }
 
 // How many times this block is waiting.
@@ -25,8 +32,9 @@ pub spec fn one_if(condition: Bool) -> Int {
 
 pub fn Frontier.new(state: State, seen: Sight, will_hold: Set<BlockId>) -> Frontier {
   proved require seen.shows_no_draft(state)
+  spec reached = SpecSet.of(will_hold.keys())
   claim every id: BlockId {
-    result.count_of(seen, id) == one_if(could_be_next(state, seen, will_hold, id))
+    result.count_of(seen, id) == one_if(could_be_next(state, seen, reached, id))
   }
 
   var frontier = Frontier {}
@@ -35,7 +43,7 @@ pub fn Frontier.new(state: State, seen: Sight, will_hold: Set<BlockId>) -> Front
     invariant every id: BlockId {
       is_to_come = id.parent() is some(parent) and _rest.has(parent)
       frontier.count_of(seen, id)
-        == one_if(could_be_next(state, seen, will_hold, id) and not is_to_come)
+        == one_if(could_be_next(state, seen, reached, id) and not is_to_come)
     }
 
     if seen.shows(held) {

@@ -8,7 +8,7 @@ import ./frontier { Frontier, could_be_next, one_if }
 import ./geometry { Point }
 import ./octree
 import ./sight { Sight, Spot, is_right_survey }
-import ./skipping { Skipped, has_parent_in, is_skippable, run_above, size_of }
+import ./skipping { is_skippable, lists_a_child, needs, run_above, size_of }
 import ./state { State }
 import ./unscanned { Gaps, Unscanned }
 
@@ -112,54 +112,57 @@ pub fn plan(state: State, view: View, max_listed: Size) -> Plan {
     }
   }
 
-  var list = DownloadList(view.budget, view.held), skipped = Skipped()
+  var list = DownloadList(view.budget, view.held)
   seen = Sight(state, view.position, view.camera, view.focus(), list)
   prove every id: BlockId {
     seen.offers(id) == (seen.shows(id) and is_asked_for(state, view.focus(), id))
   }
 
-  has_more = fill(edit list, edit skipped, state, seen, view.skips_empty(), max_listed)
-
-  spec taken_out = skipped
-  downloads = skipped.leave_out_of(list)
+  var gaps = Gaps(state, seen, list.will_hold, max_listed)
+  (has_more, reached) = fill(edit list, edit gaps, state, seen, view.skips_empty(), max_listed)
+  downloads = if view.skips_empty() {
+    skipping.in_usual_order(list, seen)
+  } else {
+    copy list.downloads
+  }
 
   // These turn what `fill` claims of the frontier into what's claimed above.
-  prove every id: BlockId {
-    will_have(view.held, downloads, id) == (list.will_hold.has(id) and not taken_out.ids.has(id))
+  prove every download in downloads {
+    any listed in list.downloads { identical(listed, download) }
   }
 
   prove every id: BlockId {
-    if taken_out.leaves_a_child_in(list, id) {
+    will_have(view.held, downloads, id) == list.will_hold.has(id)
+  }
+
+  prove every id: BlockId {
+    if lists_a_child(list, id) {
       any child in downloads { child.id.parent() == some(id) }
     }
   }
 
-  prove every id in taken_out.ids {
-    list.will_hold.has(id) and follows(list.will_hold, id) and is_wanted(state, view, id)
+  prove every id: BlockId {
+    if reached.has(id) and not list.will_hold.has(id) { is_wanted(state, view, id) }
   }
 
   prove every id: BlockId {
     if is_wanted(state, view, id)
         and is_skippable(state, view.skips_empty(), id)
-        and follows(list.will_hold, id) {
-      list.will_hold.has(id) or is_leaf(state, id)
+        and follows(reached, id) {
+      reached.has(id)
     }
   }
 
   prove every id: BlockId {
-    if state.blocks.has(id.key()) {
-      is_within_reach(state, view, downloads, id) == follows(list.will_hold, id)
-        and if follows(list.will_hold, id) {
-          places_for(view.held, downloads, id) == run_above(taken_out.ids, id) + 1
-        }
-    }
+    is_within_reach(state, view, downloads, id) == follows(reached, id)
+      and places_for(view.held, downloads, id) == run_above(list.will_hold, id) + 1
   } by {
-    skipping_hides_nothing(state, view, downloads, list.will_hold, taken_out.ids, id)
+    skipping_hides_nothing(state, view, downloads, list.will_hold, reached, id)
   }
 
   prove every id: BlockId {
     is_left_out(state, view, downloads, id)
-      == (could_be_next(state, seen, list.will_hold, id)
+      == (could_be_next(state, seen, reached, id)
         and state.blocks.has(id.key())
         and not is_skippable(state, view.skips_empty(), id))
   }
@@ -168,7 +171,7 @@ pub fn plan(state: State, view: View, max_listed: Size) -> Plan {
     downloads,
     bytes: list.bytes,
     has_more,
-    unscanned: unscanned.find(state, seen, Gaps(state, seen, list.will_hold, max_listed)),
+    unscanned: unscanned.find(state, seen, gaps),
     outdated: find_outdated(state, view.held),
   }
 }
@@ -213,17 +216,18 @@ proof fn parents_come_along(held: [BlockId], one: [Download], other: [Download],
   }
 }
 
-// Adds blocks to the list until no more fit, not counting those that it puts in `skipped` too.
-// Returns whether any that the viewer could use were left out.
+// Adds blocks to the list until no more fit, and notes the gaps in each that it lists or skips.
+// Returns whether any that the viewer could use were left out, and for proofs, all the blocks that
+// they hold, download or skip.
 fn fill(
   edit list: DownloadList,
-  edit skipped: Skipped,
+  edit gaps: Gaps,
   state: State,
   seen: Sight,
   skip_empty: Bool,
   max_listed: Size,
-) -> Bool {
-  proved require list.downloads.is_empty() and skipped.ids.is_empty()
+) -> (Bool, ProofOnly<SpecSet<BlockId>>) {
+  proved require list.downloads.is_empty() and gaps.are_missing(state, seen)
   proved require every id: BlockId {
     if seen.shows(id) {
       state.is_published(id.chamber, id.survey) and holds_no_other(list.held, id.chamber, id.survey)
@@ -231,43 +235,53 @@ fn fill(
   }
 
   claim list.budget == old list.budget and list.held == old list.held
+  claim gaps.max_listed == old gaps.max_listed and gaps.are_missing(state, seen)
   claim every download in list.downloads { is_served(state, download) and seen.offers(download.id) }
-  claim skipped.can_leave(list) and skipped.has_all_it_can(state, skip_empty, list)
-  claim list.downloads.size - skipped.ids.size <= max_listed
+  claim skips_the_rest(state, seen, skip_empty, list.will_hold, result.1)
+  claim skips_all_it_can(state, skip_empty, list)
+  claim list.downloads.size <= max_listed
   claim (list.downloads.size == max_listed and not skip_empty) or every id: BlockId {
-    if could_be_next(state, seen, list.will_hold, id) {
-      is_passed_over(state, skip_empty, list, skipped, max_listed, id)
+    if could_be_next(state, seen, result.1, id) {
+      is_passed_over(state, skip_empty, list, max_listed, id)
     }
   }
 
-  claim result == any id: BlockId {
-    could_be_next(state, seen, list.will_hold, id)
+  claim result.0 == any id: BlockId {
+    could_be_next(state, seen, result.1, id)
       and state.blocks.has(id.key())
       and not is_skippable(state, skip_empty, id)
   }
 
+  spec var reached = SpecSet.of(list.will_hold.keys())
   var waiting = Frontier(state, seen, list.will_hold), has_more = false
   while waiting.take_most_useful() is some(spot) {
-    invariant skipped.has_all_it_can(state, skip_empty, list)
+    invariant list.budget == old list.budget and list.held == old list.held
+    invariant list.downloads.size <= max_listed
+    invariant gaps.max_listed == old gaps.max_listed and gaps.are_missing(state, seen)
+    invariant skips_the_rest(state, seen, skip_empty, list.will_hold, reached)
+    invariant skips_all_it_can(state, skip_empty, list)
+    invariant every id: BlockId {
+      if reached.has(id) { list.held.has(id) or follows(reached, id) }
+    }
+
     invariant every download in list.downloads {
       is_served(state, download) and seen.offers(download.id)
     }
 
     // Each block that could be next is waiting once, or has been passed over. No other is waiting.
     invariant every id: BlockId {
-      waiting.count_of(seen, id) <= one_if(could_be_next(state, seen, list.will_hold, id))
+      waiting.count_of(seen, id) <= one_if(could_be_next(state, seen, reached, id))
     }
 
     invariant every id: BlockId {
-      if could_be_next(state, seen, list.will_hold, id) and waiting.count_of(seen, id) == 0 {
-        (has_more or is_skippable(state, skip_empty, id))
-          and is_passed_over(state, skip_empty, list, skipped, max_listed, id)
+      if could_be_next(state, seen, reached, id) and waiting.count_of(seen, id) == 0 {
+        has_more and is_passed_over(state, skip_empty, list, max_listed, id)
       }
     }
 
     invariant if has_more {
       any id: BlockId {
-        could_be_next(state, seen, list.will_hold, id)
+        could_be_next(state, seen, reached, id)
           and waiting.count_of(seen, id) == 0
           and state.blocks.has(id.key())
           and not is_skippable(state, skip_empty, id)
@@ -275,42 +289,48 @@ fn fill(
     }
 
     download = download_of(state, seen, spot)
-    prove could_be_next(state, seen, list.will_hold, download.id)
+    prove could_be_next(state, seen, reached, download.id)
 
     // Skipped blocks take no room, so a viewer who skips them goes on past a full list.
-    room = max_listed - (list.downloads.size - skipped.ids.size)
-    if room == 0 and not skip_empty { return true }
+    room = max_listed - list.downloads.size
+    if room == 0 and not skip_empty { return (true, proof_only(reached)) }
 
-    // Most empty blocks have nothing inside, and there may be too many of those to remember.
     is_skipped = skip_empty and download.bytes == 0 and download.id.cell != octree.root
     prove is_skipped == is_skippable(state, skip_empty, download.id)
-    if is_skipped and state.children_of(download.id).is_empty() { continue }
+    prove every id: BlockId {
+      if needs(list.will_hold, download.id, id) { reached.has(id) and not list.will_hold.has(id) }
+    } by {
+      what_is_needed_was_skipped(list.will_hold, reached, download.id, id)
+    }
 
     // A block that's too large, or needs too much room, is passed over, since another may fit.
-    spec had = list.will_hold
-    if skipped.offer(edit list, download, is_skipped, room) {
-      // Listing a block puts its children in its place, and changes nothing else.
-      prove every id: BlockId {
-        could_be_next(state, seen, list.will_hold, id)
-          == if id.parent() == some(download.id) {
-            state.blocks.has(id.key())
-              and seen.offers(id)
-              and not list.will_hold.has(id)
-              and not could_be_next(state, seen, had, id)
-          } else {
-            could_be_next(state, seen, had, id) and id != download.id
-          }
-      }
-
-      waiting.add_wanted(seen, list.will_hold, state.children_of(download.id))
-    } else {
-      prove not is_skipped
-      prove is_passed_over(state, skip_empty, list, skipped, max_listed, download.id)
+    if not (is_skipped or skipping.offer(edit list, seen, download, room)) {
+      prove is_passed_over(state, skip_empty, list, max_listed, download.id)
       has_more = true
+      continue
     }
+
+    // Reaching a block puts its children in its place, and changes nothing else.
+    spec had = reached
+    spec reached = reached.with_key(download.id)
+    prove every id: BlockId {
+      could_be_next(state, seen, reached, id)
+        == if id.parent() == some(download.id) {
+          state.blocks.has(id.key())
+            and seen.offers(id)
+            and not list.will_hold.has(id)
+            and not could_be_next(state, seen, had, id)
+        } else {
+          could_be_next(state, seen, had, id) and id != download.id
+        }
+    }
+
+    children = state.children_of(download.id)
+    waiting.add_wanted(seen, list.will_hold, children)
+    gaps.add_inside(state, seen, download.id, children)
   }
 
-  has_more
+  (has_more, proof_only(reached))
 }
 
 fn download_of(state: State, seen: Sight, spot: Spot) -> Download {
@@ -365,48 +385,80 @@ spec fn places_for(held: [BlockId], downloads: [Download], id: BlockId) -> Int {
   if will_have(held, downloads, parent) { 1 } else { places_for(held, downloads, parent) + 1 }
 }
 
-spec fn follows(reached: Set<BlockId>, id: BlockId) -> Bool {
-  id.cell == octree.root or has_parent_in(reached, id)
+spec fn follows(reached: SpecSet<BlockId>, id: BlockId) -> Bool {
+  id.cell == octree.root or (id.parent() is some(parent) and reached.has(parent))
 }
 
-// `reached` is what the viewer will have, and `skipped` as well.
+// `reached` is what the viewer will hold, and blocks below those that they asked to skip.
+spec fn skips_the_rest(
+  state: State,
+  seen: Sight,
+  skip_empty: Bool,
+  will_hold: Set<BlockId>,
+  reached: SpecSet<BlockId>,
+) -> Bool {
+  (every id in will_hold { reached.has(id) }) and every id: BlockId {
+    if reached.has(id) and not will_hold.has(id) {
+      state.blocks.has(id.key())
+        and seen.offers(id)
+        and is_skippable(state, skip_empty, id)
+        and follows(reached, id)
+    }
+  }
+}
+
+// Each skippable block in the list has a child there too.
+spec fn skips_all_it_can(state: State, skip_empty: Bool, list: DownloadList) -> Bool {
+  every id in list.will_hold {
+    if is_skippable(state, skip_empty, id) { list.held.has(id) or lists_a_child(list, id) }
+  }
+}
+
+proof fn what_is_needed_was_skipped(
+  will_hold: Set<BlockId>,
+  reached: SpecSet<BlockId>,
+  id: BlockId,
+  ancestor: BlockId,
+) {
+  require follows(reached, id)
+  require every other: BlockId {
+    if reached.has(other) { will_hold.has(other) or follows(reached, other) }
+  }
+
+  decreases id.cell.code
+  claim if needs(will_hold, id, ancestor) { reached.has(ancestor) and not will_hold.has(ancestor) }
+
+  if id.parent() is some(parent) and not will_hold.has(parent) {
+    what_is_needed_was_skipped(will_hold, reached, parent, ancestor)
+  }
+}
+
 proof fn skipping_hides_nothing(
   state: State,
   view: View,
   downloads: [Download],
-  reached: Set<BlockId>,
-  skipped: Set<BlockId>,
+  will_hold: Set<BlockId>,
+  reached: SpecSet<BlockId>,
   id: BlockId,
 ) {
   require every other: BlockId {
-    will_have(view.held, downloads, other) == (reached.has(other) and not skipped.has(other))
-  }
-
-  require every other in skipped {
-    reached.has(other)
-      and follows(reached, other)
-      and is_wanted(state, view, other)
-      and is_skippable(state, view.skips_empty(), other)
+    will_have(view.held, downloads, other) == will_hold.has(other)
   }
 
   require every other: BlockId {
-    if is_wanted(state, view, other)
-        and is_skippable(state, view.skips_empty(), other)
-        and follows(reached, other) {
-      reached.has(other) or is_leaf(state, other)
-    }
+    reached.has(other)
+      == (will_hold.has(other)
+        or (is_wanted(state, view, other)
+          and is_skippable(state, view.skips_empty(), other)
+          and follows(reached, other)))
   }
 
   decreases id.cell.code
-  claim if state.blocks.has(id.key()) {
-    is_within_reach(state, view, downloads, id) == follows(reached, id)
-      and if follows(reached, id) {
-        places_for(view.held, downloads, id) == run_above(skipped, id) + 1
-      }
-  }
+  claim is_within_reach(state, view, downloads, id) == follows(reached, id)
+  claim places_for(view.held, downloads, id) == run_above(will_hold, id) + 1
 
   if id.parent() is some(parent) {
-    skipping_hides_nothing(state, view, downloads, reached, skipped, parent)
+    skipping_hides_nothing(state, view, downloads, will_hold, reached, parent)
   }
 }
 
@@ -437,24 +489,17 @@ spec fn will_have(held: [BlockId], downloads: [Download], id: BlockId) -> Bool {
   held.has(id) or any download in downloads { download.id == id }
 }
 
-spec fn is_leaf(state: State, id: BlockId) -> Bool {
-  every child: BlockId {
-    child.parent() != some(id) or not state.blocks.has(child.key())
-  }
-}
-
 // There's a reason not to list this block, which no later download can take away.
 spec fn is_passed_over(
   state: State,
   skip_empty: Bool,
   list: DownloadList,
-  skipped: Skipped,
   max_listed: Size,
   id: BlockId,
 ) -> Bool {
-  if is_skippable(state, skip_empty, id) { return is_leaf(state, id) }
-  size_of(state, id) > list.budget - list.bytes
-    or run_above(skipped.ids, id) >= max_listed - (list.downloads.size - skipped.ids.size)
+  not is_skippable(state, skip_empty, id)
+    and (size_of(state, id) > list.budget - list.bytes
+      or run_above(list.will_hold, id) >= max_listed - list.downloads.size)
 }
 
 spec fn is_outdated(state: State, held: [BlockId], name: SurveyName) -> Bool {

@@ -128,8 +128,10 @@ type Urgency = own_outline | reachable | unreachable
 // hundreds of thousands.
 pub type Spot { scene: Size, cell: Cell, urgency: Urgency, usefulness: F64 }
 
+pub type Rank = (Int, F64, Size, Code)
+
 // Ties go by the chamber's name and then by the cell, so the same request gets the same list.
-fn Spot.rank(self) -> (Int, F64, Size, Code) { (Int(@urgency), -@usefulness, @scene, @cell.code) }
+fn Spot.rank(self) -> Rank { (Int(@urgency), -@usefulness, @scene, @cell.code) }
 
 pub fn comes_before(one: Spot, other: Spot) -> Bool { one.rank() < other.rank() }
 
@@ -153,18 +155,37 @@ pub fn Sight.spot_of(self, id: BlockId) -> Spot? {
   claim if result is some(spot) { @is_spot_of(spot, id) }
 
   at = try @indexes.get(id.chamber)
+  if @scenes[at].survey != id.survey { return none }
+  @spot_at(at, id.cell)
+}
+
+fn Sight.spot_at(self, at: Size, cell: Cell) -> Spot {
+  claim result.scene == at and result.cell == cell
+
   scene = @scenes[at]
-  if scene.survey != id.survey { return none }
   urgency: Urgency = match scene.doorways {
-    some(0) if id.cell == octree.root => :own_outline
+    some(0) if cell == octree.root => :own_outline
     some(_) => :reachable
     none => :unreachable
   }
 
   // Unreachable chambers are only ranked among themselves, where no doorways count.
-  usefulness =
-    nearness.usefulness(scene.bounds, id.cell, @position, scene.doorways else 0, @in_view)
-  Spot { scene: at, cell: id.cell, urgency, usefulness }
+  usefulness = nearness.usefulness(scene.bounds, cell, @position, scene.doorways else 0, @in_view)
+  Spot { scene: at, cell, urgency, usefulness }
+}
+
+// When a plan reaches the block, which is by its rank, but never before its parent.
+pub fn Sight.turn_of(self, id: BlockId) -> Rank { @turn_at(@indexes[id.chamber], id.cell) }
+
+fn Sight.turn_at(self, at: Size, cell: Cell) -> Rank {
+  decreases cell.code
+  claim terminates
+
+  own = @spot_at(at, cell).rank()
+
+  // allow(deep-input): a cell has at most 20 ancestors
+  earliest = @turn_at(at, cell.parent() else return own)
+  if own < earliest { earliest } else { own }
 }
 
 pub fn Sight.id_of(self, spot: Spot) -> BlockId {

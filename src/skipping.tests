@@ -1,34 +1,42 @@
+import ./focus { Focus }
 import ./geometry { Bounds }
+import ./state { Chamber, Survey }
+
+const bounds = Bounds { min: [0.0, 0.0, 0.0], max: [1.0, 1.0, 1.0] }
 
 fn id(cell: Str) -> BlockId { BlockId.read("a/1/{cell}") else panic("not a cell") }
 
-fn skip(cells: Str) -> Skipped {
-  var skipped = Skipped()
-  for cell in cells.words() { skipped.add(id(cell)) }
-  skipped
+// An empty list for a viewer who holds these cells, and what they see from the chamber's corner.
+fn holding(cells: Str) -> (DownloadList, Sight) {
+  var state = State {}
+  state.chambers.put("a", Chamber { bounds })
+  survey = Survey { bounds, surveyor: "ann", began: Moment.epoch(), is_published: true }
+  state.surveys.put(("a", "1"), survey)
+  list = DownloadList(10, cells.words().map(cell => id(cell)))
+  (list, Sight(state, [0.0; 3], none, Focus { region: none, finest: none }, list))
 }
 
-fn Skipped.left_of(self, cells: Str) -> Text {
-  bounds = Bounds { min: [0.0, 0.0, 0.0], max: [1.0, 1.0, 1.0] }
-  var list = DownloadList(0, [])
-  for cell in cells.words() {
-    expect list.offer(Download { id: id(cell), bytes: 0, bounds })
-  }
+fn block(cell: Str, bytes: Size = 1) -> Download { Download { id: id(cell), bytes, bounds } }
 
-  @leave_out_of(list).map(download => "{download.id.cell}").join(" ")
+fn cells_of(downloads: [Download]) -> Text {
+  downloads.map(download => "{download.id.cell}").join(" ")
 }
 
 test "a block needs the skipped ones above it, up to the first that isn't skipped" {
-  skipped = skip("r0 r1 r000 r0000")
-  for (cell, count) in [("r", 0), ("r0", 0), ("r00", 1), ("r001", 0), ("r00007", 2), ("r27", 0)] {
-    expect skipped.count_above(id(cell)) == count
-  }
+  (cell, count) = each(("r0", 0), ("r00", 1), ("r101", 0), ("r10007", 2), ("r27", 0))
+  (empty, seen) = holding("r r2 r10")
+  var list = copy empty
+  expect not offer(edit list, seen, block(cell), count) and list.downloads.is_empty()
+  expect not offer(edit list, seen, block(cell, 11), 100) and list.downloads.is_empty()
+  expect offer(edit list, seen, block(cell), count + 1) and list.downloads.size == count + 1
 }
 
 test "the skipped blocks that a later one needs keep their places" {
-  var skipped = skip("r0 r1 r00 r01")
-  expect skipped.left_of("r r0 r1 r2 r00 r01") == "r r2"
-  skipped.keep_above(id("r007"))
-  expect skipped.left_of("r r0 r1 r2 r00 r01 r007") == "r r0 r2 r00 r007"
-  expect skipped.count_above(id("r010")) == 1
+  (empty, seen) = holding("")
+  var list = copy empty
+  for cell in ["r", "r2"] { expect offer(edit list, seen, block(cell), 1) }
+  expect cells_of(in_usual_order(list, seen)) == "r r2"
+  expect offer(edit list, seen, block("r007"), 3)
+  expect cells_of(in_usual_order(list, seen)) == "r r0 r2 r00 r007"
+  expect not offer(edit list, seen, block("r010"), 1) and offer(edit list, seen, block("r010"), 2)
 }

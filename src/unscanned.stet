@@ -36,22 +36,26 @@ pub fn Gaps.new(state: State, seen: Sight, parents: Set<BlockId>, max_listed: Si
     invariant gaps.count == total_gaps(state, seen, parents.keys()[..done])
 
     parent = parents.key_at(done)
-    if seen.shows(parent) { gaps.add_inside(state, seen, parent) }
+    if seen.shows(parent) {
+      gaps.add_inside(state, seen, parent, state.children_of(parent))
+    }
   }
 
   gaps
 }
 
-pub fn Gaps.add_inside(edit self, state: State, seen: Sight, parent: BlockId) {
-  proved require state.is_published(parent.chamber, parent.survey), @are_missing(state, seen)
+pub fn Gaps.add_inside(edit self, state: State, seen: Sight, parent: BlockId, stored: [BlockId]) {
+  proved require are_children(state, parent, stored), @are_missing(state, seen)
   claim @max_listed == old @max_listed and @are_missing(state, seen)
   claim @count == old @count + gap_count(state, seen, parent)
   claim every spot in @kept.items() { (old self).keeps(spot) or is_inside(seen, spot, parent) }
 
-  for at, id in gaps_in(state, seen, parent) {
+  for at, id in gaps_in(state, seen, parent, stored) {
     invariant @are_missing(state, seen) and @count == old @count + at
     invariant @kept.size == min(@count, @max_listed)
-    invariant every spot in @kept.items() { (old self).keeps(spot) or is_inside(seen, spot, parent) }
+    invariant every spot in @kept.items() {
+      (old self).keeps(spot) or is_inside(seen, spot, parent)
+    }
 
     spot = seen.spot_of(id) else panic("a gap is in the same survey as its parent")
     if @kept.size < @max_listed {
@@ -68,8 +72,8 @@ pub spec fn Gaps.are_missing(self, state: State, seen: Sight) -> Bool {
   every spot in @kept.items() { is_at_gap(state, seen, spot) }
 }
 
-// Lists what the viewer's surveys don't reach, by chamber, and then the gaps, most noticeable first.
-// It leaves out those that share no volume with the viewer's region.
+// Lists what the viewer's surveys don't reach, by chamber, and then the gaps, most noticeable
+// first. It leaves out those that share no volume with the viewer's region.
 pub fn find(state: State, seen: Sight, gaps: Gaps) -> Unscanned {
   proved require seen.shows_no_draft(state), seen.has_stored_bounds(state)
   proved require gaps.are_missing(state, seen)
@@ -95,7 +99,8 @@ pub fn find(state: State, seen: Sight, gaps: Gaps) -> Unscanned {
   var spots = Heap.of(copy gaps.kept.unordered(), comes_before)
   while regions.size < gaps.max_listed and spots.pop(comes_before) is some(spot) {
     invariant every other in spots.items() { is_at_gap(state, seen, other) }
-    invariant regions.size == gaps.max_listed or regions.size + spots.size >= min(count, gaps.max_listed)
+    invariant regions.size == gaps.max_listed
+      or regions.size + spots.size >= min(count, gaps.max_listed)
     invariant regions.size + spots.size <= count
 
     id = seen.id_of(spot)
@@ -161,15 +166,14 @@ fn unreached(state: State, seen: Sight) -> List<Region> {
 }
 
 // A block with no children is the finest detail there, so it has no gaps.
-fn gaps_in(state: State, seen: Sight, parent: BlockId) -> List<BlockId> {
-  proved require state.is_published(parent.chamber, parent.survey)
+fn gaps_in(state: State, seen: Sight, parent: BlockId, stored: [BlockId]) -> List<BlockId> {
+  proved require are_children(state, parent, stored)
   claim every id in result {
     id.parent() == some(parent) and not state.blocks.has(id.key()) and seen.takes_in(id)
   }
 
   claim result.size == gap_count(state, seen, parent)
 
-  stored = state.children_of(parent)
   prove every octant in 0..8 {
     if parent.cell.child(octant) is some(cell) {
       stored.has(BlockId { ..parent, cell }) == has_child(state, parent, octant)
@@ -280,6 +284,12 @@ spec fn is_inside(seen: Sight, spot: Spot, parent: BlockId) -> Bool {
 
 spec fn Gaps.keeps(self, spot: Spot) -> Bool {
   any kept in @kept.items() { identical(kept, spot) }
+}
+
+spec fn are_children(state: State, parent: BlockId, stored: [BlockId]) -> Bool {
+  every id: BlockId {
+    stored.has(id) == (id.parent() == some(parent) and state.blocks.has(id.key()))
+  }
 }
 
 spec fn has_child(state: State, parent: BlockId, octant: Int) -> Bool {

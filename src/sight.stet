@@ -128,10 +128,11 @@ type Urgency = own_outline | reachable | unreachable
 // hundreds of thousands.
 pub type Spot { scene: Size, cell: Cell, urgency: Urgency, usefulness: F64 }
 
-pub type Rank = (Int, F64, Size, Code)
+// The least goes first. A usefulness is never negative, so its bits are in the same order as it is.
+pub type Rank = (Int, u64, Size, Code)
 
 // Ties go by the chamber's name and then by the cell, so the same request gets the same list.
-fn Spot.rank(self) -> Rank { (Int(@urgency), -@usefulness, @scene, @cell.code) }
+fn Spot.rank(self) -> Rank { (Int(@urgency), ~@usefulness.bits(), @scene, @cell.code) }
 
 pub fn comes_before(one: Spot, other: Spot) -> Bool { one.rank() < other.rank() }
 
@@ -186,6 +187,14 @@ fn Sight.turn_at(self, at: Size, cell: Cell) -> Rank {
   // allow(deep-input): a cell has at most 20 ancestors
   earliest = @turn_at(at, cell.parent() else return own)
   if own < earliest { earliest } else { own }
+}
+
+pub proof fn a_parent_is_no_later(seen: Sight, id: BlockId) {
+  claim if id.parent() is some(parent)
+      and seen.turn_of(parent) returns earlier
+      and seen.turn_of(id) returns later {
+    earlier <= later
+  }
 }
 
 pub fn Sight.id_of(self, spot: Spot) -> BlockId {

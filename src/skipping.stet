@@ -39,6 +39,10 @@ pub fn offer(edit list: DownloadList, seen: Sight, download: Download, room: Int
     if result and needs(had, download.id, id) { lists_a_child(list, id) }
   }
 
+  claim every id: BlockId {
+    if lists_a_child(old list, id) { lists_a_child(list, id) }
+  }
+
   // What this saves any other block is no more than the room that it takes.
   claim every id: BlockId { run_above(list.will_hold, id) >= run_above(had, id) - places }
 
@@ -67,11 +71,19 @@ pub fn offer(edit list: DownloadList, seen: Sight, download: Download, room: Int
 
 // The downloads in the order that they'd have had if none had been skipped at first.
 pub fn in_usual_order(list: DownloadList, seen: Sight) -> List<Download> {
+  proved require every download in list.downloads { seen.shows(download.id) }
   claim is_permutation(result, list.downloads)
   claim download_list.are_all_new(result, list.held)
   claim download_list.follow_parents(result, list.held)
 
-  list.downloads.sorted_by(download => seen.turn_of(download.id))
+  sorted = list.downloads.sorted_by(download => seen.turn_of(download.id))
+  prove every at, download in sorted {
+    every later in at..sorted.size { download.id.parent() != some(sorted[later].id) }
+  } by {
+    sight.a_parent_is_no_later(seen, download.id)
+  }
+
+  sorted
 }
 
 pub spec fn is_skippable(state: State, skip_empty: Bool, id: BlockId) -> Bool {

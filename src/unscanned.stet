@@ -29,11 +29,17 @@ pub fn Gaps.new(state: State, seen: Sight, parents: Set<BlockId>, max_listed: Si
   proved require seen.shows_no_draft(state)
   claim result.max_listed == max_listed and result.are_missing(state, seen)
   claim result.count == total_gaps(state, seen, parents.keys())
+  claim every spot in result.kept.items() {
+    any parent in parents { is_inside(seen, spot, parent) }
+  }
 
   var gaps = Gaps { max_listed }
   for done in 0..parents.size {
     invariant gaps.max_listed == max_listed and gaps.are_missing(state, seen)
     invariant gaps.count == total_gaps(state, seen, parents.keys()[..done])
+    invariant every spot in gaps.kept.items() {
+      any other in parents { is_inside(seen, spot, other) }
+    }
 
     parent = parents.key_at(done)
     if seen.shows(parent) {
@@ -44,6 +50,7 @@ pub fn Gaps.new(state: State, seen: Sight, parents: Set<BlockId>, max_listed: Si
   gaps
 }
 
+// `stored` is the children that the parent does have.
 pub fn Gaps.add_inside(edit self, state: State, seen: Sight, parent: BlockId, stored: [BlockId]) {
   proved require are_children(state, parent, stored), @are_missing(state, seen)
   claim @max_listed == old @max_listed and @are_missing(state, seen)

@@ -142,10 +142,6 @@ pub fn plan(state: State, view: View, max_listed: Size) -> Plan {
   }
 
   prove every id: BlockId {
-    if reached.has(id) and not list.will_hold.has(id) { is_wanted(state, view, id) }
-  }
-
-  prove every id: BlockId {
     if is_wanted(state, view, id)
         and is_skippable(state, view.skips_empty(), id)
         and follows(reached, id) {

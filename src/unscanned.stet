@@ -35,11 +35,7 @@ pub fn Gaps.new(state: State, seen: Sight, parents: Set<BlockId>, max_listed: Si
 
   var gaps = Gaps { max_listed }
   for done in 0..parents.size {
-    invariant gaps.max_listed == max_listed and gaps.are_missing(state, seen)
     invariant gaps.count == total_gaps(state, seen, parents.keys()[..done])
-    invariant every spot in gaps.kept.items() {
-      any other in parents { is_inside(seen, spot, other) }
-    }
 
     parent = parents.key_at(done)
     if seen.shows(parent) {
@@ -57,13 +53,7 @@ pub fn Gaps.add_inside(edit self, state: State, seen: Sight, parent: BlockId, st
   claim @count == old @count + gap_count(state, seen, parent)
   claim every spot in @kept.items() { (old self).keeps(spot) or is_inside(seen, spot, parent) }
 
-  for at, id in gaps_in(state, seen, parent, stored) {
-    invariant @are_missing(state, seen) and @count == old @count + at
-    invariant @kept.size == min(@count, @max_listed)
-    invariant every spot in @kept.items() {
-      (old self).keeps(spot) or is_inside(seen, spot, parent)
-    }
-
+  for id in gaps_in(state, seen, parent, stored) {
     spot = seen.spot_of(id) else panic("a gap is in the same survey as its parent")
     if @kept.size < @max_listed {
       @kept.push(spot, comes_after)

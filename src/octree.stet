@@ -42,7 +42,7 @@ pub fn Cell.parent(self) -> Cell? {
 pub fn Cell.child(self, octant: Octant) -> Cell? {
   claim if result is some(child) { child.parent() == some(self) and child.code % 8 == octant }
 
-  if @code >= 1 << (3 * max_depth) { return none }
+  if @code >= 2 << (3 * (max_depth - 1)) { return none }
   Cell { code: @code * 8 + octant }
 }
 

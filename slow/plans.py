@@ -1,5 +1,6 @@
 #!/usr/bin/env python3
 """Plans views with `skip_empty`, on the built server, of a scan that's mostly chains of empty blocks.
+It ends with a million blocks, and four of the largest views at once.
 
 It takes minutes, so the gate doesn't run it:
 
@@ -7,6 +8,7 @@ It takes minutes, so the gate doesn't run it:
 """
 import json
 import time
+from concurrent.futures import ThreadPoolExecutor
 
 from served import Surveyor, in_parallel, server
 
@@ -44,6 +46,16 @@ def main():
         finest = upload_below(port, survey, ["r"], ["01234567"] * 5)
         upload_below(port, survey, finest, ["0"] * 15)
         expect_just_the_root(port, survey, 3_440_640, region=box)
+
+        # A second chain fills one gap in each of the finest, and brings the tomb to a million.
+        ends = upload_below(port, survey, finest, ["7"] * 14)
+        upload_below(port, survey, ends[:12_279], ["7"])
+        gaps = 3_440_640 - len(finest) + 7 * (13 * len(finest) + 12_279)
+        held = [f"{survey}/{cell}{'0' * depth}" for depth in [5, 9, 11, 13] for cell in finest]
+        camera = {"forward": [1, 1, 0], "up": [0, 0, 1], "horizontal": 90, "vertical": 60}
+        largest = {"held": held[:100_000], "camera": camera, "region": box, "finest": 1e-9}
+        with ThreadPoolExecutor(4) as pool:
+            list(pool.map(lambda _: expect_just_the_root(port, survey, gaps, **largest), range(4)))
 
 
 main()

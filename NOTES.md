@@ -44,6 +44,8 @@ The owner has settled these:
   download or skip, so a larger budget can reveal more of them.
 - With `skip_empty`, an empty block stays in the list just when a later download is its child.
 - A view names at most 100,000 held blocks.
+- A tomb of up to a million blocks gets its plans, whatever its names and shape, in a request's usual
+  256 MiB. They may take seconds.
 - A viewer stays on the survey that they hold until they drop it.
 - No survey is ever deleted, not even an abandoned draft. A bad one is put right by publishing a newer.
 - Survey ids may show that drafts were begun. An id shows when its survey began, and while the clock

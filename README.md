@@ -13,6 +13,7 @@ facing, ask for just one region or level of detail, and skip empty blocks.
     stet build
     export TOKEN=$(python3 -c 'import secrets; print(secrets.token_hex(16))')
     SURVEYOR_TOKENS=ann:$TOKEN tmp/main &
+    server=$!
 
 `SURVEYOR_TOKENS` is a comma-separated list of `name:token`. `HOST`, `PORT` and `DATA` default to
 127.0.0.1, 8080 and ./data. Viewers need no token and have no rate limit. A flood of plans slows
@@ -30,6 +31,17 @@ everyone's, so a public server needs a rate limit in front of it.
 
     curl $url/plan --json '{"position":[1,1,1],"budget":1000,"held":["hall/'$survey'/r"]}'
     curl $url/blocks/hall/$survey/r0
+
+### Backing up
+**An unfinished copy of the data loses uploads.** If the server was running or had been killed when the
+copy was made, a file that's cut short is accepted, and the writes that were cut off are gone. So stop
+the server cleanly, copy the whole folder, and only give the copy its name once it's complete:
+
+    kill -TERM $server && wait $server
+    cp -a data backup.partial && sync && mv backup.partial backup-$(date +%F-%H%M)
+
+If the server was killed, start it and stop it cleanly first. To restore, stop the server, move its
+folder aside, and copy the backup into its place in the same way.
 
 ## Routes
 
@@ -74,6 +86,7 @@ A surveyor may send an `Idempotency-Key` header with any write, and use the same
 - So a repeat's `is_published` and `is_latest` may be out of date. List the surveys to see them now.
 - Each surveyor has room for two million keys a day. Past that, a write with a new key gets 429
   `too_many`, and one with no key still works.
+- Keys are kept in memory. With two million of them and a million blocks, the server took about 900 MB.
 
 ## A plan
 
@@ -185,9 +198,18 @@ With 1,000 chambers and 121,000 blocks, the server took 65 MB at rest. A plan of
 about 20 ms, and the largest view about half a second and another 100 MB. With a camera, a region and
 a `finest`, a plan took under twice as long, in about the same memory.
 
-With `skip_empty`, a plan looks at every empty block that it skips, and a million took about 3 seconds.
-It also has to remember those that have finer blocks inside. At around half a million of those, it
-runs out of memory and gets 507 `over_memory`, so give a `region` or a `finest`.
+With `skip_empty`, a plan looks at every empty block that it skips, so it can take seconds. A request
+may use 256 MiB. These were measured on four cores, on tombs of a million blocks that were mostly empty,
+with names of 64 letters. Each gives a plan's time, and what it added to the server's memory.
+
+| Tomb | At rest | Holding nothing | Holding 100,000, with a camera, a region and a `finest` |
+|-|-|-|-|
+| One chamber, whose blocks have eight children or none | 350 MB | 3 s, 20 MB | 3 s, 75 MB |
+| One chamber of chains, with 6 million gaps | 350 MB | 4 s, 10 MB | 6 s, 70 MB |
+| 1,000 chambers of chains that end in bytes | 420 MB | 0.2 s, 20 MB | 3 s, 70 MB |
+
+Four of the largest at once took 290 MB between them, and up to 7 s, or 11 s on a busy machine. A view
+that named 99,000 unknown surveys took about 180 MB.
 
 ## What's proved, and what's tested
 A *viewer's survey* of a chamber is the published one that they hold. If they hold nothing of the
@@ -201,7 +223,7 @@ Proved of every plan that the planner returns, for any stored scan and any view:
 - No download is held already, or listed twice.
 - Each download comes after its parent, unless the parent is held.
 - Each download is from the viewer's survey, so it's never mixed with another survey of its chamber.
-- Each download's cell shares volume with `region`, and is a root or no finer than `finest`.
+- Each download's cell shares volume with `region`, and is a root or no finer than `finest` allows.
 - With `skip_empty`, an empty download is a root or the parent of another download.
 - A usable block is only left out if it's larger than what's left of the budget, or the list has no
   room for it and the empty parents that it needs. A block of the viewer's survey is *usable* if:
@@ -230,7 +252,7 @@ Those proofs stop at the planner's answer, before it's written as JSON. They don
 - that every missing block, or every chamber with no published survey, is listed
 - that a cell's box and a survey's longest side are worked out rightly
 - that each list has 10,000 places, since they hold for any limit
-- that a plan is returned at all. One can run out of memory, as "Limits" says.
+- that a plan is returned at all, within a request's memory and time.
 
 Proved of single functions, whose callers are only tested:
 - The unscanned `count` adds up the chambers with no published survey, the pieces, and the missing
@@ -238,6 +260,10 @@ Proved of single functions, whose callers are only tested:
   `region` keeps just the right ones out of the count, is only tested.
 - Looking up a block to download finds every published block and no other. It refuses a draft's just
   as it would if there were no such draft.
+- A side that's at least `finest` is long enough. For a `finest` of a picometre or more, the allowance
+  is between 0.999 and 1.001 millionths of it.
+- Describing a survey sets `is_latest` just when it's the latest, in the sense that the planner's proofs
+  use.
 
 Proved of every route: it needs a surveyor's token, unless it's one of the four that the table above
 opens to anyone, and none of those is a route that writes.
@@ -260,7 +286,14 @@ Only tested:
   everything it changes only the order of the two lists, on random tombs.
 - That with places for everything, `skip_empty` only takes empty blocks out of a plan, and leaves the
   others' order and the unscanned regions as they were, on random tombs.
-- Which cameras, regions, `finest` lengths and `skip_empty` values get 400, and the field that's named.
+- That a side of exactly `finest`, by the coordinates as they were written, is offered, on random
+  surveys of a centimetre or more, up to 10,000 km out.
+- That a plan fits its memory, on tombs of several shapes at a hundredth of the real size.
+  slow/plans.py, which is run by hand, plans a million blocks in chains.
+- That each reply's `is_latest` agrees with what a new viewer is offered, in random orders of beginning
+  and publishing.
+- Which names, cells, cameras, regions, `finest` lengths and `skip_empty` values get 400, and the field
+  that's named.
 - That a viewer's whole replies are the same whatever the drafts hold. Plans are compared on random
   tombs with other drafts and with none, and the server's replies are compared byte for byte.
   test/drafts.py checks that many drafts, or a full one, don't make a plan noticeably slower.
@@ -269,6 +302,8 @@ Only tested:
 - Reading and writing ids and JSON, and telling a surveyor's token from a stranger's.
 - The quota, at 100 bytes in three blocks. slow/quota.py, which is run by hand, fills the real million
   blocks and stores over 1 GiB. No test stores 1 TiB, but one checks that it's the setting.
+- Repeats under an `Idempotency-Key`, and the limit on keys, at four a day. slow/keys.py uploads and
+  publishes 102,985 blocks with keys, and slow/quota.py uses the real two million.
 - That an acknowledged upload survives crashes, disk faults and races, and replaces a damaged file,
   in simulation.
 

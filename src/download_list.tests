@@ -1,12 +1,12 @@
-fn id(text: Str) -> BlockId { BlockId.read(text) else panic("not an id") }
+import ./block_ids { block_id }
 
 const anywhere = Bounds { min: [0.0, 0.0, 0.0], max: [1.0, 1.0, 1.0] }
 
 // Offers these blocks of 10 bytes each, and returns those that were taken.
 fn taken(offered: [Str], budget: Size = 1_000, held: [Str] = []) -> Text {
-  var list = DownloadList(budget, held.map(text => id(text)))
+  var list = DownloadList(budget, held.map(text => block_id(text)))
   for text in offered {
-    _ = list.offer(Download { id: id(text), bytes: 10, bounds: anywhere })
+    _ = list.offer(Download { id: block_id(text), bytes: 10, bounds: anywhere })
   }
 
   list.downloads.map(download => "{download.id}").join(" ")

@@ -3,7 +3,7 @@
 import json
 import random
 import server/attachments
-import ./block_ids { BlockId }
+import ./block_ids { BlockId, block_id }
 import ./camera { Camera }
 import ./focus { Length, Volume }
 import ./geometry { Bounds }
@@ -348,8 +348,6 @@ fn random_viewer(edit rng: random.Rng, tomb: Tomb) -> Viewer {
   Viewer { position, budget: rng.below(100), held, camera, region, finest, skip_empty, max_listed }
 }
 
-fn parse(id: Str) -> BlockId { BlockId.read(id) else panic("not an id") }
-
 fn Tomb.to_state(self) -> State {
   var state = State {}
   for name, bounds in @chambers { state.chambers.put(name, Chamber { bounds }) }
@@ -363,7 +361,7 @@ fn Tomb.to_state(self) -> State {
     }
 
     state.surveys.put((piece.chamber, piece.survey), survey)
-    state.blocks.put(parse(piece.id()).key(), Block {
+    state.blocks.put(block_id(piece.id()).key(), Block {
       file: attachments.fake_file("x".repeat(piece.bytes)),
     })
   }
@@ -376,7 +374,7 @@ fn real_plan(tomb: Tomb, viewer: Viewer) -> Plan {
   view = View {
     position: [x, y, z],
     budget: viewer.budget,
-    held: viewer.held.map(id => parse(id)),
+    held: viewer.held.map(id => block_id(id)),
     camera: viewer.camera,
     region: viewer.region.map(box => Volume(box)),
     finest: viewer.finest.map(metres => Length(metres)),

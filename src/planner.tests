@@ -1,10 +1,9 @@
 import random
 import tasks
 import server/attachments
+import ./block_ids { block_id }
 import ./geometry { Bounds }
 import ./state { Block, Chamber, Doorway, Survey, doorway_key }
-
-fn id(text: Str) -> BlockId { BlockId.read(text) else panic("not an id") }
 
 fn cube(x: F64, side: F64 = 8.0) -> Bounds {
   Bounds { min: [x, 0.0, 0.0], max: [x + side, side, side] }
@@ -31,7 +30,7 @@ fn State.add_survey(
     is_published,
   })
 
-  for cell in cells.words() { @add_block(id("{chamber}/{survey}/{cell}"), 10) }
+  for cell in cells.words() { @add_block(block_id("{chamber}/{survey}/{cell}"), 10) }
 }
 
 fn State.connect(edit self, one: Str, other: Str) {
@@ -53,7 +52,7 @@ fn plan_at(
     View {
       position: [x, 1.0, 1.0],
       budget,
-      held: held.words().map(text => id(text)),
+      held: held.words().map(text => block_id(text)),
       region,
       finest,
       skip_empty,
@@ -86,7 +85,7 @@ test "a plan says when the budget or the list's length cut it short" {
 
 test "a block that's too large is passed over, along with its children" {
   var state = one_hall()
-  state.add_block(id("hall/1/r0"), 500)
+  state.add_block(block_id("hall/1/r0"), 500)
   expect plan_at(state, 1.0, budget: 100).ids() == "hall/1/r hall/1/r1 hall/1/r11"
 }
 
@@ -95,7 +94,7 @@ test "held blocks are skipped, and are refined even if their own parents aren't 
     == "hall/1/r00 hall/1/r1 hall/1/r11"
 
   var state = one_hall()
-  state.add_block(id("hall/1/r"), 500)
+  state.add_block(block_id("hall/1/r"), 500)
   expect plan_at(state, 1.0, budget: 100, held: "hall/1/r0").ids() == "hall/1/r00"
 }
 
@@ -177,7 +176,7 @@ test "unsurveyed chambers are reported, and then the gaps in what the viewer wil
 
 test "an empty block marks a box as scanned" {
   var state = partly_scanned()
-  state.add_block(id("hall/1/r1"), 0)
+  state.add_block(block_id("hall/1/r1"), 0)
   expect plan_at(state, 1.0).gaps() == "bare draft r07 r7"
 }
 
@@ -289,7 +288,7 @@ fn airy_hall(cells: Str) -> State {
   var state = State {}
   state.add_survey("hall", "1", cube(0.0), cells.replace("-", ""))
   for word in cells.words() {
-    if word.strip_suffix("-") is some(cell) { state.add_block(id("hall/1/{cell}"), 0) }
+    if word.strip_suffix("-") is some(cell) { state.add_block(block_id("hall/1/{cell}"), 0) }
   }
 
   state

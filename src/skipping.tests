@@ -1,10 +1,11 @@
+import ./block_ids { block_id }
 import ./focus { Focus }
 import ./geometry { Bounds }
 import ./state { Chamber, Survey }
 
 const bounds = Bounds { min: [0.0, 0.0, 0.0], max: [1.0, 1.0, 1.0] }
 
-fn id(cell: Str) -> BlockId { BlockId.read("a/1/{cell}") else panic("not a cell") }
+fn id(cell: Str) -> BlockId { block_id("a/1/{cell}") }
 
 // An empty list for a viewer who holds these cells, and what they see from the chamber's corner.
 fn holding(cells: Str) -> (DownloadList, Sight) {

@@ -1,4 +1,5 @@
 // These tests break each rule in `State.rules` on purpose, since most routes never try to.
+import ./block_ids { block_id }
 
 const cube = Bounds { min: [0.0, 0.0, 0.0], max: [8.0, 8.0, 8.0] }
 
@@ -20,8 +21,7 @@ fn small_tomb() -> State {
 }
 
 fn put_block(edit state: State, id: Str, contents: Str) {
-  key = (BlockId.read(id) else panic("not an id")).key()
-  state.blocks.put(key, Block { file: attachments.fake_file(contents) })
+  state.blocks.put(block_id(id).key(), Block { file: attachments.fake_file(contents) })
 }
 
 fn is_allowed(make_edit: fn(edit State)) -> Bool {

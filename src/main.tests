@@ -19,6 +19,10 @@ fn surveyor(name: Str = "ann") -> TestClient {
   as_user(name).with_header("authorization", "Bearer {name}-0123456789abcdef")
 }
 
+fn with_key(key: Str, name: Str = "ann") -> TestClient {
+  surveyor(name).with_header("idempotency-key", key)
+}
+
 fn set_box(chamber: Str, low: Str, high: Str) -> Reply {
   surveyor().put("/chambers/{chamber}", "\{\"min\":{low},\"max\":{high}}")
 }
@@ -39,17 +43,22 @@ fn upload(survey: Str, cell: Str, contents: [u8], by: Str = "ann") -> Reply {
 
 fn download(survey: Str, cell: Str) -> Reply { anonymous().get("/blocks/{survey}/{cell}") }
 
-// Publishes a survey in which each of `cells` has 10 bytes.
-fn add_survey(chamber: Str, cells: Str) -> Text {
+// Publishes a survey in which each of `cells` has these contents, and returns it as "CHAMBER/ID".
+fn add_survey(chamber: Str, cells: Str, contents: Str = "0123456789") -> Text {
   survey = begin_survey(chamber)
-  for cell in cells.words() { expect upload(survey, cell, "0123456789").status() == 201 }
+  for cell in cells.words() { expect upload(survey, cell, contents).status() == 201 }
   expect publish(survey).status() == 200
   survey
 }
 
-fn ask_for_plan(budget: Int, held: [Text] = [], x: Int = 1) -> Reply {
-  view = json.object().put("position", [x, 1, 1]).put("budget", budget).put("held", held)
-  anonymous().post("/plan", view.finish())
+// Asks from [x,1,1], with these fields of JSON as well.
+fn ask_for_plan(fields: [Text] = [], budget: Int = 1_000, held: [Text] = [], x: Int = 7) -> Reply {
+  usual: List<Text> = [
+    "\"position\":[{x},1,1]",
+    "\"budget\":{budget}",
+    "\"held\":{json.encode(held)}",
+  ]
+  anonymous().post("/plan", "\{{(usual + fields).join(",")}}")
 }
 
 fn listed(plan: Reply) -> List<Text> {
@@ -358,13 +367,13 @@ test "a viewer fetches the tomb a budget at a time" {
     _ = surveyor().put("/doorways/hall/crypt", "")
     (hall, crypt) = (add_survey("hall", "r r0 r7"), add_survey("crypt", "r r0"))
 
-    first = ask_for_plan(25)
+    first = ask_for_plan(budget: 25, x: 1)
     expect listed(first) == ["{hall}/r", "{hall}/r0"]
     expect first.int_at("bytes") == 20 and first.json_at("has_more") == "true"
     expect first.json_at("downloads.1.bounds") == `{"min":[0,0,0],"max":[4,4,4]}`
     for id in listed(first) { expect anonymous().get("/blocks/{id}").body.size == 10 }
 
-    second = ask_for_plan(30, held: listed(first))
+    second = ask_for_plan(budget: 30, held: listed(first), x: 1)
     expect listed(second) == ["{hall}/r7", "{crypt}/r", "{crypt}/r0"]
     expect second.json_at("has_more") == "false"
     expect second.int_at("unscanned.count") == 6 + 7
@@ -376,13 +385,13 @@ test "a viewer stays with their survey until they drop it" {
   with_server(() => {
     _ = put_chamber("hall")
     earlier = add_survey("hall", "r r0")
-    held = listed(ask_for_plan(10))
+    held = listed(ask_for_plan(budget: 10))
     later = add_survey("hall", "r r0")
 
-    plan = ask_for_plan(100, held)
+    plan = ask_for_plan(budget: 100, held: held)
     expect listed(plan) == ["{earlier}/r0"] and download(earlier, "r0").status() == 200
     expect "{plan.text_at("outdated.0.chamber")}/{plan.text_at("outdated.0.survey")}" == earlier
-    expect listed(ask_for_plan(100)) == ["{later}/r", "{later}/r0"]
+    expect listed(ask_for_plan(budget: 100)) == ["{later}/r", "{later}/r0"]
   })
 }
 
@@ -401,31 +410,28 @@ fn regions(plan: Reply) -> List<Text> {
 fn with_surveyed_hall(scene: fn(Str)) {
   with_server(() => {
     _ = set_box("hall", "[0,0,0]", "[8,4,3]")
-    survey = begin_survey("hall")
-    _ = upload(survey, "r", "coarse")
-    expect publish(survey).status() == 200
-    scene(survey)
+    scene(add_survey("hall", "r", "coarse"))
   })
 }
 
 test "the part of a chamber that was cleared after its survey is unscanned" {
   with_surveyed_hall(survey => {
     _ = set_box("hall", "[0,0,0]", "[80,4,3]")
-    plan = ask_for_plan(1_000, x: 79)
+    plan = ask_for_plan(x: 79)
     expect listed(plan) == ["{survey}/r"]
     expect plan.json_at("downloads.0.bounds") == `{"min":[0,0,0],"max":[8,4,3]}`
     expect regions(plan) == ["hall [8,0,0] [80,4,3]"]
-    expect regions(ask_for_plan(0, x: 79)) == regions(plan)
+    expect regions(ask_for_plan(budget: 0, x: 79)) == regions(plan)
 
     kill()
     start([])
-    expect regions(ask_for_plan(1_000, x: 79)) == regions(plan)
+    expect regions(ask_for_plan(x: 79)) == regions(plan)
   })
 }
 
 fn regions_once_hall_is(low: Str, high: Str) -> List<Text> {
   expect set_box("hall", low, high).status() == 200
-  regions(ask_for_plan(1_000))
+  regions(ask_for_plan())
 }
 
 test "what a survey doesn't reach is cut off below and above it in x, then y, then z" {
@@ -454,19 +460,19 @@ test "a chamber's pieces go by the viewer's survey, and are listed by name befor
     _ = set_box("hall", "[0,0,0]", "[16,4,3]")
     later = begin_survey("hall")
     _ = upload(later, "r", "coarse")
-    expect regions(ask_for_plan(1_000)) == ["hall [8,0,0] [16,4,3]"]
+    expect regions(ask_for_plan()) == ["hall [8,0,0] [16,4,3]"]
     _ = publish(later)
-    expect regions(ask_for_plan(1_000)) == []
+    expect regions(ask_for_plan()) == []
 
-    plan = ask_for_plan(1_000, ["{earlier}/r"])
+    plan = ask_for_plan(held: ["{earlier}/r"])
     expect regions(plan) == ["hall [8,0,0] [16,4,3]"]
     expect "hall/{plan.text_at("outdated.0.survey")}" == earlier
-    expect regions(ask_for_plan(1_000, ["{earlier}/r", "{later}/r"])) == []
+    expect regions(ask_for_plan(held: ["{earlier}/r", "{later}/r"])) == []
 
     _ = set_box("well", "[20,0,0]", "[22,2,3]")
     _ = set_box("annexe", "[-5,0,0]", "[-1,4,3]")
     for octant in 0..7 { _ = upload(earlier, "r{octant}", "a") }
-    expect regions(ask_for_plan(1_000, ["{earlier}/r"])) == [
+    expect regions(ask_for_plan(held: ["{earlier}/r"])) == [
       "annexe [-5,0,0] [-1,4,3]",
       "hall [8,0,0] [16,4,3]",
       "well [20,0,0] [22,2,3]",
@@ -490,16 +496,6 @@ fn with_hall_and_well(scene: fn(Surveys)) {
     latest = add_survey("hall", "r r0 r1 r2 r3 r4 r5 r6 r10 r11 r12 r13 r14 r15 r16 r17")
     scene(Surveys { first, latest, well: add_survey("well", "r") })
   })
-}
-
-// Asks from [x,1,1], with these fields of JSON as well.
-fn look(fields: [Text], budget: Int = 1_000, held: [Text] = [], x: Int = 7) -> Reply {
-  usual: List<Text> = [
-    "\"position\":[{x},1,1]",
-    "\"budget\":{budget}",
-    "\"held\":{json.encode(held)}",
-  ]
-  anonymous().post("/plan", "\{{(usual + fields).join(",")}}")
 }
 
 fn camera(forward: Str, up: Str = "[0,0,1]", horizontal: F64 = 60.0, vertical: F64 = 60.0) -> Text {
@@ -531,40 +527,37 @@ test "`finest` keeps out the smaller blocks, but no root and no unscanned region
       ("100", "r W"),
       ("10000000", "r W"),
     ] {
-      plan = look([finest(metres)])
+      plan = ask_for_plan([finest(metres)])
       expect surveys.cells(plan) == cells and regions(plan) == surveys.usual_regions()
     }
   })
 }
 
-// Publishes r, r0 and so on down to r0000000, each of 1 byte, in a new chamber.
-fn add_chain(chamber: Str, low: Str, high: Str) -> List<Text> {
-  _ = set_box(chamber, low, high)
-  survey = begin_survey(chamber)
-  ids = List.filled_by(8, depth => upload(survey, "r{"0".repeat(depth)}", "a").text_at("id"))
-  expect publish(survey).status() == 200
-  ids
-}
+const chain_cells = "r r0 r00 r000 r0000 r00000 r000000 r0000000"
+
+fn chain_in(survey: Str) -> List<Text> { chain_cells.words().map(cell => "{survey}/{cell}") }
 
 test "a side that's short of `finest` by less than a millionth is long enough" {
   with_hall_and_well(_ => {
-    chain = add_chain("gallery", "[30,0.2,0]", "[34,8.2,3]")
+    _ = set_box("gallery", "[30,0.2,0]", "[34,8.2,3]")
+    chain = chain_in(add_survey("gallery", chain_cells, "a"))
     gallery = region("[30,0.2,0]", "[34,8.2,3]")
     for (metres, blocks, gaps) in [("0.25", 6, 42), ("0.2500002", 6, 42), ("0.2500003", 5, 35)] {
-      plan = look([gallery, finest(metres)], x: 31)
+      plan = ask_for_plan([gallery, finest(metres)], x: 31)
       expect listed(plan) == chain[..blocks] and regions(plan).size == gaps
       expect plan.json_at("has_more") == "false"
     }
 
-    tight = look([gallery, finest("0.25")], 5, x: 31)
+    tight = ask_for_plan([gallery, finest("0.25")], budget: 5, x: 31)
     expect listed(tight) == chain[..5] and tight.json_at("has_more") == "true"
   })
 }
 
 test "rounding loses no level of detail 9,000 km from the origin" {
   with_hall_and_well(_ => {
-    chain = add_chain("far", "[9000000.3,0,0]", "[9000006.7,3,3]")
-    plan = look([region("[9000000.3,0,0]", "[9000006.7,3,3]"), finest("0.1")], x: 31)
+    _ = set_box("far", "[9000000.3,0,0]", "[9000006.7,3,3]")
+    chain = chain_in(add_survey("far", chain_cells, "a"))
+    plan = ask_for_plan([region("[9000000.3,0,0]", "[9000006.7,3,3]"), finest("0.1")], x: 31)
     expect listed(plan) == chain[..7] and regions(plan).size == 49
     expect plan.json_at("has_more") == "false"
   })
@@ -573,21 +566,21 @@ test "rounding loses no level of detail 9,000 km from the origin" {
 test "a viewer fetches all of a region, over several budgets" {
   with_hall_and_well(surveys => {
     wall = region("[12,0,0]", "[16,1,1.5]")
-    plan = look([wall], 40)
+    plan = ask_for_plan([wall], budget: 40)
     expect surveys.cells(plan) == "r r1 r15 r11" and regions(plan) == []
 
-    first = look([wall], 30)
+    first = ask_for_plan([wall], budget: 30)
     expect surveys.cells(first) == "r r1 r15 …" and regions(first) == []
-    rest = look([wall], 30, listed(first))
+    rest = ask_for_plan([wall], budget: 30, held: listed(first))
     expect surveys.cells(rest) == "r11" and regions(rest) == []
   })
 }
 
 test "a region that only touches the viewer's chamber doesn't get its root" {
   with_hall_and_well(surveys => {
-    touching = look([region("[16,0,0]", "[21,4,3]")])
+    touching = ask_for_plan([region("[16,0,0]", "[21,4,3]")])
     expect surveys.cells(touching) == "W" and regions(touching) == []
-    nowhere = look([region("[30,0,0]", "[31,1,1]")])
+    nowhere = ask_for_plan([region("[30,0,0]", "[31,1,1]")])
     expect surveys.cells(nowhere) == "" and regions(nowhere) == []
   })
 }
@@ -595,36 +588,36 @@ test "a region that only touches the viewer's chamber doesn't get its root" {
 test "unscanned regions that meet the viewer's are listed whole, and `outdated` is the same" {
   with_hall_and_well(surveys => {
     held: List<Text> = ["{surveys.first}/r"]
-    corner = look([region("[7,3,2]", "[9,4,3]")], held: held)
+    corner = ask_for_plan([region("[7,3,2]", "[9,4,3]")], held: held)
     expect surveys.cells(corner) == ""
     expect regions(corner) == ["hall [8,0,0] [16,4,3]", "{surveys.first}/r7 [4,2,1.5] [8,4,3]"]
 
-    well = look([region("[20,0,0]", "[22,2,3]")], held: held)
+    well = ask_for_plan([region("[20,0,0]", "[22,2,3]")], held: held)
     expect surveys.cells(well) == "W" and regions(well) == []
     for plan in [corner, well] {
       expect plan.int_at("outdated.size") == 1
       expect "hall/{plan.text_at("outdated.0.survey")}" == surveys.first
     }
 
-    expect regions(look([region("[-2,0,0]", "[1,1,1]")])) == ["annexe [-5,0,0] [-1,4,3]"]
+    expect regions(ask_for_plan([region("[-2,0,0]", "[1,1,1]")])) == ["annexe [-5,0,0] [-1,4,3]"]
   })
 }
 
 test "what's out of a camera's view comes later" {
   with_hall_and_well(surveys => {
-    no_camera = look([])
+    no_camera = ask_for_plan([])
     expect surveys.cells(no_camera) == "r r0 r4 r1 r2 r5 r6 r3 r14 r16 r10 r12 r15 r17 r11 r13 W"
-    expect look([`"camera":null`]).body == no_camera.body
+    expect ask_for_plan([`"camera":null`]).body == no_camera.body
 
-    ahead = look([camera("[1,0,0]")])
+    ahead = ask_for_plan([camera("[1,0,0]")])
     expect surveys.cells(ahead) == "r r0 r4 r1 r5 r3 r14 r16 r10 r12 r15 r17 r11 r13 r2 r6 W"
-    behind = look([camera("[-1,0,0]")], 50)
+    behind = ask_for_plan([camera("[-1,0,0]")], budget: 50)
     expect surveys.cells(behind) == "r r0 r4 r2 r6 …"
 
     // Here r4 ties with r15 and r17.
-    wide = look([camera("[1,0,0]", "[0,0,1]", 120.0, 10.0)])
+    wide = ask_for_plan([camera("[1,0,0]", "[0,0,1]", 120.0, 10.0)])
     expect surveys.cells(wide) == "r r0 r1 r2 r5 r3 r14 r16 r10 r12 r4 r15 r17 r11 r13 r6 W"
-    on_its_side = look([camera("[2,0,0]", "[3,5,0]", 120.0, 10.0)])
+    on_its_side = ask_for_plan([camera("[2,0,0]", "[3,5,0]", 120.0, 10.0)])
     expect surveys.cells(on_its_side) == "r r0 r4 r1 r5 r14 r16 r10 r12 r15 r17 r11 r13 r2 r6 r3 W"
 
     for plan in [no_camera, ahead, behind, wide, on_its_side] {
@@ -636,14 +629,14 @@ test "what's out of a camera's view comes later" {
 test "a camera, a region and `finest` work together" {
   with_hall_and_well(surveys => {
     fields = [camera("[-1,0,0]"), region("[6,0,0]", "[10,4,1]"), finest("8")]
-    plan = look(fields, held: ["{surveys.latest}/r"])
+    plan = ask_for_plan(fields, held: ["{surveys.latest}/r"])
     expect surveys.cells(plan) == "r0 r2 r1 r3" and regions(plan) == []
   })
 }
 
 // The field that a view with this one is refused for.
 fn refused_for(field: Str) -> Text {
-  reply = look([field])
+  reply = ask_for_plan([field])
   expect reply.status() == 400
   reply.text_at("field")
 }
@@ -669,26 +662,28 @@ fn Surveys.annexe_and_r07(self) -> List<Text> {
 
 test "`skip_empty` leaves out the empty blocks, and the others keep their order" {
   with_empty_blocks(surveys => {
-    plan = look([skipping])
+    plan = ask_for_plan([skipping])
     expect surveys.cells(plan) == "r r0 r4 r1 r2 r5 r6 r3 r01 r14 r16 r10 r12 r15 r17 r11 r13 W"
     expect plan.int_at("bytes") == 180 and regions(plan) == surveys.annexe_and_r07()
 
-    usual = look([])
+    usual = ask_for_plan([])
     expect surveys.cells(usual)
       == "r r0 r4 r1 r2 r05 r5 r6 r3 r7 r01 r03 r14 r16 r10 r12 r04 r06 r00 r02 r15 r17 r11 r13 W"
     expect regions(usual) == surveys.annexe_and_r07()
-    for value in ["false", "null"] { expect look(["\"skip_empty\":{value}"]).body == usual.body }
+    for value in ["false", "null"] {
+      expect ask_for_plan(["\"skip_empty\":{value}"]).body == usual.body
+    }
   })
 }
 
 test "a skipped block is never more to come, though one that's too large still is" {
   with_empty_blocks(surveys => {
-    held = listed(look([skipping]))
+    held = listed(ask_for_plan([skipping]))
     for (plan, cells) in [
-      (look([skipping], 30), "r r0 r4 …"),
-      (look([`"skip_empty":false`], 30), "r r0 r4 r05 r7 r03 r04 r06 r00 r02 …"),
-      (look([skipping], 0, held), ""),
-      (look([`"skip_empty":false`], 0, held), "r05 r7 r03 r04 r06 r00 r02"),
+      (ask_for_plan([skipping], budget: 30), "r r0 r4 …"),
+      (ask_for_plan([`"skip_empty":false`], budget: 30), "r r0 r4 r05 r7 r03 r04 r06 r00 r02 …"),
+      (ask_for_plan([skipping], budget: 0, held: held), ""),
+      (ask_for_plan([`"skip_empty":false`], budget: 0, held: held), "r05 r7 r03 r04 r06 r00 r02"),
     ] {
       expect surveys.cells(plan) == cells and regions(plan) == surveys.annexe_and_r07()
     }
@@ -697,17 +692,17 @@ test "a skipped block is never more to come, though one that's too large still i
 
 test "`skip_empty` works with a camera, a region and `finest`" {
   with_empty_blocks(surveys => {
-    air = look([skipping, region("[9,3,2]", "[10,4,3]")])
+    air = ask_for_plan([skipping, region("[9,3,2]", "[10,4,3]")])
     expect surveys.cells(air) == "r" and regions(air) == []
 
-    plan = look([skipping, region("[0,0,0]", "[8,2,1.5]"), finest("4"), camera("[-1,0,0]")])
+    plan = ask_for_plan([skipping, region("[0,0,0]", "[8,2,1.5]"), finest("4"), camera("[-1,0,0]")])
     expect surveys.cells(plan) == "r r0 r01" and regions(plan) == surveys.annexe_and_r07()[1..]
   })
 }
 
 test "an empty block that's held keeps a viewer who skips them on its survey" {
   with_empty_blocks(surveys => {
-    plan = look([skipping], held: ["{surveys.first}/r7"])
+    plan = ask_for_plan([skipping], held: ["{surveys.first}/r7"])
     expect surveys.cells(plan).replace(surveys.first, "A")
       == "A/r A/r1 A/r5 A/r3 A/r0 A/r4 A/r2 A/r6 W"
     expect plan.int_at("outdated.size") == 1
@@ -732,7 +727,7 @@ test "an empty root isn't skipped" {
     annexe = begin_survey("annexe")
     _ = upload(annexe, "r", "")
     expect publish(annexe).status() == 200
-    plan = look([skipping], 0)
+    plan = ask_for_plan([skipping], budget: 0)
     expect listed(plan) == ["{annexe}/r"]
     expect plan.json_at("has_more") == "true" and regions(plan) == []
   })
@@ -744,7 +739,7 @@ test "a `finest` that's out of range is refused by name" {
       expect refused_for(finest(metres)) == "finest"
     }
 
-    expect look([finest("1e-300")]).status() == 200
+    expect ask_for_plan([finest("1e-300")]).status() == 200
   })
 }
 
@@ -756,8 +751,8 @@ test "a region that's flat, incomplete or out of range is refused by name" {
     expect refused_for(region("[1,1,1]", "[2,2,10000001]")) == "region.max[2]"
     expect refused_for(`"region":{"min":[1,1,1]}`) == "region.max"
     expect refused_for(`"region":{"min":[1,1,1],"max":[2,2,2],"side":1}`) == "region.side"
-    expect look([region("[-1e7,-1e7,-1e7]", "[1e7,1e7,1e7]")]).status() == 200
-    expect look([`"region":null`]).status() == 200
+    expect ask_for_plan([region("[-1e7,-1e7,-1e7]", "[1e7,1e7,1e7]")]).status() == 200
+    expect ask_for_plan([`"region":null`]).status() == 200
   })
 }
 
@@ -771,7 +766,9 @@ test "a camera that makes no sense is refused by name" {
     // The last two are 0.0097 degrees from the line of `up`.
     for in_line in ["[0,0,-2]", "[0,0,1]", "[0.00017,0,1]", "[0,1700,-10000000]"] {
       expect refused_for(camera(in_line)) == "camera"
-      expect look([camera(in_line)]).text_at("message").contains("an up that's over 0.01 degrees")
+      expect ask_for_plan([camera(in_line)])
+        .text_at("message")
+        .contains("an up that's over 0.01 degrees")
     }
 
     for angle in [0.5, 0.999, 179.001, 180.0] {
@@ -794,7 +791,7 @@ test "a camera at the edge of what's allowed is accepted" {
       camera("[0.00018,0,1]"),
       camera("[0,1800,-10000000]"),
     ] {
-      plan = look([field])
+      plan = ask_for_plan([field])
       expect listed(plan).size == 17 and regions(plan) == surveys.usual_regions()
     }
   })
@@ -821,17 +818,17 @@ test "the survey that began last is the latest, across a restart and a clock tha
     second = begin_survey("hall")
     set_clock_back(step, restart)
     third = add_survey("hall", "r")
-    expect listed(ask_for_plan(100)) == ["{third}/r"]
+    expect listed(ask_for_plan(budget: 100)) == ["{third}/r"]
 
     // Publishing an earlier one afterward doesn't make it the latest.
     _ = upload(second, "r", "a")
     expect publish(second).status() == 200
-    expect listed(ask_for_plan(100)) == ["{third}/r"]
+    expect listed(ask_for_plan(budget: 100)) == ["{third}/r"]
 
     newest_first = surveyor().get("/surveys/hall")
     for at, survey in [third, second, first] {
       expect "hall/{newest_first.text_at("surveys.{at}.id")}" == survey
-      expect ask_for_plan(100, ["{survey}/r"]).int_at("outdated.size")
+      expect ask_for_plan(budget: 100, held: ["{survey}/r"]).int_at("outdated.size")
         == if at == 0 { 0 } else { 1 }
     }
   })
@@ -862,7 +859,8 @@ fn surveys_of(chamber: Str, page_size: Int = 100) -> List<(Text, Bool)> {
 
 test "a surveyor is told whether the survey that they published is the latest" {
   with_hall_and_well(_ => {
-    g = add_chain("gallery", "[30,0.2,0]", "[34,8.2,3]")[0].replace("/r", "")
+    _ = set_box("gallery", "[30,0.2,0]", "[34,8.2,3]")
+    g = add_survey("gallery", chain_cells, "a")
     [d, e] = List.filled_by(2, _ => {
       begun = surveyor().post("/surveys/gallery", "")
       expect begun.json_at("is_latest") == "false"
@@ -881,13 +879,13 @@ test "a surveyor is told whether the survey that they published is the latest" {
     f = "gallery/{twice[0].text_at("id")}"
     expect surveys_of("gallery") == [(f, false), (e, true), (d, false), (g, false)]
 
-    plan = look([region("[30,0.2,0]", "[34,8.2,3]")], x: 31)
+    plan = ask_for_plan([region("[30,0.2,0]", "[34,8.2,3]")], x: 31)
     expect listed(plan) == ["{e}/r"] and plan.json_at("has_more") == "false"
   })
 }
 
 // Whether a viewer who holds nothing is offered this survey.
-fn is_on_offer(survey: Str) -> Bool { listed(ask_for_plan(1_000)).has("{survey}/r") }
+fn is_on_offer(survey: Str) -> Bool { listed(ask_for_plan()).has("{survey}/r") }
 
 // Three of the hall's surveys, and one of the crypt's. Naming one begins it, or else publishes it.
 type SurveyNumber = Int where 0 <= it <= 3
@@ -941,7 +939,7 @@ test "when two surveys are published at once, the one that began last is the lat
 
 test "a view that makes no sense is refused" {
   with_server(() => {
-    expect ask_for_plan(0).status() == 200
+    expect ask_for_plan(budget: 0).status() == 200
     for view in [
       `{"position":[0,0,0],"budget":-1}`,
       `{"position":[0,0,0]}`,
@@ -961,27 +959,11 @@ test "the largest view is served, and a larger one gets 400 and not 500" {
     _ = put_chamber("hall")
     survey = add_survey("hall", "r")
     held = List.filled_by(100_001, i => "{survey}/r{i.to_radix(8, 20)}")
-    expect listed(ask_for_plan(10, held[1..])) == ["{survey}/r"]
-    expect ask_for_plan(10, held).status() == 400
+    expect listed(ask_for_plan(budget: 10, held: held[1..])) == ["{survey}/r"]
+    expect ask_for_plan(budget: 10, held: held).status() == 400
 
     // Just parsing this one takes more than a request's usual CPU time.
-    expect ask_for_plan(10, List.filled(2_000_000, "a/1/r")).status() == 400
-  })
-}
-
-test "only a surveyor changes anything" {
-  with_server(() => {
-    for stranger in [anonymous(), surveyor("eve")] {
-      expect stranger.put("/chambers/hall", `{"min":[0,0,0],"max":[1,1,1]}`).status() == 401
-      expect stranger.delete("/chambers/hall").status() == 401
-      expect stranger.put("/doorways/hall/crypt", "").status() == 401
-      expect stranger.delete("/doorways/hall/crypt").status() == 401
-      expect stranger.get("/surveys/hall").status() == 401
-      expect stranger.post("/surveys/hall", "").status() == 401
-      expect stranger.post("/surveys/hall/{"0".repeat(32)}/publish", "").status() == 401
-      expect stranger.get("/blocks/hall/{"0".repeat(32)}").status() == 401
-      expect stranger.put("/blocks/hall/{"0".repeat(32)}/r", "a").status() == 401
-    }
+    expect ask_for_plan(budget: 10, held: List.filled(2_000_000, "a/1/r")).status() == 400
   })
 }
 
@@ -1019,10 +1001,10 @@ test "every route but the viewers' refuses a stranger, and none saves anything f
 // Asks as a viewer who has learned a draft's id, and probes for its blocks.
 fn probe(published: Str, draft: Str) {
   for budget in [0, 10, 1_000] {
-    _ = ask_for_plan(budget)
-    _ = ask_for_plan(budget, ["{published}/r"])
-    _ = ask_for_plan(budget, ["{draft}/r"])
-    _ = ask_for_plan(budget, ["{published}/r", "{draft}/r0"])
+    _ = ask_for_plan(budget: budget)
+    _ = ask_for_plan(budget: budget, held: ["{published}/r"])
+    _ = ask_for_plan(budget: budget, held: ["{draft}/r"])
+    _ = ask_for_plan(budget: budget, held: ["{published}/r", "{draft}/r0"])
   }
 
   for cell in ["r", "r0", "r1"] { _ = download(draft, cell) }
@@ -1127,7 +1109,7 @@ test "whatever fails, an acknowledged block is kept, and a listed one can be dow
     survey = add_survey("hall", "r")
     replies = simulate(() => tasks.map_index(2, i => upload(survey, "r{i}", "block {i}")))
 
-    offered = listed(ask_for_plan(100))
+    offered = listed(ask_for_plan(budget: 100))
     for i, reply in replies {
       is_offered = offered.has("{survey}/r{i}")
       if reply.end is :status(201) { expect is_offered }
@@ -1240,10 +1222,6 @@ test "uploads at once can't take a surveyor past their quota" {
   })
 }
 
-fn with_key(key: Str, name: Str = "ann") -> TestClient {
-  surveyor(name).with_header("idempotency-key", key)
-}
-
 test "a surveyor whose keys are used up waits a day, unless they repeat one or send none" {
   with_small_quota(survey => {
     for cell in ["r", "r0", "r1"] {
@@ -1291,7 +1269,7 @@ fn set_up_chambers(name: Str) -> Customer {
   _ = surveyor().put("/doorways/{hall}/{crypt}", "")
   survey = add_survey(hall, "r r0")
   _ = upload(begin_survey(hall), "r", "draft")
-  _ = ask_for_plan(100, held: ["{survey}/r"])
+  _ = ask_for_plan(budget: 100, held: ["{survey}/r"])
   _ = download(survey, "r0")
   Customer { people: [surveyor()] }
 }

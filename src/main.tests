@@ -8,190 +8,16 @@ import server/scenarios {
   Reply, TestClient, anonymous, as_user, kill, move_clock, power_loss, start,
 }
 import server/two_worlds
+import ./api/helpers {
+  add_survey, ask_for_plan, begin_survey, chain_cells, damage_block_files, download, is_on_offer,
+  listed, publish, put_chamber, regions, set_box, surveyor, upload, with_key, with_surveyed_hall,
+}
 
 with scenarios
 
 const tokens = "SURVEYOR_TOKENS=ann:ann-0123456789abcdef,bo:bo-0123456789abcdef"
 
-fn with_server(scene: fn()) { scenarios.run(main, settings: [tokens], scene) }
-
-fn surveyor(name: Str = "ann") -> TestClient {
-  as_user(name).with_header("authorization", "Bearer {name}-0123456789abcdef")
-}
-
-fn with_key(key: Str, name: Str = "ann") -> TestClient {
-  surveyor(name).with_header("idempotency-key", key)
-}
-
-fn set_box(chamber: Str, low: Str, high: Str) -> Reply {
-  surveyor().put("/chambers/{chamber}", "\{\"min\":{low},\"max\":{high}}")
-}
-
-// Saves a chamber that's an 8 m cube, starting at `x`.
-fn put_chamber(name: Str, x: Int = 0) -> Reply { set_box(name, "[{x},0,0]", "[{x + 8},8,8]") }
-
-// Returns the survey as "CHAMBER/ID".
-fn begin_survey(chamber: Str) -> Text {
-  "{chamber}/{surveyor().post("/surveys/{chamber}", "").text_at("id")}"
-}
-
-fn publish(survey: Str) -> Reply { surveyor().post("/surveys/{survey}/publish", "") }
-
-fn upload(survey: Str, cell: Str, contents: [u8], by: Str = "ann") -> Reply {
-  surveyor(by).call_with_bytes("PUT", "/blocks/{survey}/{cell}", contents)
-}
-
-fn download(survey: Str, cell: Str) -> Reply { anonymous().get("/blocks/{survey}/{cell}") }
-
-// Publishes a survey in which each of `cells` has these contents, and returns it as "CHAMBER/ID".
-fn add_survey(chamber: Str, cells: Str, contents: Str = "0123456789") -> Text {
-  survey = begin_survey(chamber)
-  for cell in cells.words() { expect upload(survey, cell, contents).status() == 201 }
-  expect publish(survey).status() == 200
-  survey
-}
-
-// Asks from [x,1,1], with these fields of JSON as well.
-fn ask_for_plan(fields: [Text] = [], budget: Int = 1_000, held: [Text] = [], x: Int = 7) -> Reply {
-  usual: List<Text> = [
-    "\"position\":[{x},1,1]",
-    "\"budget\":{budget}",
-    "\"held\":{json.encode(held)}",
-  ]
-  anonymous().post("/plan", "\{{(usual + fields).join(",")}}")
-}
-
-fn listed(plan: Reply) -> List<Text> {
-  List.filled_by(plan.int_at("downloads.size"), i => plan.text_at("downloads.{i}.id"))
-}
-
-test "a chamber is created once, and survives a crash" {
-  with_server(() => {
-    expect put_chamber("hall").status() == 201
-    kill()
-    start([])
-    moved = put_chamber("hall", x: 2)
-    expect moved.status() == 200
-    expect moved.json_at("bounds") == `{"min":[2,0,0],"max":[10,8,8]}`
-  })
-}
-
-test "a chamber needs a plain name and a box with some volume" {
-  with_server(() => {
-    expect put_chamber("Great%20Hall").status() == 400
-    for bounds in [
-      `{"min":[0,0,0],"max":[1,0,1]}`,
-      `{"min":[2,0,0],"max":[1,1,1]}`,
-      `{"min":[0,0],"max":[1,1]}`,
-      `{"min":[0,0,0],"max":[1e300,1,1]}`,
-    ] {
-      expect surveyor().put("/chambers/hall", bounds).status() == 400
-    }
-  })
-}
-
-const name_rule = "1 to 64 lower-case letters, digits, hyphens or underscores"
-const cell_rule = "r and then up to 20 digits from 0 to 7"
-
-fn expect_refusal(reply: Reply, field: Str, rule: Str) {
-  expect reply.status() == 400 and reply.text_at("field") == field
-  expect reply.text_at("message").contains(rule)
-}
-
-test "a surveyor is told why a new chamber's name isn't allowed" {
-  with_server(() => {
-    for name in ["KV62-J", "burial%20chamber", "a".repeat(65)] {
-      expect_refusal(put_chamber(name), "chamber", name_rule)
-      expect anonymous().put("/chambers/{name}", `{"min":[0,0,0],"max":[1,1,1]}`).status() == 401
-    }
-
-    expect anonymous().get("/tomb").int_at("chambers.size") == 0
-  })
-}
-
-test "a surveyor is told why a new block's cell isn't allowed" {
-  with_server(() => {
-    _ = put_chamber("hall")
-    draft = begin_survey("hall")
-    for cell in ["r8", "0", "r{"0".repeat(21)}"] {
-      expect_refusal(upload(draft, cell, "a"), "cell", cell_rule)
-      expect anonymous().put("/blocks/{draft}/{cell}", "a").status() == 401
-    }
-  })
-}
-
-// As they're written in a URL: what names and cells are made of, and what they mustn't have.
-const path_parts: [Str] = ["r", "0", "7", "8", "z", "-", "_", "R", "a.b", "%20", "%25", "%C3%A9"]
-
-type PathPart = Int where 0 <= it < path_parts.size
-type PathParts = List<PathPart> where 1 <= it.size <= 4
-type Padding = Int where 0 <= it <= 65
-
-test "any name or cell is either saved, or refused with its rule" (
-  parts: PathParts,
-  zeros: Padding,
-) {
-  word = parts.map(at => path_parts[at]).join("") + "0".repeat(zeros)
-  is_name = word.size <= 64 and word.bytes.all(byte => byte is 'a'..='z' | '0'..='9' | '-' | '_')
-  is_cell = word.size <= 21 and word[0] == 'r' and word[1..].bytes.all(byte => byte is '0'..='7')
-  with_server(() => {
-    chamber = put_chamber(word)
-    if is_name {
-      expect chamber.status() == 201
-    } else {
-      expect_refusal(chamber, "chamber", name_rule)
-    }
-
-    _ = put_chamber("hall")
-    draft = begin_survey("hall")
-    if not is_cell {
-      return expect_refusal(upload(draft, word, "a"), "cell", cell_rule)
-    }
-
-    for size in 1..=word.size { expect upload(draft, word[..size], "a").status() == 201 }
-  })
-}
-
-test "a name or a cell that's only looked up isn't found" {
-  with_surveyed_hall(survey => {
-    misnamed = survey.replace("hall", "Hall")
-    for reply in [
-      download(survey, "r8"),
-      download(misnamed, "r"),
-      upload(misnamed, "r", "a"),
-      publish(misnamed),
-      surveyor().get("/blocks/{misnamed}"),
-      surveyor().get("/surveys/Hall"),
-      surveyor().post("/surveys/Hall", ""),
-      surveyor().put("/doorways/hall/Hall", ""),
-      surveyor().delete("/chambers/Hall"),
-    ] {
-      expect reply.status() == 404
-    }
-  })
-}
-
-test "a doorway leads both ways, and goes with either of its chambers" {
-  with_server(() => {
-    for name in ["hall", "crypt", "annex"] { _ = put_chamber(name) }
-    for path in ["hall/crypt", "crypt/hall", "annex/hall", "annex/crypt"] {
-      expect surveyor().put("/doorways/{path}", "").status() == 204
-    }
-
-    expect surveyor().put("/doorways/hall/hall", "").status() == 400
-    expect surveyor().put("/doorways/hall/well", "").status() == 404
-    expect anonymous().get("/tomb").int_at("doorways.size") == 3
-
-    expect surveyor().delete("/doorways/hall/annex").status() == 204
-    expect surveyor().delete("/doorways/hall/annex").status() == 404
-    expect anonymous().get("/tomb").json_at("doorways") == `[["annex","crypt"],["crypt","hall"]]`
-
-    expect surveyor().delete("/chambers/crypt").status() == 204
-    expect surveyor().delete("/chambers/crypt").status() == 404
-    tomb = anonymous().get("/tomb")
-    expect tomb.int_at("chambers.size") == 2 and tomb.int_at("doorways.size") == 0
-  })
-}
+pub fn with_server(scene: fn()) { scenarios.run(main, settings: [tokens], scene) }
 
 test "a survey begins as a draft, and keeps the box that its chamber had" {
   with_server(() => {
@@ -213,150 +39,6 @@ test "a survey begins as a draft, and keeps the box that its chamber had" {
     expect surveys.json_at("surveys.1.is_published") == "true"
     expect surveys.json_at("surveys.1.bounds.min") == "[0,0,0]"
     expect surveyor().delete("/chambers/hall").text_at("error") == "surveyed"
-  })
-}
-
-test "a block comes back byte for byte, once its survey is published" {
-  with_server(() => {
-    _ = put_chamber("hall")
-    survey = begin_survey("hall")
-    every_byte = List.filled_by(256, i => u8(i))
-    expect upload(survey, "r", every_byte).int_at("bytes") == 256
-    expect upload(survey, "r5", "").status() == 201
-    expect download(survey, "r").status() == 404
-
-    _ = publish(survey)
-    kill()
-    start([])
-    expect download(survey, "r").bytes() == every_byte
-    expect download(survey, "r5").status() == 200 and download(survey, "r5").body == ""
-    expect download(survey, "r6").status() == 404
-  })
-}
-
-test "a block needs its survey and its parent" {
-  with_server(() => {
-    _ = put_chamber("hall")
-    _ = put_chamber("crypt")
-    survey = begin_survey("hall")
-    expect upload(survey.replace("hall", "crypt"), "r", "a").status() == 404
-    expect upload(survey, "r8", "a").status() == 400
-    expect upload(survey, "r0", "a").text_at("error") == "no_parent"
-    for cell in ["r", "r1", "r10", "r0"] { expect upload(survey, cell, "a").status() == 201 }
-    expect upload(begin_survey("hall"), "r0", "a").text_at("error") == "no_parent"
-
-    first = surveyor().get("/blocks/{survey}?limit=3")
-    expect first.text_at("blocks.1.id") == "{survey}/r0"
-    rest = surveyor().get("/blocks/{survey}?from={first.text_at("next")}")
-    expect rest.int_at("blocks.size") == 1 and rest.text_at("blocks.0.id") == "{survey}/r10"
-  })
-}
-
-test "a garbled `from` starts a list at its first page" {
-  with_server(() => {
-    _ = put_chamber("hall")
-    survey = add_survey("hall", "r r0")
-    _ = begin_survey("hall")
-    for list in ["/surveys/hall?limit=1", "/blocks/{survey}?limit=1"] {
-      first = surveyor().get(list)
-      next = first.text_at("next")
-      expect surveyor().get("{list}&from={next}").body != first.body
-      for garbled in ["nonsense", "{next[1..]}", "%00"] {
-        expect surveyor().get("{list}&from={garbled}").body == first.body
-      }
-
-      for escape in ["%FF", "%zz"] {
-        expect surveyor().get("{list}&from={escape}").status() == 400
-      }
-    }
-  })
-}
-
-test "a draft's block can be replaced, and a published survey can only gain blocks" {
-  with_server(() => {
-    _ = put_chamber("hall")
-    survey = begin_survey("hall")
-    expect upload(survey, "r", "wrong").status() == 201
-    expect upload(survey, "r", "right").status() == 200
-    _ = publish(survey)
-    expect upload(survey, "r", "other").text_at("error") == "published"
-    expect upload(survey, "r", "right").status() == 200
-    expect upload(survey, "r3", "finer").status() == 201
-    expect download(survey, "r").body == "right" and download(survey, "r3").body == "finer"
-  })
-}
-
-// The files in which the server keeps blocks' bytes. Its own files there begin with a hyphen.
-fn block_files() -> List<Text> {
-  paths = scenarios.main_host().edit_disk(disk => disk.files.keys())
-  paths.filter(path => path.strip_prefix("data/blobs/") is some(name) and not name.starts_with("-"))
-}
-
-test "uploading a published block again brings back its lost file" {
-  with_server(() => {
-    _ = put_chamber("hall")
-    survey = add_survey("hall", "r")
-    for path in block_files() { scenarios.remove_file(path) }
-    expect download(survey, "r").status() == 503
-
-    expect upload(survey, "r", "0123456789").status() == 200
-    expect download(survey, "r").body == "0123456789"
-  })
-}
-
-type Damage = lost | cut_short | altered
-
-fn damage_block_files(damage: Damage) {
-  for path in block_files() {
-    contents = scenarios.read_file_bytes(path) else continue  // The server has just freed it.
-    match damage {
-      :lost => scenarios.remove_file(path)
-      :cut_short => scenarios.write_file(path, contents[..contents.size / 2])
-      :altered => scenarios.write_file(path, contents.map(byte => byte +% 1))
-    }
-  }
-}
-
-table Scan | contents: Str {
-  blank    | ""
-  rough    | "rough"
-  clean    | "clean"
-}
-
-type Step = uploaded(Scan) | damaged(Damage) | published | crashed
-type Steps = List<Step> where it.size <= 6
-
-test "whatever came before, viewers get the bytes of the last upload that was acknowledged" (
-  first: Scan,
-  steps: Steps,
-) {
-  with_server(() => {
-    _ = put_chamber("hall")
-    survey = begin_survey("hall")
-    expect upload(survey, "r", first.contents).status() == 201
-    var stored = first, is_published = false
-    for step in steps {
-      match step {
-        :uploaded(scan) => {
-          is_refused = is_published and scan != stored
-          expect upload(survey, "r", scan.contents).status() == if is_refused { 409 } else { 200 }
-          if not is_refused { stored = scan }
-        }
-        :damaged(damage) => damage_block_files(damage)
-        :published => {
-          expect publish(survey).status() == 200
-          is_published = true
-        }
-        :crashed => {
-          kill()
-          start([])
-        }
-      }
-    }
-
-    expect upload(survey, "r", stored.contents, by: "bo").status() == 200
-    expect publish(survey).status() == 200
-    expect download(survey, "r").body == stored.contents
   })
 }
 
@@ -392,25 +74,6 @@ test "a viewer stays with their survey until they drop it" {
     expect listed(plan) == ["{earlier}/r0"] and download(earlier, "r0").status() == 200
     expect "{plan.text_at("outdated.0.chamber")}/{plan.text_at("outdated.0.survey")}" == earlier
     expect listed(ask_for_plan(budget: 100)) == ["{later}/r", "{later}/r0"]
-  })
-}
-
-// Each is named by its missing block, or else by its chamber.
-fn regions(plan: Reply) -> List<Text> {
-  expect plan.int_at("unscanned.count") == plan.int_at("unscanned.regions.size")
-  List.filled_by(plan.int_at("unscanned.count"), i => {
-    at = "unscanned.regions.{i}"
-    field = if plan.json_at("{at}.missing") == "null" { "chamber" } else { "missing" }
-    (low, high) = (plan.json_at("{at}.bounds.min"), plan.json_at("{at}.bounds.max"))
-    "{plan.text_at("{at}.{field}")} {low} {high}"
-  })
-}
-
-// The scene is given the hall's published survey, which has only a root.
-fn with_surveyed_hall(scene: fn(Str)) {
-  with_server(() => {
-    _ = set_box("hall", "[0,0,0]", "[8,4,3]")
-    scene(add_survey("hall", "r", "coarse"))
   })
 }
 
@@ -532,8 +195,6 @@ test "`finest` keeps out the smaller blocks, but no root and no unscanned region
     }
   })
 }
-
-const chain_cells = "r r0 r00 r000 r0000 r00000 r000000 r0000000"
 
 fn chain_in(survey: Str) -> List<Text> { chain_cells.words().map(cell => "{survey}/{cell}") }
 
@@ -884,9 +545,6 @@ test "a surveyor is told whether the survey that they published is the latest" {
   })
 }
 
-// Whether a viewer who holds nothing is offered this survey.
-fn is_on_offer(survey: Str) -> Bool { listed(ask_for_plan()).has("{survey}/r") }
-
 // Three of the hall's surveys, and one of the crypt's. Naming one begins it, or else publishes it.
 type SurveyNumber = Int where 0 <= it <= 3
 type SurveySteps = List<SurveyNumber> where it.size <= 8
@@ -1047,85 +705,6 @@ test "a viewer can't tell that a draft has begun" {
     draft = "{chamber}/{begun.text_at("id")}"
     probe(earlier, draft)
     probe(add_survey("hall", "r r0"), draft)
-  })
-}
-
-test "when a replacement races with publishing, what viewers are first given never changes" {
-  with_server(() => {
-    _ = put_chamber("hall")
-    survey = begin_survey("hall")
-    _ = upload(survey, "r", "first")
-    replies = simulate(only: [], () => tasks.map_index(2, i => {
-      if i == 0 { return upload(survey, "r", "second") }
-      _ = publish(survey)
-      download(survey, "r")
-    }))
-
-    expect (replies[0].status(), replies[1].body) is (200, "second") | (409, "first")
-    expect download(survey, "r").body == replies[1].body
-  })
-}
-
-test "a viewer gets a block even while it's being uploaded again" {
-  is_damaged = each(false, true)
-  with_server(() => {
-    _ = put_chamber("hall")
-    survey = add_survey("hall", "r")
-
-    // The download starts on the old file, and is held up until that has been replaced.
-    old_file = block_files()[0]
-    if is_damaged { damage_block_files(:altered) }
-    scenarios.set_disk_fault(:stalled(old_file))
-    replies = tasks.map_index(2, i => {
-      if i == 0 { return download(survey, "r") }
-      scenarios.wait(100ms)
-      repeated = upload(survey, "r", "0123456789")
-      scenarios.set_disk_fault(:ok)
-      repeated
-    })
-
-    expect replies[0].body == "0123456789" and replies[1].status() == 200
-  })
-}
-
-test "when two surveyors fill the same gap at once, one of them is refused" {
-  with_server(() => {
-    _ = put_chamber("hall")
-    survey = add_survey("hall", "r")
-    names: List<Text> = ["ann", "bo"]
-    statuses = simulate(only: [], () => tasks.map_index(2, i => {
-      surveyor(names[i]).call_with_bytes("PUT", "/blocks/{survey}/r0", names[i]).status()
-    }))
-
-    expect statuses.sorted() == [201, 409]
-    expect download(survey, "r0").body == if statuses[0] == 201 { "ann" } else { "bo" }
-  })
-}
-
-test "whatever fails, an acknowledged block is kept, and a listed one can be downloaded" {
-  set_time_limit(120s)
-  with_server(() => {
-    _ = put_chamber("hall")
-    survey = add_survey("hall", "r")
-    replies = simulate(() => tasks.map_index(2, i => upload(survey, "r{i}", "block {i}")))
-
-    offered = listed(ask_for_plan(budget: 100))
-    for i, reply in replies {
-      is_offered = offered.has("{survey}/r{i}")
-      if reply.end is :status(201) { expect is_offered }
-      if is_offered { expect download(survey, "r{i}").body == "block {i}" }
-      expect upload(survey, "r{i}", "block {i}").status() == if is_offered { 200 } else { 201 }
-    }
-  })
-}
-
-test "whatever fails, uploading a published block again doesn't lose it" {
-  set_time_limit(120s)
-  with_server(() => {
-    _ = put_chamber("hall")
-    survey = add_survey("hall", "r")
-    _ = simulate(() => upload(survey, "r", "0123456789"))
-    expect download(survey, "r").body == "0123456789"
   })
 }
 

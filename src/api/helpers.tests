@@ -64,6 +64,27 @@ pub fn ask_for_plan(
   anonymous().post("/plan", "\{{(usual + fields).join(",")}}")
 }
 
+pub fn camera(
+  forward: Str,
+  up: Str = "[0,0,1]",
+  horizontal: F64 = 60.0,
+  vertical: F64 = 60.0,
+) -> Text {
+  angles = "\"horizontal\":{horizontal},\"vertical\":{vertical}"
+  "\"camera\":\{\"forward\":{forward},\"up\":{up},{angles}}"
+}
+
+pub fn finest(metres: Str) -> Text { "\"finest\":{metres}" }
+
+pub fn region(low: Str, high: Str) -> Text { "\"region\":\{\"min\":{low},\"max\":{high}}" }
+
+// The field that a view with this one is refused for.
+pub fn refused_for(field: Str) -> Text {
+  reply = ask_for_plan([field])
+  expect reply.status() == 400
+  reply.text_at("field")
+}
+
 pub fn listed(plan: Reply) -> List<Text> {
   List.filled_by(plan.int_at("downloads.size"), i => plan.text_at("downloads.{i}.id"))
 }

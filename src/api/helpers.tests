@@ -1,7 +1,7 @@
 // What this folder's tests share. They run the real server on a simulated network, disk and clock.
 import json
 import server/scenarios { Reply, TestClient, anonymous, as_user }
-import ../main { with_server }
+import ../main { with_server, with_small_limits }
 
 pub fn surveyor(name: Str = "ann") -> TestClient {
   as_user(name).with_header("authorization", "Bearer {name}-0123456789abcdef")
@@ -46,6 +46,14 @@ pub fn with_surveyed_hall(scene: fn(Str)) {
   with_server(() => {
     _ = set_box("hall", "[0,0,0]", "[8,4,3]")
     scene(add_survey("hall", "r", "coarse"))
+  })
+}
+
+// The scene is given a draft to upload to.
+pub fn with_small_quota(scene: fn(Str)) {
+  with_small_limits(() => {
+    _ = put_chamber("hall")
+    scene(begin_survey("hall"))
   })
 }
 

@@ -1,6 +1,6 @@
 // Uploading, listing and downloading blocks.
 import tasks
-import server/scenarios { kill, start }
+import server/scenarios { anonymous, kill, start }
 import ../main { with_server }
 import ./helpers { add_survey, begin_survey, download, publish, put_chamber, surveyor, upload }
 
@@ -24,6 +24,21 @@ test "a block comes back byte for byte, once its survey is published" {
   })
 }
 
+test "a download is only resumed with its own ETag" {
+  with_server(() => {
+    _ = put_chamber("niche")
+    survey = add_survey("niche", "r r0")
+    (root, etag) = ("/blocks/{survey}/r", download(survey, "r").header("etag"))
+    resuming = anonymous().with_header("range", "bytes=4-")
+    rest = resuming.with_header("if-range", etag).get(root)
+    expect rest.status() == 206 and rest.body == "456789"
+    for viewer in [resuming, resuming.with_header("if-range", `"other"`)] {
+      whole = viewer.get(root)
+      expect whole.status() == 200 and whole.body == "0123456789"
+    }
+  })
+}
+
 test "a block needs its survey and its parent" {
   with_server(() => {
     _ = put_chamber("hall")
@@ -39,6 +54,25 @@ test "a block needs its survey and its parent" {
     expect first.text_at("blocks.1.id") == "{survey}/r0"
     rest = surveyor().get("/blocks/{survey}?from={first.text_at("next")}")
     expect rest.int_at("blocks.size") == 1 and rest.text_at("blocks.0.id") == "{survey}/r10"
+  })
+}
+
+test "a page lists from 1 to 1,000 blocks, with their sizes and hashes" {
+  with_server(() => {
+    _ = put_chamber("niche")
+    survey = add_survey("niche", "r r0")
+    first = surveyor().get("/blocks/{survey}?limit=1")
+    expect first.int_at("blocks.size") == 1 and first.json_at("next") != "null"
+    expect first.text_at("blocks.0.id") == "{survey}/r" and first.int_at("blocks.0.bytes") == 10
+    expect first.text_at("blocks.0.sha256")
+      == "84d89877f0d4041efb6bf91a16f0248f2fd573e6af05c19f96bedb9f882f7882"
+
+    both = surveyor().get("/blocks/{survey}?limit=1000")
+    expect both.int_at("blocks.size") == 2 and both.json_at("next") == "null"
+    for limit in [0, 1_001] {
+      refused = surveyor().get("/blocks/{survey}?limit={limit}")
+      expect refused.status() == 400 and refused.text_at("field") == "limit"
+    }
   })
 }
 

@@ -37,6 +37,24 @@ test "a surveyor is told why a new block's cell isn't allowed" {
   })
 }
 
+test "an upload's cell is refused before its survey is looked up" {
+  with_server(() => {
+    _ = put_chamber("niche")
+    expect_refusal(upload("niche/nothing", "r8", "a"), "cell", cell_rule)
+    expect upload("niche/nothing", "r", "a").status() == 404
+  })
+}
+
+test "a name with an encoded slash is an odd path, whoever sends it" {
+  with_server(() => {
+    for caller in [surveyor(), anonymous()] {
+      reply = caller.put("/chambers/a%2Fb", `{"min":[0,0,0],"max":[1,1,1]}`)
+      expect reply.status() == 400 and reply.text_at("error") == "odd_path"
+      expect not reply.body.contains(`"field"`)
+    }
+  })
+}
+
 // As they're written in a URL: what names and cells are made of, and what they mustn't have.
 const path_parts: [Str] = ["r", "0", "7", "8", "z", "-", "_", "R", "a.b", "%20", "%25", "%C3%A9"]
 

@@ -1,9 +1,9 @@
 // Writes that have an `Idempotency-Key`.
-import server/scenarios
+import server/scenarios { kill, start }
 import ../main { with_server }
 import ./helpers {
   add_survey, begin_survey, damage_block_files, download, is_on_offer, publish, put_chamber,
-  surveyor, upload, with_key, with_small_quota,
+  surveyor, upload, with_key, with_small_quota, with_surveyed_hall,
 }
 
 with scenarios
@@ -38,6 +38,23 @@ test "a repeated key's reply says whether the survey was the latest the first ti
     later = add_survey("hall", "r")
     expect with_key("publish").post("/surveys/{earlier}/publish", "").body == first.body
     expect publish(earlier).json_at("is_latest") == "false" and is_on_offer(later)
+  })
+}
+
+test "a refused write doesn't use up its key, and one that's saved keeps it through a crash" {
+  with_surveyed_hall(survey => {
+    path = "/blocks/{survey}/r10"
+    refused = with_key("k").put(path, "a")
+    expect refused.status() == 409 and refused.text_at("error") == "no_parent"
+    expect upload(survey, "r1", "a").status() == 201
+    saved = with_key("k").put(path, "a")
+    expect saved.status() == 201 and not saved.contains("x-already-done")
+
+    kill()
+    start([])
+    repeat = with_key("k").put(path, "a")
+    expect repeat.status() == 201 and repeat.body == saved.body
+    expect repeat.contains("x-already-done")
   })
 }
 

@@ -3,11 +3,13 @@
 
     stet build && slow/keys.py tmp/main
 """
+import sys
+
 from served import Surveyor, in_parallel, server
 
 
 def main():
-    with server() as port:
+    with server(sys.argv[1]) as port:
         Surveyor(port).send("PUT", "/chambers/store", b'{"min":[40,0,0],"max":[48,4,3]}')
         survey = "store/" + Surveyor(port).send("POST", "/surveys/store")["id"]
 

@@ -7,6 +7,7 @@ It takes minutes, so the gate doesn't run it:
     stet build && slow/plans.py tmp/main
 """
 import json
+import sys
 import time
 from concurrent.futures import ThreadPoolExecutor
 
@@ -34,7 +35,7 @@ def expect_just_the_root(port, survey, gaps, **fields):
 
 
 def main():
-    with server() as port:
+    with server(sys.argv[1]) as port:
         box = {"min": [50, 0, 0], "max": [58, 4, 3]}
         ann = Surveyor(port)
         ann.send("PUT", f"/chambers/{CHAMBER}", json.dumps(box))

@@ -7,6 +7,7 @@ It takes minutes and a few GB of disk, so the gate doesn't run it:
     stet build && slow/quota.py tmp/main
 """
 import json
+import sys
 
 from served import Surveyor, in_parallel, server
 
@@ -59,7 +60,7 @@ def skip_empty_blocks(port):
 
 
 def main():
-    with server() as port:
+    with server(sys.argv[1]) as port:
         fill_quota(port)
         use_up_keys(port)
         skip_empty_blocks(port)

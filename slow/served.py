@@ -1,11 +1,10 @@
-"""What this folder's scripts share: the built server, and a surveyor who calls it."""
+"""What this folder's scripts and test/drafts.py share: the built server, and a surveyor who calls it."""
 import contextlib
 import http.client
 import json
 import os
 import socket
 import subprocess
-import sys
 import tempfile
 from concurrent.futures import ThreadPoolExecutor
 
@@ -16,15 +15,17 @@ def token(name):
     return f"{name}-0123456789abcdef"
 
 
-@contextlib.contextmanager
-def server():
-    """Runs the program that the command line names, on an empty folder, and yields its port."""
+def free_port():
     with socket.create_server(("127.0.0.1", 0)) as free:
-        port = free.getsockname()[1]
+        return free.getsockname()[1]
 
+
+@contextlib.contextmanager
+def server(program, port=None):
+    """Runs the program on an empty folder, and yields its port."""
+    program, port = os.path.abspath(program), port or free_port()
     with tempfile.TemporaryDirectory() as folder:
         settings = {"PORT": str(port), "SURVEYOR_TOKENS": f"ann:{token('ann')},bo:{token('bo')}"}
-        program = os.path.abspath(sys.argv[1])
         pipes = {"stdout": subprocess.PIPE, "stderr": subprocess.DEVNULL}  # It logs each upload.
         with subprocess.Popen([program], cwd=folder, env=settings, **pipes) as process:
             try:
@@ -40,10 +41,13 @@ class Surveyor:
         self.headers = {"authorization": f"Bearer {token(name)}", "content-type": "application/json"}
 
     def send(self, method, path, body=b"", status=201, key=None):
+        return json.loads(self.send_unparsed(method, path, body, status, key))
+
+    def send_unparsed(self, method, path, body, status, key=None):
         headers = {**self.headers, "idempotency-key": key} if key else self.headers
         self.connection.request(method, path, body, headers)
         response = self.connection.getresponse()
-        reply = json.load(response)
+        reply = response.read()
         assert response.status == status, (method, path, response.status, reply)
         return reply
 

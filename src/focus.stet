@@ -4,10 +4,10 @@ import ./geometry { Bounds }
 import ./octree { Cell }
 import ./state { State }
 
-pub type Volume = Bounds where it.has_volume(), "must have its max above its min on each axis"
+pub type Region = Bounds where it.has_volume(), "must have its max above its min on each axis"
 pub type Length = F64 where 0.0 < it <= 10_000_000.0, "must be above 0 and at most 10,000,000"
 
-pub data Focus { region: Volume?, finest: Length? }
+pub data Focus { region: Region?, finest: Length? }
 
 // Whether a viewer may be offered this cell of a survey whose box is `whole`.
 pub fn Focus.allows(self, whole: Bounds, cell: Cell) -> Bool {
@@ -20,7 +20,7 @@ pub fn Focus.allows(self, whole: Bounds, cell: Cell) -> Bool {
   }
 
   // Without a region, no time goes on working out the cell's box.
-  is_coarse_enough and (@region is none or @takes_in(cell.bounds_in(whole)))
+  is_coarse_enough and (@region is none or @region_meets(cell.bounds_in(whole)))
 }
 
 // A side may fall short by less than a millionth of `finest`, since its coordinates were rounded as
@@ -36,7 +36,7 @@ fn is_long_enough(side: F64, finest: Length) -> Bool {
 }
 
 // Whether the box shares volume with the viewer's region, if they gave one.
-pub fn Focus.takes_in(self, box: Bounds) -> Bool {
+pub fn Focus.region_meets(self, box: Bounds) -> Bool {
   claim result == if @region is some(region) { box.shares_volume(region) } else { true }
 
   box.intersection(@region else return true).has_volume()

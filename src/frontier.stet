@@ -16,7 +16,7 @@ pub spec fn could_be_next(
   reached: SpecSet<BlockId>,
   id: BlockId,
 ) -> Bool {
-  if reached.has(id) or not seen.offers(id) { return false }
+  if reached.has(id) or not seen.has_in_focus(id) { return false }
   parent = id.parent() else return id.cell == octree.root
   reached.has(parent) and state.blocks.has(id.key())
 }
@@ -31,7 +31,7 @@ pub spec fn one_if(condition: Bool) -> Int {
 }
 
 pub fn Frontier.new(state: State, seen: Sight, will_hold: Set<BlockId>) -> Frontier {
-  proved require seen.shows_no_draft(state)
+  proved require seen.uses_no_draft(state)
   spec reached = SpecSet.of(will_hold.keys())
   claim every id: BlockId {
     result.count_of(seen, id) == one_if(could_be_next(state, seen, reached, id))
@@ -46,7 +46,7 @@ pub fn Frontier.new(state: State, seen: Sight, will_hold: Set<BlockId>) -> Front
         == one_if(could_be_next(state, seen, reached, id) and not is_to_come)
     }
 
-    if seen.shows(held) {
+    if seen.uses_survey_of(held) {
       frontier.add_wanted(seen, will_hold, state.children_of(held))
     }
   }
@@ -58,17 +58,19 @@ pub fn Frontier.new(state: State, seen: Sight, will_hold: Set<BlockId>) -> Front
 pub fn Frontier.add_wanted(edit self, seen: Sight, will_hold: Set<BlockId>, ids: [BlockId]) {
   proved require ids.all_distinct(id => id)
   claim every id: BlockId {
-    is_added = ids.has(id) and seen.offers(id) and not will_hold.has(id)
+    is_added = ids.has(id) and seen.has_in_focus(id) and not will_hold.has(id)
     @count_of(seen, id) == (old self).count_of(seen, id) + one_if(is_added)
   }
 
   for at, offered in ids {
     invariant every id: BlockId {
-      is_added = ids[..at].has(id) and seen.offers(id) and not will_hold.has(id)
+      is_added = ids[..at].has(id) and seen.has_in_focus(id) and not will_hold.has(id)
       @count_of(seen, id) == (old self).count_of(seen, id) + one_if(is_added)
     }
 
-    if not will_hold.has(offered) and seen.spot_of(offered) is some(spot) and seen.allows(spot) {
+    if not will_hold.has(offered)
+        and seen.spot_of(offered) is some(spot)
+        and seen.has_spot_in_focus(spot) {
       @spots.push(spot, comes_before)
     }
   }

@@ -5,12 +5,12 @@ import random
 import server/attachments
 import ./block_ids { BlockId, block_id }
 import ./camera { Camera }
-import ./focus { Length, Volume }
+import ./focus { Length, Region }
 import ./geometry { Bounds }
 import ./planner { Plan, View }
 import ./state { Block, Chamber, Doorway, State, Survey, doorway_key }
 
-data Piece {
+data PlainBlock {
   chamber: Text,
   survey: Text,
   cell: Text,
@@ -19,19 +19,19 @@ data Piece {
   is_published: Bool,
 }
 
-fn Piece.id(self) -> Text { "{@chamber}/{@survey}/{@cell}" }
+fn PlainBlock.id(self) -> Text { "{@chamber}/{@survey}/{@cell}" }
 
 // A download or an unscanned region. `id` is none if it isn't a block, and `corners` is JSON.
 data Place { chamber: Text, id: Text?, corners: Text }
 
-fn Piece.place(self) -> Place {
+fn PlainBlock.place(self) -> Place {
   Place { chamber: @chamber, id: @id(), corners: json.encode(corners(@whole, @cell)) }
 }
 
 type Tomb {
   chambers: Map<Text, Bounds> = Map(),
   doorways: List<(Text, Text)> = [],
-  pieces: List<Piece> = [],
+  blocks: List<PlainBlock> = [],
 }
 
 type Viewer {
@@ -62,7 +62,7 @@ fn corners(whole: Bounds, cell: Str) -> ([F64; 3], [F64; 3]) {
   (low, high)
 }
 
-fn Piece.side(self) -> F64 {
+fn PlainBlock.side(self) -> F64 {
   (low, high) = corners(@whole, @cell)
   max(high[0] - low[0], max(high[1] - low[1], high[2] - low[2]))
 }
@@ -73,22 +73,22 @@ fn Viewer.asks_about(self, box: ([F64; 3], [F64; 3])) -> Bool {
   [0, 1, 2].all(axis => low[axis] < region.max[axis] and high[axis] > region.min[axis])
 }
 
-fn Viewer.allows(self, piece: Piece) -> Bool {
+fn Viewer.allows(self, block: PlainBlock) -> Bool {
   finest = @finest else 0.0
-  @asks_about(corners(piece.whole, piece.cell))
-    and (piece.cell == "r" or finest - piece.side() < finest / 1_000_000.0)
+  @asks_about(corners(block.whole, block.cell))
+    and (block.cell == "r" or finest - block.side() < finest / 1_000_000.0)
 }
 
-fn Viewer.skips(self, piece: Piece) -> Bool {
-  @skip_empty and piece.bytes == 0 and piece.cell != "r"
+fn Viewer.skips(self, block: PlainBlock) -> Bool {
+  @skip_empty and block.bytes == 0 and block.cell != "r"
 }
 
 // Those of `reached` that the viewer doesn't skip, and the parents that those have to come after.
-fn Viewer.downloads(self, reached: [Piece]) -> List<Piece> {
-  var listed = List<Piece>()
-  for piece in reverse reached {
-    is_parent = listed.any(later => later.id()[..later.id().size - 1] == piece.id())
-    if is_parent or not @skips(piece) { listed.insert(0, piece) }
+fn Viewer.downloads(self, reached: [PlainBlock]) -> List<PlainBlock> {
+  var listed = List<PlainBlock>()
+  for block in reverse reached {
+    is_parent = listed.any(later => later.id()[..later.id().size - 1] == block.id())
+    if is_parent or not @skips(block) { listed.insert(0, block) }
   }
 
   listed
@@ -100,7 +100,7 @@ fn combine(f: fn(Size) -> F64) -> [F64; 3] { [f(0), f(1), f(2)] }
 
 fn unit(v: [F64; 3]) -> [F64; 3] { combine(axis => v[axis] / dot(v, v).sqrt()) }
 
-fn Viewer.has_in_view(self, piece: Piece) -> Bool {
+fn Viewer.has_in_view(self, block: PlainBlock) -> Bool {
   camera = @camera else return true
   ahead = unit(combine(axis => camera.forward[axis]))
   given_up = combine(axis => camera.up[axis])
@@ -108,7 +108,7 @@ fn Viewer.has_in_view(self, piece: Piece) -> Bool {
   left = combine(i => up[(i + 1) % 3] * ahead[(i + 2) % 3] - up[(i + 2) % 3] * ahead[(i + 1) % 3])
 
   // How far each of the box's corners is beyond each of the five planes.
-  (low, high) = corners(piece.whole, piece.cell)
+  (low, high) = corners(block.whole, block.cell)
   beyond = List.filled_by(8, corner => {
     to = combine(
       axis => (if (corner >> axis) % 2 == 1 { high[axis] } else { low[axis] }) - @position[axis]
@@ -129,66 +129,66 @@ fn distance(whole: Bounds, cell: Str, to: [F64; 3]) -> F64 {
 }
 
 fn Tomb.doorways_to(self, chamber: Str, position: [F64; 3]) -> Int? {
-  var reached = @chambers.keys().filter(name => {
+  var entered = @chambers.keys().filter(name => {
     @chambers.all(
       (_, other) => distance(@chambers[name], "r", position) <= distance(other, "r", position)
     )
   })
 
   for count in 0..@chambers.size {
-    if reached.has(chamber) { return count }
-    opened = @doorways.filter(((one, other)) => reached.has(one) or reached.has(other))
-    for (one, other) in opened { reached.append([one, other]) }
+    if entered.has(chamber) { return count }
+    opened = @doorways.filter(((one, other)) => entered.has(one) or entered.has(other))
+    for (one, other) in opened { entered.append([one, other]) }
   }
 
   none
 }
 
-fn Tomb.rank(self, piece: Piece, viewer: Viewer) -> (Int, F64, Text, Int, Text) {
-  doorways = @doorways_to(piece.chamber, viewer.position)
-  weight = if viewer.has_in_view(piece) { 1.0 } else { 0.125 }
-  score = piece.side() / (distance(piece.whole, piece.cell, viewer.position) + 1.0)
+fn Tomb.rank(self, block: PlainBlock, viewer: Viewer) -> (Int, F64, Text, Int, Text) {
+  doorways = @doorways_to(block.chamber, viewer.position)
+  weight = if viewer.has_in_view(block) { 1.0 } else { 0.125 }
+  score = block.side() / (distance(block.whole, block.cell, viewer.position) + 1.0)
     / F64(1 << (doorways else 0))
-  tier = if doorways is none { 2 } else if doorways == 0 and piece.cell == "r" { 0 } else { 1 }
-  (tier, -score * weight, piece.chamber, piece.cell.size, piece.cell)
+  tier = if doorways is none { 2 } else if doorways == 0 and block.cell == "r" { 0 } else { 1 }
+  (tier, -score * weight, block.chamber, block.cell.size, block.cell)
 }
 
 fn Tomb.latest(self, chamber: Str) -> Text? {
-  @pieces
-    .filter(piece => piece.chamber == chamber and piece.is_published)
-    .map(piece => piece.survey)
+  @blocks
+    .filter(block => block.chamber == chamber and block.is_published)
+    .map(block => block.survey)
     .sorted()
     .last()
 }
 
-fn Tomb.is_shown(self, piece: Piece, held: [Text]) -> Bool {
-  of_chamber = held.filter(id => id.starts_with("{piece.chamber}/"))
-  if of_chamber.is_empty() { return @latest(piece.chamber) == piece.survey }
-  piece.is_published and of_chamber.all(id => id.starts_with("{piece.chamber}/{piece.survey}/"))
+fn Tomb.is_shown(self, block: PlainBlock, held: [Text]) -> Bool {
+  of_chamber = held.filter(id => id.starts_with("{block.chamber}/"))
+  if of_chamber.is_empty() { return @latest(block.chamber) == block.survey }
+  block.is_published and of_chamber.all(id => id.starts_with("{block.chamber}/{block.survey}/"))
 }
 
 // The blocks that a viewer who has `have` could take next, whatever their sizes.
-fn Tomb.wanted(self, viewer: Viewer, have: [Text]) -> List<Piece> {
-  @pieces.filter(piece => {
-    id = piece.id()
-    @is_shown(piece, viewer.held)
-      and viewer.allows(piece)
+fn Tomb.wanted(self, viewer: Viewer, have: [Text]) -> List<PlainBlock> {
+  @blocks.filter(block => {
+    id = block.id()
+    @is_shown(block, viewer.held)
+      and viewer.allows(block)
       and not have.has(id)
-      and (piece.cell == "r" or have.has(id[..id.size - 1]))
+      and (block.cell == "r" or have.has(id[..id.size - 1]))
   })
 }
 
 // The blocks that the viewer downloads or skips, in order.
-fn Tomb.reached(self, viewer: Viewer) -> List<Piece> {
-  var reached = List<Piece>()
+fn Tomb.reached(self, viewer: Viewer) -> List<PlainBlock> {
+  var reached = List<PlainBlock>()
   loop {
-    left = viewer.budget - reached.sum(piece => piece.bytes)
-    wanted = @wanted(viewer, viewer.held + reached.map(piece => piece.id()))
-    fitting = wanted.filter(piece => {
-      piece.bytes <= left and viewer.downloads(reached + [piece]).size <= viewer.max_listed
+    left = viewer.budget - reached.sum(block => block.bytes)
+    wanted = @wanted(viewer, viewer.held + reached.map(block => block.id()))
+    fitting = wanted.filter(block => {
+      block.bytes <= left and viewer.downloads(reached + [block]).size <= viewer.max_listed
     })
 
-    reached.push(fitting.min_by(piece => @rank(piece, viewer)) else return reached)
+    reached.push(fitting.min_by(block => @rank(block, viewer)) else return reached)
   }
 }
 
@@ -211,29 +211,29 @@ fn remainders(chamber: Bounds, survey: Bounds) -> List<([F64; 3], [F64; 3])> {
   ].filter(((low, high)) => [0, 1, 2].all(axis => low[axis] != high[axis]))
 }
 
-fn Tomb.unreached(self, chamber: Str, held: [Text]) -> List<([F64; 3], [F64; 3])> {
+fn Tomb.pieces_of(self, chamber: Str, held: [Text]) -> List<([F64; 3], [F64; 3])> {
   if @latest(chamber) is none { return [corners(@chambers[chamber], "r")] }
-  shown = @pieces.first_where(piece => piece.chamber == chamber and @is_shown(piece, held))
+  shown = @blocks.first_where(block => block.chamber == chamber and @is_shown(block, held))
   remainders(@chambers[chamber], shown?.whole else return [])
 }
 
 fn Tomb.unscanned(self, viewer: Viewer, have: [Text]) -> List<Place> {
-  stored = Set.of(@pieces.map(piece => piece.id()))
-  var gaps = List<Piece>()
-  for piece in @pieces.filter(piece => have.has(piece.id()) and @is_shown(piece, viewer.held)) {
-    eighths = List.filled_by(8, digit => Piece { ..piece, cell: "{piece.cell}{digit}" })
+  stored = Set.of(@blocks.map(block => block.id()))
+  var gaps = List<PlainBlock>()
+  for block in @blocks.filter(block => have.has(block.id()) and @is_shown(block, viewer.held)) {
+    eighths = List.filled_by(8, digit => PlainBlock { ..block, cell: "{block.cell}{digit}" })
     missing = eighths.filter(eighth => not stored.has(eighth.id()))
     if missing.size < 8 { gaps.extend(missing) }
   }
 
   gaps.retain(gap => viewer.asks_about(corners(gap.whole, gap.cell)))
-  unreached = @chambers.keys().sorted().flat_map(chamber => {
-    @unreached(chamber, viewer.held)
+  pieces = @chambers.keys().sorted().flat_map(chamber => {
+    @pieces_of(chamber, viewer.held)
       .filter(box => viewer.asks_about(box))
       .map(box => Place { chamber, id: none, corners: json.encode(box) })
   })
 
-  unreached + gaps.sorted_by(gap => @rank(gap, viewer)).map(gap => gap.place())
+  pieces + gaps.sorted_by(gap => @rank(gap, viewer)).map(gap => gap.place())
 }
 
 // Each is "CHAMBER/SURVEY", once, in the order that the viewer first named it.
@@ -268,8 +268,8 @@ fn corrected(edit rng: random.Rng, take bounds: Bounds) -> Bounds {
   bounds
 }
 
-fn random_survey(edit rng: random.Rng, chamber: Str, survey: Str) -> List<Piece> {
-  var cells: List<Text> = ["r"], pieces = List<Piece>()
+fn random_survey(edit rng: random.Rng, chamber: Str, survey: Str) -> List<PlainBlock> {
+  var cells: List<Text> = ["r"], blocks = List<PlainBlock>()
   for _ in 0..rng.below(12) {
     cells.push_unique("{cells[rng.below(cells.size)]}{rng.below(8)}")
   }
@@ -278,10 +278,10 @@ fn random_survey(edit rng: random.Rng, chamber: Str, survey: Str) -> List<Piece>
   is_airy = rng.below(2) == 0
   for cell in cells {
     bytes = if is_airy and rng.below(3) > 0 { 0 } else { rng.below(10) }
-    pieces.push(Piece { chamber, survey, cell, bytes, whole, is_published })
+    blocks.push(PlainBlock { chamber, survey, cell, bytes, whole, is_published })
   }
 
-  pieces
+  blocks
 }
 
 fn random_tomb(edit rng: random.Rng) -> Tomb {
@@ -293,12 +293,12 @@ fn random_tomb(edit rng: random.Rng) -> Tomb {
 
     tomb.chambers[chamber] = random_bounds(edit rng)
     for survey in 0..rng.below(4) {
-      pieces = random_survey(edit rng, chamber, "{survey}")
+      blocks = random_survey(edit rng, chamber, "{survey}")
       if rng.below(3) == 0 {
-        tomb.chambers[chamber] = corrected(edit rng, pieces[0].whole)
+        tomb.chambers[chamber] = corrected(edit rng, blocks[0].whole)
       }
 
-      tomb.pieces.extend(pieces)
+      tomb.blocks.extend(blocks)
     }
   }
 
@@ -331,9 +331,9 @@ fn random_region(edit rng: random.Rng) -> Bounds {
 // They hold some blocks of some surveys, whether or not that makes sense.
 fn random_viewer(edit rng: random.Rng, tomb: Tomb) -> Viewer {
   var held = List<Text>(), holds_survey = false, position = [0.0; 3]
-  for piece in tomb.pieces {
-    if piece.cell == "r" { holds_survey = rng.below(3) == 0 }
-    if holds_survey and rng.below(2) == 0 { held.push(piece.id()) }
+  for block in tomb.blocks {
+    if block.cell == "r" { holds_survey = rng.below(3) == 0 }
+    if holds_survey and rng.below(2) == 0 { held.push(block.id()) }
   }
 
   if rng.below(8) == 0 { held.push("a/{rng.below(4)}/r777") }
@@ -352,17 +352,17 @@ fn Tomb.to_state(self) -> State {
   var state = State {}
   for name, bounds in @chambers { state.chambers.put(name, Chamber { bounds }) }
   for (one, other) in @doorways { state.doorways.put(doorway_key(one, other), Doorway {}) }
-  for piece in @pieces {
+  for block in @blocks {
     survey = Survey {
-      bounds: piece.whole,
+      bounds: block.whole,
       surveyor: "ann",
       began: Moment.epoch(),
-      is_published: piece.is_published,
+      is_published: block.is_published,
     }
 
-    state.surveys.put((piece.chamber, piece.survey), survey)
-    state.blocks.put(block_id(piece.id()).key(), Block {
-      file: attachments.fake_file("x".repeat(piece.bytes)),
+    state.surveys.put((block.chamber, block.survey), survey)
+    state.blocks.put(block_id(block.id()).key(), Block {
+      file: attachments.fake_file("x".repeat(block.bytes)),
     })
   }
 
@@ -376,7 +376,7 @@ fn real_plan(tomb: Tomb, viewer: Viewer) -> Plan {
     budget: viewer.budget,
     held: viewer.held.map(id => block_id(id)),
     camera: viewer.camera,
-    region: viewer.region.map(box => Volume(box)),
+    region: viewer.region.map(box => Region(box)),
     finest: viewer.finest.map(metres => Length(metres)),
     skip_empty: viewer.skip_empty,
   }
@@ -399,15 +399,15 @@ test "the planner agrees with the plain one" (seed: u64) {
   reached = tomb.reached(viewer)
   expected = viewer.downloads(reached)
   expect downloads.map(download => place(download.id.chamber, download.id, download.bounds))
-    == expected.map(piece => piece.place())
-  expect downloads.map(download => download.bytes) == expected.map(piece => piece.bytes)
-  expect bytes == expected.sum(piece => piece.bytes)
+    == expected.map(block => block.place())
+  expect downloads.map(download => download.bytes) == expected.map(block => block.bytes)
+  expect bytes == expected.sum(block => block.bytes)
 
-  have = viewer.held + reached.map(piece => piece.id())
-  expect has_more == tomb.wanted(viewer, have).any(piece => not viewer.skips(piece))
+  have = viewer.held + reached.map(block => block.id())
+  expect has_more == tomb.wanted(viewer, have).any(block => not viewer.skips(block))
 
   gaps = tomb.unscanned(viewer, have)
-  found = unscanned.regions.map(region => place(region.chamber, region.missing, region.bounds))
+  found = unscanned.boxes.map(box => place(box.chamber, box.missing, box.bounds))
   expect found == gaps.first_items(viewer.max_listed) and unscanned.count == gaps.size
 
   expect outdated.map(name => "{name.chamber}/{name.survey}") == tomb.outdated(viewer)
@@ -416,7 +416,7 @@ test "the planner agrees with the plain one" (seed: u64) {
 // The plan as JSON, with each of its two lists in an order that no camera affects.
 fn without_order(take plan: Plan) -> Text {
   plan.downloads.sort_by(download => json.encode(download))
-  plan.unscanned.regions.sort_by(region => json.encode(region))
+  plan.unscanned.boxes.sort_by(box => json.encode(box))
   json.encode(plan)
 }
 
@@ -455,9 +455,9 @@ test "a viewer who asks until there's no more ends up with just what they asked 
     expect not plan.downloads.is_empty()  // Every block fits the budget.
   }
 
-  asked_for = tomb.pieces.filter(piece => tomb.is_shown(piece, first.held) and first.allows(piece))
-  needed = first.downloads(asked_for.filter(piece => not first.held.has(piece.id())))
-  expect Set.of(viewer.held) == Set.of(first.held + needed.map(piece => piece.id()))
+  asked_for = tomb.blocks.filter(block => tomb.is_shown(block, first.held) and first.allows(block))
+  needed = first.downloads(asked_for.filter(block => not first.held.has(block.id())))
+  expect Set.of(viewer.held) == Set.of(first.held + needed.map(block => block.id()))
 }
 
 test "a plan is the same with other drafts, or with none" (seed: u64) {
@@ -466,15 +466,15 @@ test "a plan is the same with other drafts, or with none" (seed: u64) {
   viewer = random_viewer(edit rng, tomb)  // They may say that they hold a draft's blocks.
   reply = json.encode(real_plan(tomb, viewer))
 
-  var other = Tomb { ..tomb, pieces: tomb.pieces.filter(piece => piece.is_published) }
+  var other = Tomb { ..tomb, blocks: tomb.blocks.filter(block => block.is_published) }
   expect json.encode(real_plan(other, viewer)) == reply
 
   for chamber in tomb.chambers.keys() {
     for survey in ["0", "1", "2", "3"] {
-      is_taken = other.pieces.any(piece => piece.chamber == chamber and piece.survey == survey)
+      is_taken = other.blocks.any(block => block.chamber == chamber and block.survey == survey)
       if is_taken { continue }
-      pieces = random_survey(edit rng, chamber, survey)
-      other.pieces.extend(pieces.map(piece => Piece { ..piece, is_published: false }))
+      blocks = random_survey(edit rng, chamber, survey)
+      other.blocks.extend(blocks.map(block => PlainBlock { ..block, is_published: false }))
     }
   }
 

@@ -3,7 +3,7 @@ import json { Json }
 import ./block_ids { BlockId }
 import ./camera { Camera }
 import ./download_list { Download, DownloadList, holds_no_other }
-import ./focus { Focus, Length, Volume, is_asked_for }
+import ./focus { Focus, Length, Region, is_asked_for }
 import ./frontier { Frontier, could_be_next, one_if }
 import ./geometry { Point }
 import ./octree
@@ -19,7 +19,7 @@ pub data View is Json {
   budget: Size,
   held: Held = [],
   camera: Camera? = none,
-  region: Volume? = none,
+  region: Region? = none,
   finest: Length? = none,
   skip_empty: Bool? = none,
 }
@@ -86,36 +86,36 @@ pub fn plan(state: State, view: View, max_listed: Size) -> Plan {
     result.outdated.has(name) == is_outdated(state, view.held, name)
   }
 
-  claim every region in result.unscanned.regions {
-    if region.missing is some(id) {
+  claim every box in result.unscanned.boxes {
+    if box.missing is some(id) {
       is_right_survey(state, view.held, id) and not state.blocks.has(id.key())
     } else {
-      unscanned.is_unsurveyed(state, region.chamber) or any id: BlockId {
-        id.chamber == region.chamber and is_right_survey(state, view.held, id)
+      unscanned.is_unsurveyed(state, box.chamber) or any id: BlockId {
+        id.chamber == box.chamber and is_right_survey(state, view.held, id)
       }
     }
   }
 
   claim if view.region is some(wanted) {
-    every region in result.unscanned.regions { region.bounds.shares_volume(wanted) }
+    every box in result.unscanned.boxes { box.bounds.shares_volume(wanted) }
   }
 
-  claim result.unscanned.regions.size == max_listed or every id: BlockId {
+  claim result.unscanned.boxes.size == max_listed or every id: BlockId {
     if is_right_survey(state, view.held, id) {
-      unscanned.cover_the_rest(result.unscanned.regions, state, view.focus(), id.chamber, id.survey)
+      unscanned.cover_the_rest(result.unscanned.boxes, state, view.focus(), id.chamber, id.survey)
     }
   }
 
   claim every id: BlockId {
     if is_right_survey(state, view.held, id) {
-      unscanned.pieces_fit(result.unscanned.regions, state, id.chamber, id.survey)
+      unscanned.pieces_fit(result.unscanned.boxes, state, id.chamber, id.survey)
     }
   }
 
   var list = DownloadList(view.budget, view.held)
   seen = Sight(state, view.position, view.camera, view.focus(), list)
   prove every id: BlockId {
-    seen.offers(id) == (seen.shows(id) and is_asked_for(state, view.focus(), id))
+    seen.has_in_focus(id) == (seen.uses_survey_of(id) and is_asked_for(state, view.focus(), id))
   }
 
   var gaps = Gaps(state, seen, list.will_hold, max_listed)
@@ -225,14 +225,17 @@ fn fill(
 ) -> (Bool, ProofOnly<SpecSet<BlockId>>) {
   proved require list.downloads.is_empty() and gaps.are_missing(state, seen)
   proved require every id: BlockId {
-    if seen.shows(id) {
+    if seen.uses_survey_of(id) {
       state.is_published(id.chamber, id.survey) and holds_no_other(list.held, id.chamber, id.survey)
     }
   }
 
   claim list.budget == old list.budget and list.held == old list.held
   claim gaps.max_listed == old gaps.max_listed and gaps.are_missing(state, seen)
-  claim every download in list.downloads { is_served(state, download) and seen.offers(download.id) }
+  claim every download in list.downloads {
+    is_served(state, download) and seen.has_in_focus(download.id)
+  }
+
   claim skips_the_rest(state, seen, skip_empty, list.will_hold, result.1)
   claim skips_all_it_can(state, skip_empty, list)
   claim list.downloads.size <= max_listed
@@ -261,7 +264,7 @@ fn fill(
     }
 
     invariant every download in list.downloads {
-      is_served(state, download) and seen.offers(download.id)
+      is_served(state, download) and seen.has_in_focus(download.id)
     }
 
     // Each block that could be next is waiting once, or has been passed over. No other is waiting.
@@ -313,7 +316,7 @@ fn fill(
       could_be_next(state, seen, reached, id)
         == if id.parent() == some(download.id) {
           state.blocks.has(id.key())
-            and seen.offers(id)
+            and seen.has_in_focus(id)
             and not list.will_hold.has(id)
             and not could_be_next(state, seen, had, id)
         } else {
@@ -396,7 +399,7 @@ spec fn skips_the_rest(
   (every id in will_hold { reached.has(id) }) and every id: BlockId {
     if reached.has(id) and not will_hold.has(id) {
       state.blocks.has(id.key())
-        and seen.offers(id)
+        and seen.has_in_focus(id)
         and is_skippable(state, skip_empty, id)
         and follows(reached, id)
     }

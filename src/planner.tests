@@ -43,7 +43,7 @@ fn plan_at(
   budget: Size = 1_000,
   held: Str = "",
   max_listed: Size = 100,
-  region: Volume? = none,
+  region: Region? = none,
   finest: Length? = none,
   skip_empty: Bool = false,
 ) -> Plan {
@@ -89,7 +89,7 @@ test "a block that's too large is passed over, along with its children" {
   expect plan_at(state, 1.0, budget: 100).ids() == "hall/1/r hall/1/r1 hall/1/r11"
 }
 
-test "held blocks are skipped, and are refined even if their own parents aren't held" {
+test "held blocks are left out, and are refined even if their own parents aren't held" {
   expect plan_at(one_hall(), 1.0, held: "hall/1/r hall/1/r0 hall/1/r0").ids()
     == "hall/1/r00 hall/1/r1 hall/1/r11"
 
@@ -150,8 +150,8 @@ test "a viewer is told which of their surveys to drop" {
 }
 
 fn Plan.gaps(self) -> Text {
-  @unscanned.regions
-    .map(region => if region.missing is some(gap) { "{gap.cell}" } else { region.chamber })
+  @unscanned.boxes
+    .map(box => if box.missing is some(gap) { "{gap.cell}" } else { box.chamber })
     .join(" ")
 }
 
@@ -170,8 +170,8 @@ test "unsurveyed chambers are reported, and then the gaps in what the viewer wil
   expect plan_at(partly_scanned(), 1.0, budget: 0, held: "hall/1/r0 draft/1/r").gaps()
     == "bare draft r07"
 
-  regions = plan_at(partly_scanned(), 1.0).unscanned.regions
-  expect regions[0].bounds == cube(16.0) and regions[2].bounds == cube(4.0, side: 4.0)
+  boxes = plan_at(partly_scanned(), 1.0).unscanned.boxes
+  expect boxes[0].bounds == cube(16.0) and boxes[2].bounds == cube(4.0, side: 4.0)
 }
 
 test "an empty block marks a box as scanned" {
@@ -183,7 +183,7 @@ test "an empty block marks a box as scanned" {
 test "regions that there's no room to list are still counted" {
   most = each(1, 3)
   found = plan_at(partly_scanned(), 1.0, held: "hall/1/r hall/1/r0", max_listed: most).unscanned
-  expect found.regions.size == most and found.count == 5
+  expect found.boxes.size == most and found.count == 5
 }
 
 fn State.set_box(edit self, chamber: Str, min: Point, max: Point) {
@@ -213,7 +213,7 @@ test "a piece or an overlap counts even if it's so thin that its volume would ro
   state.add_survey("hall", "1", cube(0.0, side: 0.25), "r")
   least = F64.from_bits(1)
   state.set_box("hall", [-least, 0.0, 0.0], [least, 0.25, 0.25])
-  expect plan_at(state, 1.0).unscanned.regions.map(region => region.bounds)
+  expect plan_at(state, 1.0).unscanned.boxes.map(box => box.bounds)
     == [Bounds { min: [-least, 0.0, 0.0], max: [0.0, 0.25, 0.25] }]
 }
 
@@ -378,5 +378,5 @@ test "a plan fits its memory, whatever the tomb's shape and however much the vie
   view = View { position: [1.0; 3], budget: 1_000, held: copy ids[..held_count], skip_empty: true }
   limits = tasks.Limits { memory: (256 << 20) / scale }
   found = tasks.isolated(limits, () => plan(state, view, 10_000 / scale))
-  expect found.unscanned.regions.size == 10_000 / scale
+  expect found.unscanned.boxes.size == 10_000 / scale
 }

@@ -22,14 +22,14 @@ pub type Sight {
   claim every at, scene in @scenes { @indexes.get(scene.chamber) == at }
   claim every chamber, at in @indexes { at < @scenes.size and @scenes[at].chamber == chamber }
 
-pub fn Sight.shows(self, id: BlockId) -> Bool {
+pub fn Sight.uses_survey_of(self, id: BlockId) -> Bool {
   @indexes.get(id.chamber) is some(at)
     and @scenes.get(at) is some(scene)
     and scene.survey == id.survey
 }
 
 // A block that's shown is only offered if the viewer's focus allows it.
-pub spec fn Sight.offers(self, id: BlockId) -> Bool {
+pub spec fn Sight.has_in_focus(self, id: BlockId) -> Bool {
   @indexes.get(id.chamber) is some(at)
     and @scenes.get(at) is some(scene)
     and scene.survey == id.survey
@@ -37,25 +37,25 @@ pub spec fn Sight.offers(self, id: BlockId) -> Bool {
 }
 
 // A missing block is only reported if it's in the viewer's region, but it may be of any size.
-pub fn Sight.takes_in(self, id: BlockId) -> Bool {
+pub fn Sight.region_meets(self, id: BlockId) -> Bool {
   if @focus.region is none { return true }
-  @survey_bounds(id.chamber) is some(whole) and @focus.takes_in(id.cell.bounds_in(whole))
+  @survey_bounds(id.chamber) is some(whole) and @focus.region_meets(id.cell.bounds_in(whole))
 }
 
 // The box of the chamber's survey, or none if the viewer is shown nothing of that chamber.
 pub fn Sight.survey_bounds(self, chamber: Str) -> Bounds? {
-  claim (result is not none) == any id: BlockId { id.chamber == chamber and @shows(id) }
+  claim (result is not none) == any id: BlockId { id.chamber == chamber and @uses_survey_of(id) }
 
   prove if @indexes.get(chamber) is some(at) {
-    @shows(BlockId { chamber, survey: @scenes[at].survey, cell: octree.root })
+    @uses_survey_of(BlockId { chamber, survey: @scenes[at].survey, cell: octree.root })
   }
 
   @scenes[try @indexes.get(chamber)].bounds
 }
 
-pub spec fn Sight.shows_no_draft(self, state: State) -> Bool {
+pub spec fn Sight.uses_no_draft(self, state: State) -> Bool {
   every id: BlockId {
-    if @shows(id) { state.is_published(id.chamber, id.survey) }
+    if @uses_survey_of(id) { state.is_published(id.chamber, id.survey) }
   }
 }
 
@@ -86,7 +86,10 @@ pub fn Sight.new(
   list: DownloadList,
 ) -> Sight {
   proved require every chamber: Text { is_source_of(list.sources.get(chamber), list.held, chamber) }
-  claim every id: BlockId { result.shows(id) == is_right_survey(state, list.held, id) }
+  claim every id: BlockId {
+    result.uses_survey_of(id) == is_right_survey(state, list.held, id)
+  }
+
   claim result.has_stored_bounds(state) and identical(result.focus, focus)
 
   doorways = nearness.count_doorways(state, position)
@@ -96,7 +99,7 @@ pub fn Sight.new(
     invariant sight.has_stored_bounds(state)
     invariant every name, _ in sight.indexes { chambers[..at].has(name) }
     invariant every block: BlockId {
-      sight.shows(block)
+      sight.uses_survey_of(block)
         == (chambers[..at].has(block.chamber) and is_right_survey(state, list.held, block))
     }
 
@@ -122,7 +125,7 @@ pub fn Sight.new(
 
 // The viewer's own chamber is outlined first, however large the next one looks. Chambers that they
 // can't walk to only get what's left of the budget.
-type Urgency = own_outline | reachable | unreachable
+type Urgency = own_outline | connected | unconnected
 
 // A cell of one of a Sight's scenes, and how much it matters. It's small, since a request may rank
 // hundreds of thousands.
@@ -144,7 +147,10 @@ pub spec fn Sight.is_spot_of(self, spot: Spot, id: BlockId) -> Bool {
 }
 
 pub fn Sight.roots(self) -> List<BlockId> {
-  claim every id: BlockId { result.has(id) == (@shows(id) and id.cell == octree.root) }
+  claim every id: BlockId {
+    result.has(id) == (@uses_survey_of(id) and id.cell == octree.root)
+  }
+
   claim result.all_distinct(id => id)
 
   @scenes.map(scene => BlockId { chamber: scene.chamber, survey: scene.survey, cell: octree.root })
@@ -152,7 +158,7 @@ pub fn Sight.roots(self) -> List<BlockId> {
 
 // Returns none if the viewer isn't shown that block's survey.
 pub fn Sight.spot_of(self, id: BlockId) -> Spot? {
-  claim (result is not none) == @shows(id)
+  claim (result is not none) == @uses_survey_of(id)
   claim if result is some(spot) { @is_spot_of(spot, id) }
 
   at = try @indexes.get(id.chamber)
@@ -166,11 +172,11 @@ fn Sight.spot_at(self, at: Size, cell: Cell) -> Spot {
   scene = @scenes[at]
   urgency: Urgency = match scene.doorways {
     some(0) if cell == octree.root => :own_outline
-    some(_) => :reachable
-    none => :unreachable
+    some(_) => :connected
+    none => :unconnected
   }
 
-  // Unreachable chambers are only ranked among themselves, where no doorways count.
+  // Unconnected chambers are only ranked among themselves, where no doorways count.
   usefulness = nearness.usefulness(scene.bounds, cell, @position, scene.doorways else 0, @in_view)
   Spot { scene: at, cell, urgency, usefulness }
 }
@@ -198,15 +204,15 @@ pub proof fn a_parent_is_no_later(seen: Sight, id: BlockId) {
 }
 
 pub fn Sight.id_of(self, spot: Spot) -> BlockId {
-  claim @shows(result) and @is_spot_of(spot, result)
+  claim @uses_survey_of(result) and @is_spot_of(spot, result)
 
   scene = @scenes[spot.scene]
   BlockId { chamber: scene.chamber, survey: scene.survey, cell: spot.cell }
 }
 
-pub fn Sight.allows(self, spot: Spot) -> Bool {
+pub fn Sight.has_spot_in_focus(self, spot: Spot) -> Bool {
   claim every id: BlockId {
-    if @is_spot_of(spot, id) { result == @offers(id) }
+    if @is_spot_of(spot, id) { result == @has_in_focus(id) }
   }
 
   @focus.allows(@scenes[spot.scene].bounds, spot.cell)

@@ -71,7 +71,7 @@ pub fn offer(edit list: DownloadList, seen: Sight, download: Download, room: Int
 
 // The downloads in the order that they'd have had if none had been skipped at first.
 pub fn in_usual_order(list: DownloadList, seen: Sight) -> List<Download> {
-  proved require every download in list.downloads { seen.shows(download.id) }
+  proved require every download in list.downloads { seen.uses_survey_of(download.id) }
   claim is_permutation(result, list.downloads)
   claim download_list.are_all_new(result, list.held)
   claim download_list.follow_parents(result, list.held)

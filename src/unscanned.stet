@@ -7,11 +7,14 @@ import ./sight { Sight, Spot, comes_before }
 import ./state { State }
 
 // `missing` is the block that would fill it, and is none where no survey reaches.
-pub data Region { chamber: Text, missing: BlockId?, bounds: Bounds }
-pub Region is Json { writes_null = true }
+pub data UnscannedBox { chamber: Text, missing: BlockId?, bounds: Bounds }
+pub UnscannedBox is Json { writes_null = true }
 
 // `count` includes those that there was no room to list.
-pub data Unscanned is Json { regions: List<Region>, count: Int }
+pub data Unscanned { boxes: List<UnscannedBox>, count: Int }
+
+// In the code, a region is only ever the box that a viewer asks about.
+pub Unscanned is Json { boxes as "regions" }
 
 // The missing blocks directly inside some others. A tomb may have seven for each block that it
 // stores, so they're all counted, but only the most noticeable are kept.
@@ -26,11 +29,11 @@ fn comes_after(one: Spot, other: Spot) -> Bool { comes_before(other, one) }
 
 // The gaps in those of `parents` that the viewer is shown.
 pub fn Gaps.new(state: State, seen: Sight, parents: Set<BlockId>, max_listed: Size) -> Gaps {
-  proved require seen.shows_no_draft(state)
+  proved require seen.uses_no_draft(state)
   claim result.max_listed == max_listed and result.are_missing(state, seen)
   claim result.count == total_gaps(state, seen, parents.keys())
   claim every spot in result.kept.items() {
-    any parent in parents { is_inside(seen, spot, parent) }
+    any parent in parents { is_child_of(seen, spot, parent) }
   }
 
   var gaps = Gaps { max_listed }
@@ -38,7 +41,7 @@ pub fn Gaps.new(state: State, seen: Sight, parents: Set<BlockId>, max_listed: Si
     invariant gaps.count == total_gaps(state, seen, parents.keys()[..done])
 
     parent = parents.key_at(done)
-    if seen.shows(parent) {
+    if seen.uses_survey_of(parent) {
       gaps.add_inside(state, seen, parent, state.children_of(parent))
     }
   }
@@ -51,7 +54,7 @@ pub fn Gaps.add_inside(edit self, state: State, seen: Sight, parent: BlockId, st
   proved require are_children(state, parent, stored), @are_missing(state, seen)
   claim @max_listed == old @max_listed and @are_missing(state, seen)
   claim @count == old @count + gap_count(state, seen, parent)
-  claim every spot in @kept.items() { (old self).keeps(spot) or is_inside(seen, spot, parent) }
+  claim every spot in @kept.items() { (old self).keeps(spot) or is_child_of(seen, spot, parent) }
 
   for id in gaps_in(state, seen, parent, stored) {
     spot = seen.spot_of(id) else panic("a gap is in the same survey as its parent")
@@ -72,101 +75,101 @@ pub spec fn Gaps.are_missing(self, state: State, seen: Sight) -> Bool {
 // Lists what the viewer's surveys don't reach, by chamber, and then the gaps, most noticeable
 // first. It leaves out those that share no volume with the viewer's region.
 pub fn find(state: State, seen: Sight, gaps: Gaps) -> Unscanned {
-  proved require seen.shows_no_draft(state), seen.has_stored_bounds(state)
+  proved require seen.uses_no_draft(state), seen.has_stored_bounds(state)
   proved require gaps.are_missing(state, seen)
 
-  // Both the regions and their count come from the surveys that the viewer is shown, and no other.
-  claim every region in result.regions { is_unscanned(state, seen, region) }
-  claim every region in result.regions { seen.focus.takes_in(region.bounds) }
-  claim result.count == unreached_count(state, seen) + gaps.count
-  claim result.regions.size == min(result.count, gaps.max_listed)
-  claim result.regions.size == gaps.max_listed or every id: BlockId {
-    if seen.shows(id) {
-      cover_the_rest(result.regions, state, seen.focus, id.chamber, id.survey)
+  // Both the boxes and their count come from the surveys that the viewer is shown, and no other.
+  claim every box in result.boxes { is_unscanned(state, seen, box) }
+  claim every box in result.boxes { seen.focus.region_meets(box.bounds) }
+  claim result.count == total_pieces(state, seen) + gaps.count
+  claim result.boxes.size == min(result.count, gaps.max_listed)
+  claim result.boxes.size == gaps.max_listed or every id: BlockId {
+    if seen.uses_survey_of(id) {
+      cover_the_rest(result.boxes, state, seen.focus, id.chamber, id.survey)
     }
   }
 
   claim every id: BlockId {
-    if seen.shows(id) { pieces_fit(result.regions, state, id.chamber, id.survey) }
+    if seen.uses_survey_of(id) { pieces_fit(result.boxes, state, id.chamber, id.survey) }
   }
 
-  var regions = unreached(state, seen)
-  count = regions.size + gaps.count
-  regions.truncate(gaps.max_listed)
+  var boxes = find_pieces(state, seen)
+  count = boxes.size + gaps.count
+  boxes.truncate(gaps.max_listed)
   var spots = Heap.of(copy gaps.kept.unordered(), comes_before)
-  while regions.size < gaps.max_listed and spots.pop(comes_before) is some(spot) {
+  while boxes.size < gaps.max_listed and spots.pop(comes_before) is some(spot) {
     invariant every other in spots.items() { is_at_gap(state, seen, other) }
-    invariant regions.size == gaps.max_listed
-      or regions.size + spots.size >= min(count, gaps.max_listed)
-    invariant regions.size + spots.size <= count
+    invariant boxes.size == gaps.max_listed
+      or boxes.size + spots.size >= min(count, gaps.max_listed)
+    invariant boxes.size + spots.size <= count
 
     id = seen.id_of(spot)
-    regions.push(Region { chamber: id.chamber, missing: id, bounds: seen.bounds_of(spot) })
+    boxes.push(UnscannedBox { chamber: id.chamber, missing: id, bounds: seen.bounds_of(spot) })
   }
 
-  Unscanned { regions, count }
+  Unscanned { boxes, count }
 }
 
 // All of each chamber that has no published survey, and the pieces of the others that lie outside
 // the surveys that the viewer is shown.
-fn unreached(state: State, seen: Sight) -> List<Region> {
-  proved require seen.shows_no_draft(state), seen.has_stored_bounds(state)
-  claim every region in result {
-    region.missing is none and may_have_pieces(state, seen, region.chamber)
+fn find_pieces(state: State, seen: Sight) -> List<UnscannedBox> {
+  proved require seen.uses_no_draft(state), seen.has_stored_bounds(state)
+  claim every box in result {
+    box.missing is none and may_have_pieces(state, seen, box.chamber)
   }
 
-  claim every region in result { seen.focus.takes_in(region.bounds) }
-  claim result.size == unreached_count(state, seen)
+  claim every box in result { seen.focus.region_meets(box.bounds) }
+  claim result.size == total_pieces(state, seen)
   claim every id: BlockId {
-    if seen.shows(id) {
+    if seen.uses_survey_of(id) {
       cover_the_rest(result, state, seen.focus, id.chamber, id.survey)
     }
   }
 
   claim every id: BlockId {
-    if seen.shows(id) { pieces_fit(result, state, id.chamber, id.survey) }
+    if seen.uses_survey_of(id) { pieces_fit(result, state, id.chamber, id.survey) }
   }
 
-  var regions = List<Region>()
+  var boxes = List<UnscannedBox>()
   chambers = state.chambers.all().to_list()
   for at, (chamber, row) in chambers {
-    invariant regions.size
+    invariant boxes.size
       == chambers[..at].sum(((name, its)) => piece_count(state, seen, name, its.bounds))
-    invariant every region in regions {
-      region.missing is none
-        and may_have_pieces(state, seen, region.chamber)
-        and any done in 0..at { chambers[done].0 == region.chamber }
+    invariant every box in boxes {
+      box.missing is none
+        and may_have_pieces(state, seen, box.chamber)
+        and any done in 0..at { chambers[done].0 == box.chamber }
     }
 
     invariant every id: BlockId {
-      if seen.shows(id) and (any done in 0..at { chambers[done].0 == id.chamber }) {
-        cover_the_rest(regions, state, seen.focus, id.chamber, id.survey)
+      if seen.uses_survey_of(id) and (any done in 0..at { chambers[done].0 == id.chamber }) {
+        cover_the_rest(boxes, state, seen.focus, id.chamber, id.survey)
       }
     }
 
     invariant every id: BlockId {
-      if seen.shows(id) and (any done in 0..at { chambers[done].0 == id.chamber }) {
-        pieces_fit(regions, state, id.chamber, id.survey)
+      if seen.uses_survey_of(id) and (any done in 0..at { chambers[done].0 == id.chamber }) {
+        pieces_fit(boxes, state, id.chamber, id.survey)
       }
     }
 
     if state.latest_survey(chamber) is none {
-      if not seen.focus.takes_in(row.bounds) { continue }
-      regions.push(Region { chamber, missing: none, bounds: row.bounds })
+      if not seen.focus.region_meets(row.bounds) { continue }
+      boxes.push(UnscannedBox { chamber, missing: none, bounds: row.bounds })
     } else if seen.survey_bounds(chamber) is some(scanned) {
-      pieces = row.bounds.outside(scanned).filter(piece => seen.focus.takes_in(piece))
-      regions.append(pieces.map(bounds => Region { chamber, missing: none, bounds }))
+      pieces = row.bounds.outside(scanned).filter(piece => seen.focus.region_meets(piece))
+      boxes.append(pieces.map(bounds => UnscannedBox { chamber, missing: none, bounds }))
     }
   }
 
-  regions
+  boxes
 }
 
 // A block with no children is the finest detail there, so it has no gaps.
 fn gaps_in(state: State, seen: Sight, parent: BlockId, stored: [BlockId]) -> List<BlockId> {
   proved require are_children(state, parent, stored)
   claim every id in result {
-    id.parent() == some(parent) and not state.blocks.has(id.key()) and seen.takes_in(id)
+    id.parent() == some(parent) and not state.blocks.has(id.key()) and seen.region_meets(id)
   }
 
   claim result.size == gap_count(state, seen, parent)
@@ -187,16 +190,16 @@ fn gaps_in(state: State, seen: Sight, parent: BlockId, stored: [BlockId]) -> Lis
     cell = parent.cell.child(octant) else panic("a cell that has one child can have all eight")
     if stored.any(child => child.cell == cell) { continue }
     gap = BlockId { ..parent, cell }
-    if seen.takes_in(gap) { gaps.push(gap) }
+    if seen.region_meets(gap) { gaps.push(gap) }
   }
 
   gaps
 }
 
-// Every point of the chamber is in the survey's box, or in one of the chamber's regions. If the
+// Every point of the chamber is in the survey's box, or in one of the chamber's pieces. If the
 // viewer gave a region, that goes for the points strictly inside it, in a chamber that isn't flat.
 pub spec fn cover_the_rest(
-  regions: [Region],
+  boxes: [UnscannedBox],
   state: State,
   focus: Focus,
   chamber: Str,
@@ -212,50 +215,51 @@ pub spec fn cover_the_rest(
     }
 
     if is_asked_about and whole.contains(point) and not scanned.contains(point) {
-      any region in regions {
-        region.is_piece_of(chamber) and region.bounds.contains(point)
-      }
+      any box in boxes { box.is_piece_of(chamber) and box.bounds.contains(point) }
     }
   }
 }
 
 // The chamber's pieces lie inside it, and share no volume with the survey's box or each other.
-pub spec fn pieces_fit(regions: [Region], state: State, chamber: Str, survey: Str) -> Bool {
+pub spec fn pieces_fit(boxes: [UnscannedBox], state: State, chamber: Str, survey: Str) -> Bool {
   whole = state.chambers.row(chamber)?.bounds else return false
   scanned = state.surveys.row((chamber, survey))?.bounds else return false
-  every at, region in regions {
-    if region.is_piece_of(chamber) {
-      region.bounds.is_inside(whole)
-        and not region.bounds.shares_volume(scanned)
+  every at, box in boxes {
+    if box.is_piece_of(chamber) {
+      box.bounds.is_inside(whole)
+        and not box.bounds.shares_volume(scanned)
         and every earlier in 0..at {
-          if regions[earlier].is_piece_of(chamber) {
-            not region.bounds.shares_volume(regions[earlier].bounds)
+          if boxes[earlier].is_piece_of(chamber) {
+            not box.bounds.shares_volume(boxes[earlier].bounds)
           }
         }
     }
   }
 }
 
-spec fn Region.is_piece_of(self, chamber: Str) -> Bool { @chamber == chamber and @missing is none }
+spec fn UnscannedBox.is_piece_of(self, chamber: Str) -> Bool {
+  @chamber == chamber and @missing is none
+}
 
-spec fn is_unscanned(state: State, seen: Sight, region: Region) -> Bool {
-  id = region.missing else return may_have_pieces(state, seen, region.chamber)
-  region.chamber == id.chamber and is_gap(state, seen, id)
+spec fn is_unscanned(state: State, seen: Sight, box: UnscannedBox) -> Bool {
+  id = box.missing else return may_have_pieces(state, seen, box.chamber)
+  box.chamber == id.chamber and is_gap(state, seen, id)
 }
 
 spec fn may_have_pieces(state: State, seen: Sight, chamber: Str) -> Bool {
-  is_unsurveyed(state, chamber) or any id: BlockId { id.chamber == chamber and seen.shows(id) }
+  is_unsurveyed(state, chamber)
+    or any id: BlockId { id.chamber == chamber and seen.uses_survey_of(id) }
 }
 
-spec fn unreached_count(state: State, seen: Sight) -> Int {
+spec fn total_pieces(state: State, seen: Sight) -> Int {
   state.chambers.entries().sum(((name, row)) => piece_count(state, seen, name, row.bounds))
 }
 
 spec fn piece_count(state: State, seen: Sight, chamber: Str, whole: Bounds) -> Int {
-  if is_unsurveyed(state, chamber) { return Int(seen.focus.takes_in(whole)) }
+  if is_unsurveyed(state, chamber) { return Int(seen.focus.region_meets(whole)) }
   scanned = seen.survey_bounds(chamber) else return 0
   if seen.focus.region is none { return whole.count_outside(scanned) }
-  whole.outside(scanned).count(piece => seen.focus.takes_in(piece))
+  whole.outside(scanned).count(piece => seen.focus.region_meets(piece))
 }
 
 pub spec fn is_unsurveyed(state: State, chamber: Str) -> Bool {
@@ -264,7 +268,7 @@ pub spec fn is_unsurveyed(state: State, chamber: Str) -> Bool {
 
 // The block is missing from a survey that the viewer is shown, and it's in their region.
 spec fn is_gap(state: State, seen: Sight, id: BlockId) -> Bool {
-  seen.shows(id) and seen.takes_in(id) and not state.blocks.has(id.key())
+  seen.uses_survey_of(id) and seen.region_meets(id) and not state.blocks.has(id.key())
 }
 
 spec fn is_at_gap(state: State, seen: Sight, spot: Spot) -> Bool {
@@ -273,7 +277,7 @@ spec fn is_at_gap(state: State, seen: Sight, spot: Spot) -> Bool {
   }
 }
 
-spec fn is_inside(seen: Sight, spot: Spot, parent: BlockId) -> Bool {
+spec fn is_child_of(seen: Sight, spot: Spot, parent: BlockId) -> Bool {
   every id: BlockId {
     if seen.is_spot_of(spot, id) { id.parent() == some(parent) }
   }
@@ -300,7 +304,7 @@ spec fn lacks_child(state: State, seen: Sight, parent: BlockId, octant: Int) -> 
   0 <= octant < 8
     and not has_child(state, parent, octant)
     and parent.cell.child(octant) is some(cell)
-    and seen.takes_in(BlockId { ..parent, cell })
+    and seen.region_meets(BlockId { ..parent, cell })
 }
 
 spec fn gap_count(state: State, seen: Sight, parent: BlockId) -> Int {
@@ -309,5 +313,9 @@ spec fn gap_count(state: State, seen: Sight, parent: BlockId) -> Int {
 }
 
 spec fn total_gaps(state: State, seen: Sight, parents: [BlockId]) -> Int {
-  parents.sum(parent => if seen.shows(parent) { gap_count(state, seen, parent) } else { 0 })
+  parents.sum(parent => if seen.uses_survey_of(parent) {
+    gap_count(state, seen, parent)
+  } else {
+    0
+  })
 }

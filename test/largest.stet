@@ -21,8 +21,8 @@ data View is Json {
 }
 
 data Download is Json { id: Text }
-data Region is Json { missing: Text? }
-data Unscanned is Json { regions: List<Region>, count: Int }
+data UnscannedBox is Json { missing: Text? }
+data Unscanned is Json { regions: List<UnscannedBox>, count: Int }
 data Plan is Json { downloads: List<Download>, bytes: Int, has_more: Bool, unscanned: Unscanned }
 
 const token: Literal = "a-token-for-this-test"
@@ -121,7 +121,7 @@ fn main() {
   Unscanned { regions, count } = ask_for_plan(viewer, View { held }).unscanned
   if regions.size != 10_000
       or count != 6_000 + 999 * 7
-      or regions.find_where(region => region.missing is not none) != 6_000 {
+      or regions.find_where(box => box.missing is not none) != 6_000 {
     panic("the longest list of regions is wrong")
   }
 

@@ -3,7 +3,8 @@
 // The claims say which blocks are waiting, and nothing of the order in which they're taken.
 import ./block_ids { BlockId }
 import ./octree
-import ./sight { Sight, Spot, comes_before }
+import ./ranking { Spot, comes_before }
+import ./sight { Sight }
 import ./state { State }
 
 pub type Frontier { spots: Heap<Spot> = Heap() }
@@ -23,7 +24,7 @@ pub spec fn could_be_next(
 
 // How many times this block is waiting.
 pub spec fn Frontier.count_of(self, seen: Sight, id: BlockId) -> Int {
-  @spots.items().count(spot => seen.is_spot_of(spot, id))
+  @spots.items().count(spot => spot.stands_for(seen, id))
 }
 
 pub spec fn one_if(condition: Bool) -> Int {
@@ -69,8 +70,8 @@ pub fn Frontier.add_wanted(edit self, seen: Sight, will_hold: Set<BlockId>, ids:
     }
 
     if not will_hold.has(offered)
-        and seen.spot_of(offered) is some(spot)
-        and seen.has_spot_in_focus(spot) {
+        and ranking.spot_of(seen, offered) is some(spot)
+        and spot.is_in_focus(seen) {
       @spots.push(spot, comes_before)
     }
   }
@@ -81,7 +82,7 @@ pub fn Frontier.take_most_useful(edit self) -> Spot? {
     every id: BlockId {
       (was, now) = ((old self).count_of(seen, id), @count_of(seen, id))
       if result is some(spot) {
-        now == was - one_if(seen.is_spot_of(spot, id))
+        now == was - one_if(spot.stands_for(seen, id))
       } else {
         was == 0 and now == 0
       }

@@ -7,7 +7,8 @@ import ./focus { Focus, Length, Region, is_asked_for }
 import ./frontier { Frontier, could_be_next, one_if }
 import ./geometry { Point }
 import ./octree
-import ./sight { Sight, Spot, is_right_survey }
+import ./ranking { Spot }
+import ./sight { Sight, is_right_survey }
 import ./skipping { is_skippable, lists_a_child, needs, run_above, size_of }
 import ./state { State }
 import ./unscanned { Gaps, Unscanned }
@@ -333,12 +334,12 @@ fn fill(
 }
 
 fn download_of(state: State, seen: Sight, spot: Spot) -> Download {
-  claim seen.is_spot_of(spot, result.id) and state.blocks.has(result.id.key())
+  claim spot.stands_for(seen, result.id) and state.blocks.has(result.id.key())
   claim if state.is_published(result.id.chamber, result.id.survey) { is_served(state, result) }
 
-  id = seen.id_of(spot)
+  id = spot.id(seen)
   block = state.blocks.get(id.key()) else panic("the frontier only has stored blocks")
-  Download { id, bytes: block.bytes(), bounds: seen.bounds_of(spot) }
+  Download { id, bytes: block.bytes(), bounds: spot.bounds(seen) }
 }
 
 // The block is published, and downloading it takes just as many bytes as the list says.

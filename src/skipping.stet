@@ -5,6 +5,7 @@
 import ./block_ids { BlockId }
 import ./download_list { Download, DownloadList, would_mix }
 import ./octree
+import ./ranking
 import ./sight { Sight }
 import ./state { State }
 
@@ -48,8 +49,8 @@ pub fn offer(edit list: DownloadList, seen: Sight, download: Download, room: Int
 
   if room <= 0 or download.bytes > list.budget - list.bytes { return false }
   if download.id.parent() is some(parent) and not list.will_hold.has(parent) {
-    spot = seen.spot_of(parent) else panic("a parent is in the same survey as its child")
-    skipped = Download { id: parent, bytes: 0, bounds: seen.bounds_of(spot) }
+    spot = ranking.spot_of(seen, parent) else panic("a parent is in the same survey as its child")
+    skipped = Download { id: parent, bytes: 0, bounds: spot.bounds(seen) }
 
     // allow(deep-input): a cell has at most 20 ancestors
     if not offer(edit list, seen, skipped, room - 1) { return false }
@@ -76,11 +77,11 @@ pub fn in_usual_order(list: DownloadList, seen: Sight) -> List<Download> {
   claim download_list.are_all_new(result, list.held)
   claim download_list.follow_parents(result, list.held)
 
-  sorted = list.downloads.sorted_by(download => seen.turn_of(download.id))
+  sorted = list.downloads.sorted_by(download => ranking.turn_of(seen, download.id))
   prove every at, download in sorted {
     every later in at..sorted.size { download.id.parent() != some(sorted[later].id) }
   } by {
-    sight.a_parent_is_no_later(seen, download.id)
+    ranking.a_parent_is_no_later(seen, download.id)
   }
 
   sorted

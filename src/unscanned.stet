@@ -3,7 +3,8 @@ import json { Json }
 import ./block_ids { BlockId }
 import ./focus { Focus }
 import ./geometry { Bounds, Point }
-import ./sight { Sight, Spot, comes_before }
+import ./ranking { Spot, comes_before }
+import ./sight { Sight }
 import ./state { State }
 
 // `missing` is the block that would fill it, and is none where no survey reaches.
@@ -57,7 +58,7 @@ pub fn Gaps.add_inside(edit self, state: State, seen: Sight, parent: BlockId, st
   claim every spot in @kept.items() { (old self).keeps(spot) or is_child_of(seen, spot, parent) }
 
   for id in gaps_in(state, seen, parent, stored) {
-    spot = seen.spot_of(id) else panic("a gap is in the same survey as its parent")
+    spot = ranking.spot_of(seen, id) else panic("a gap is in the same survey as its parent")
     if @kept.size < @max_listed {
       @kept.push(spot, comes_after)
     } else if @kept.peek() is some(least) and comes_before(spot, least) {
@@ -103,8 +104,8 @@ pub fn find(state: State, seen: Sight, gaps: Gaps) -> Unscanned {
       or boxes.size + spots.size >= min(count, gaps.max_listed)
     invariant boxes.size + spots.size <= count
 
-    id = seen.id_of(spot)
-    boxes.push(UnscannedBox { chamber: id.chamber, missing: id, bounds: seen.bounds_of(spot) })
+    id = spot.id(seen)
+    boxes.push(UnscannedBox { chamber: id.chamber, missing: id, bounds: spot.bounds(seen) })
   }
 
   Unscanned { boxes, count }
@@ -273,13 +274,13 @@ spec fn is_gap(state: State, seen: Sight, id: BlockId) -> Bool {
 
 spec fn is_at_gap(state: State, seen: Sight, spot: Spot) -> Bool {
   every id: BlockId {
-    if seen.is_spot_of(spot, id) { is_gap(state, seen, id) }
+    if spot.stands_for(seen, id) { is_gap(state, seen, id) }
   }
 }
 
 spec fn is_child_of(seen: Sight, spot: Spot, parent: BlockId) -> Bool {
   every id: BlockId {
-    if seen.is_spot_of(spot, id) { id.parent() == some(parent) }
+    if spot.stands_for(seen, id) { id.parent() == some(parent) }
   }
 }
 

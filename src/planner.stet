@@ -5,13 +5,15 @@ import ./camera { Camera }
 import ./download_list { Download, DownloadList, holds_no_other }
 import ./focus { Focus, Length, Region, is_asked_for }
 import ./frontier { Frontier, could_be_next, one_if }
+import ./gaps { Gaps }
 import ./geometry { Point }
 import ./octree
+import ./pieces { cover_the_rest, is_unsurveyed, pieces_fit }
 import ./ranking { Spot }
 import ./sight { Sight, is_right_survey }
 import ./skipping { is_skippable, lists_a_child, needs, run_above, size_of }
 import ./state { State }
-import ./unscanned { Gaps, Unscanned }
+import ./unscanned { Unscanned }
 
 pub type Held = List<BlockId> where it.size <= 100_000, "can have at most 100,000 blocks"
 
@@ -91,7 +93,7 @@ pub fn plan(state: State, view: View, max_listed: Size) -> Plan {
     if box.missing is some(id) {
       is_right_survey(state, view.held, id) and not state.blocks.has(id.key())
     } else {
-      unscanned.is_unsurveyed(state, box.chamber) or any id: BlockId {
+      is_unsurveyed(state, box.chamber) or any id: BlockId {
         id.chamber == box.chamber and is_right_survey(state, view.held, id)
       }
     }
@@ -103,13 +105,13 @@ pub fn plan(state: State, view: View, max_listed: Size) -> Plan {
 
   claim result.unscanned.boxes.size == max_listed or every id: BlockId {
     if is_right_survey(state, view.held, id) {
-      unscanned.cover_the_rest(result.unscanned.boxes, state, view.focus(), id.chamber, id.survey)
+      cover_the_rest(result.unscanned.boxes, state, view.focus(), id.chamber, id.survey)
     }
   }
 
   claim every id: BlockId {
     if is_right_survey(state, view.held, id) {
-      unscanned.pieces_fit(result.unscanned.boxes, state, id.chamber, id.survey)
+      pieces_fit(result.unscanned.boxes, state, id.chamber, id.survey)
     }
   }
 

@@ -22,6 +22,11 @@ pub spec fn could_be_next(
   reached.has(parent) and state.blocks.has(id.key())
 }
 
+// The block is a root, or its parent has been reached.
+pub spec fn follows(reached: SpecSet<BlockId>, id: BlockId) -> Bool {
+  id.cell == octree.root or (id.parent() is some(parent) and reached.has(parent))
+}
+
 // How many times this block is waiting.
 pub spec fn Frontier.count_of(self, seen: Sight, id: BlockId) -> Int {
   @spots.items().count(spot => spot.stands_for(seen, id))

@@ -7,8 +7,9 @@ import ./block_ids { BlockId, block_id }
 import ./camera { Camera }
 import ./focus { Length, Region }
 import ./geometry { Bounds }
-import ./planner { Plan, View }
+import ./planner { Plan }
 import ./state { Block, Chamber, Doorway, State, Survey, doorway_key }
+import ./view { View }
 
 data PlainBlock {
   chamber: Text,

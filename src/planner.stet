@@ -1,40 +1,25 @@
 // Chooses a viewer's downloads, most useful first.
 import json { Json }
+import ./ancestors { list_with_ancestors, lists_a_child, needs, run_above }
 import ./block_ids { BlockId }
 import ./camera { Camera }
 import ./download_list { Download, DownloadList, holds_no_other }
-import ./focus { Focus, Length, Region, is_asked_for }
-import ./frontier { Frontier, could_be_next, one_if }
+import ./focus { is_asked_for }
+import ./frontier { Frontier, could_be_next, follows, one_if }
 import ./gaps { Gaps }
-import ./geometry { Point }
-import ./octree
 import ./pieces { cover_the_rest, is_unsurveyed, pieces_fit }
+import ./promises {
+  is_left_out, is_nested, is_served, is_skippable, is_wanted, is_within_reach, places_for, size_of,
+  will_have,
+}
 import ./ranking { Spot }
 import ./sight { Sight, is_right_survey }
-import ./skipping { is_skippable, lists_a_child, needs, run_above, size_of }
+import ./skipping {
+  can_skip, skipping_hides_nothing, skips_all_it_can, skips_the_rest, what_is_needed_was_skipped,
+}
 import ./state { State }
 import ./unscanned { Unscanned }
-
-pub type Held = List<BlockId> where it.size <= 100_000, "can have at most 100,000 blocks"
-
-pub data View is Json {
-  position: Point,
-  budget: Size,
-  held: Held = [],
-  camera: Camera? = none,
-  region: Region? = none,
-  finest: Length? = none,
-  skip_empty: Bool? = none,
-}
-
-fn View.focus(self) -> Focus { Focus { region: @region, finest: @finest } }
-
-fn View.skips_empty(self) -> Bool {
-  // The planner's claims call this too, so they wouldn't notice a slip in it.
-  claim result == (@skip_empty == true)
-
-  @skip_empty else false
-}
+import ./view { View }
 
 pub data SurveyName { chamber: Text, survey: Text }
 
@@ -297,7 +282,7 @@ fn fill(
     room = max_listed - list.downloads.size
     if room == 0 and not skip_empty { return (true, proof_only(reached)) }
 
-    is_skipped = skip_empty and download.bytes == 0 and download.id.cell != octree.root
+    is_skipped = skip_empty and can_skip(download)
     prove is_skipped == is_skippable(state, skip_empty, download.id)
     prove every id: BlockId {
       if needs(list.will_hold, download.id, id) { reached.has(id) and not list.will_hold.has(id) }
@@ -306,7 +291,7 @@ fn fill(
     }
 
     // A block that's too large, or needs too much room, is passed over, since another may fit.
-    if not (is_skipped or skipping.offer(edit list, seen, download, room)) {
+    if not (is_skipped or list_with_ancestors(edit list, seen, download, room)) {
       prove is_passed_over(state, skip_empty, list, max_listed, download.id)
       has_more = true
       continue
@@ -344,135 +329,6 @@ fn download_of(state: State, seen: Sight, spot: Spot) -> Download {
   Download { id, bytes: block.bytes(), bounds: spot.bounds(seen) }
 }
 
-// The block is published, and downloading it takes just as many bytes as the list says.
-spec fn is_served(state: State, download: Download) -> Bool {
-  id = download.id
-  state.surveys.row((id.chamber, id.survey)) is some(survey)
-    and survey.is_published
-    and state.blocks.row(id.key()) is some(block)
-    and block.file.blob.size == download.bytes
-}
-
-spec fn is_wanted(state: State, view: View, id: BlockId) -> Bool {
-  state.blocks.has(id.key())
-    and is_right_survey(state, view.held, id)
-    and is_asked_for(state, view.focus(), id)
-}
-
-// The block isn't listed, though the viewer could use it.
-spec fn is_left_out(state: State, view: View, downloads: [Download], id: BlockId) -> Bool {
-  is_wanted(state, view, id)
-    and not is_skippable(state, view.skips_empty(), id)
-    and not will_have(view.held, downloads, id)
-    and is_within_reach(state, view, downloads, id)
-}
-
-// The block is a root, or the viewer will have its parent, or only skipped blocks stand between.
-spec fn is_within_reach(state: State, view: View, downloads: [Download], id: BlockId) -> Bool {
-  decreases id.cell.code
-
-  parent = id.parent() else return id.cell == octree.root
-  will_have(view.held, downloads, parent)
-    or (is_wanted(state, view, parent)
-      and is_skippable(state, view.skips_empty(), parent)
-      and is_within_reach(state, view, downloads, parent))
-}
-
-// One for the block, and one for each ancestor that would have to be listed with it.
-spec fn places_for(held: [BlockId], downloads: [Download], id: BlockId) -> Int {
-  decreases id.cell.code
-  claim result >= 1
-
-  parent = id.parent() else return 1
-  if will_have(held, downloads, parent) { 1 } else { places_for(held, downloads, parent) + 1 }
-}
-
-spec fn follows(reached: SpecSet<BlockId>, id: BlockId) -> Bool {
-  id.cell == octree.root or (id.parent() is some(parent) and reached.has(parent))
-}
-
-// `reached` is what the viewer will hold, and blocks below those that they asked to skip.
-spec fn skips_the_rest(
-  state: State,
-  seen: Sight,
-  skip_empty: Bool,
-  will_hold: Set<BlockId>,
-  reached: SpecSet<BlockId>,
-) -> Bool {
-  (every id in will_hold { reached.has(id) }) and every id: BlockId {
-    if reached.has(id) and not will_hold.has(id) {
-      state.blocks.has(id.key())
-        and seen.has_in_focus(id)
-        and is_skippable(state, skip_empty, id)
-        and follows(reached, id)
-    }
-  }
-}
-
-// Each skippable block in the list has a child there too.
-spec fn skips_all_it_can(state: State, skip_empty: Bool, list: DownloadList) -> Bool {
-  every id in list.will_hold {
-    if is_skippable(state, skip_empty, id) { list.held.has(id) or lists_a_child(list, id) }
-  }
-}
-
-proof fn what_is_needed_was_skipped(
-  will_hold: Set<BlockId>,
-  reached: SpecSet<BlockId>,
-  id: BlockId,
-  ancestor: BlockId,
-) {
-  require follows(reached, id)
-  require every other: BlockId {
-    if reached.has(other) { will_hold.has(other) or follows(reached, other) }
-  }
-
-  decreases id.cell.code
-  claim if needs(will_hold, id, ancestor) { reached.has(ancestor) and not will_hold.has(ancestor) }
-
-  if id.parent() is some(parent) and not will_hold.has(parent) {
-    what_is_needed_was_skipped(will_hold, reached, parent, ancestor)
-  }
-}
-
-proof fn skipping_hides_nothing(
-  state: State,
-  view: View,
-  downloads: [Download],
-  will_hold: Set<BlockId>,
-  reached: SpecSet<BlockId>,
-  id: BlockId,
-) {
-  require every other: BlockId {
-    will_have(view.held, downloads, other) == will_hold.has(other)
-  }
-
-  require every other: BlockId {
-    reached.has(other)
-      == (will_hold.has(other)
-        or (is_wanted(state, view, other)
-          and is_skippable(state, view.skips_empty(), other)
-          and follows(reached, other)))
-  }
-
-  decreases id.cell.code
-  claim is_within_reach(state, view, downloads, id) == follows(reached, id)
-  claim places_for(view.held, downloads, id) == run_above(will_hold, id) + 1
-
-  if id.parent() is some(parent) {
-    skipping_hides_nothing(state, view, downloads, will_hold, reached, parent)
-  }
-}
-
-// Each block lies within its parent, and `State.rules` only lets it be stored after that.
-spec fn is_nested(state: State) -> Bool {
-  octree.middles_lie_between() and every id: BlockId {
-    if state.blocks.has(id.key()) and id.cell != octree.root {
-      id.parent() is some(parent) and state.blocks.has(parent.key())
-    }
-  }
-}
-
 // If a block that the viewer wants is out of their reach, then one of its ancestors is left out.
 proof fn nothing_is_cut_off(state: State, view: View, downloads: [Download], id: BlockId) {
   decreases id.cell.code
@@ -485,10 +341,6 @@ proof fn nothing_is_cut_off(state: State, view: View, downloads: [Download], id:
     focus.a_parent_is_asked_for(state, view.focus(), id, parent)
     nothing_is_cut_off(state, view, downloads, parent)
   }
-}
-
-spec fn will_have(held: [BlockId], downloads: [Download], id: BlockId) -> Bool {
-  held.has(id) or any download in downloads { download.id == id }
 }
 
 // There's a reason not to list this block, which no later download can take away.

@@ -2,7 +2,9 @@ import random
 import tasks
 import server/attachments
 import ./block_ids { block_id }
-import ./geometry { Bounds }
+import ./focus { Length, Region }
+import ./geometry { Bounds, Point }
+import ./octree
 import ./state { Block, Chamber, Doorway, Survey, doorway_key }
 
 fn cube(x: F64, side: F64 = 8.0) -> Bounds {

@@ -1,73 +1,21 @@
-// What a viewer who skips empty blocks still needs of them. A block has to come after its parent,
-// so a skipped one is listed after all once its child is, and is moved to its usual place at the
-// end. There may be a million, so none is remembered: they're the ancestors that the viewer would
-// lack.
+// Which blocks a viewer skips, and why that hides nothing from them. A block has to come after its
+// parent, so a skipped one is listed after all once its child is, and is moved to its usual place
+// at the end. There may be a million, so none is remembered: they're the ancestors that the viewer
+// would lack. Only proofs keep `reached`, which is all that the viewer holds, downloads or skips.
+import ./ancestors { lists_a_child, needs, run_above }
 import ./block_ids { BlockId }
-import ./download_list { Download, DownloadList, would_mix }
+import ./download_list { Download, DownloadList }
+import ./frontier { follows }
 import ./octree
+import ./promises { is_skippable, is_wanted, is_within_reach, places_for, will_have }
 import ./ranking
 import ./sight { Sight }
 import ./state { State }
+import ./view { View }
 
-// Adds the block to the list, after the skipped ones that it needs, unless that would go over the
-// budget or take more than `room` places. Returns whether it did.
-pub fn offer(edit list: DownloadList, seen: Sight, download: Download, room: Int) -> Bool {
-  proved require not list.will_hold.has(download.id)
-  proved require every other in list.will_hold { not would_mix(download.id, other) }
-  decreases download.id.cell.code
-  spec had = old list.will_hold
-  spec places = run_above(had, download.id) + 1
-  claim terminates
-  claim result == (places <= room and download.bytes <= list.budget - old list.bytes)
-  claim list.budget == old list.budget and list.held == old list.held
-  claim if not result { identical(list, old list) }
-  claim if result { list.downloads.size == (old list.downloads).size + places }
-  claim if result { list.bytes == old list.bytes + download.bytes }
-  claim if result {
-    every id: BlockId {
-      list.will_hold.has(id) == (had.has(id) or id == download.id or needs(had, download.id, id))
-    }
-  }
-
-  claim every listed in list.downloads {
-    identical(listed, download)
-      or (listed.bytes == 0 and needs(had, download.id, listed.id))
-      or any earlier in old list.downloads { identical(earlier, listed) }
-  }
-
-  // A skipped block is only listed for the sake of a child.
-  claim every id: BlockId {
-    if result and needs(had, download.id, id) { lists_a_child(list, id) }
-  }
-
-  claim every id: BlockId {
-    if lists_a_child(old list, id) { lists_a_child(list, id) }
-  }
-
-  // What this saves any other block is no more than the room that it takes.
-  claim every id: BlockId { run_above(list.will_hold, id) >= run_above(had, id) - places }
-
-  if room <= 0 or download.bytes > list.budget - list.bytes { return false }
-  if download.id.parent() is some(parent) and not list.will_hold.has(parent) {
-    spot = ranking.spot_of(seen, parent) else panic("a parent is in the same survey as its child")
-    skipped = Download { id: parent, bytes: 0, bounds: spot.bounds(seen) }
-
-    // allow(deep-input): a cell has at most 20 ancestors
-    if not offer(edit list, seen, skipped, room - 1) { return false }
-  }
-
-  spec before = list.will_hold
-  is_listed = list.offer(download)
-  prove is_listed
-  prove every id: BlockId {
-    list.will_hold.has(id) == (before.has(id) or id == download.id)
-  }
-
-  prove every id: BlockId { run_above(list.will_hold, id) >= run_above(before, id) - 1 } by {
-    a_run_loses_just_its_top(before, list.will_hold, download.id, id)
-  }
-
-  is_listed
+// An empty root is still listed, since it names the survey.
+pub fn can_skip(download: Download) -> Bool {
+  download.bytes == 0 and download.id.cell != octree.root
 }
 
 // The downloads in the order that they'd have had if none had been skipped at first.
@@ -87,51 +35,75 @@ pub fn in_usual_order(list: DownloadList, seen: Sight) -> List<Download> {
   sorted
 }
 
-pub spec fn is_skippable(state: State, skip_empty: Bool, id: BlockId) -> Bool {
-  skip_empty and id.cell != octree.root and size_of(state, id) == 0
-}
-
-pub spec fn size_of(state: State, id: BlockId) -> Int {
-  state.blocks.row(id.key())?.file.blob.size else 0
-}
-
-pub spec fn lists_a_child(list: DownloadList, id: BlockId) -> Bool {
-  opaque
-  any child: BlockId {
-    child.parent() == some(id) and list.will_hold.has(child) and not list.held.has(child)
+// `reached` is what the viewer will hold, and blocks below those that they asked to skip.
+pub spec fn skips_the_rest(
+  state: State,
+  seen: Sight,
+  skip_empty: Bool,
+  will_hold: Set<BlockId>,
+  reached: SpecSet<BlockId>,
+) -> Bool {
+  (every id in will_hold { reached.has(id) }) and every id: BlockId {
+    if reached.has(id) and not will_hold.has(id) {
+      state.blocks.has(id.key())
+        and seen.has_in_focus(id)
+        and is_skippable(state, skip_empty, id)
+        and follows(reached, id)
+    }
   }
 }
 
-// How many of the block's ancestors the viewer would lack, from its parent up to the first that
-// they'll hold.
-pub spec fn run_above(will_hold: Set<BlockId>, id: BlockId) -> Int {
-  decreases id.cell.code
-  claim result >= 0
-
-  parent = id.parent() else return 0
-  if will_hold.has(parent) { 0 } else { run_above(will_hold, parent) + 1 }
+// Each skippable block in the list has a child there too.
+pub spec fn skips_all_it_can(state: State, skip_empty: Bool, list: DownloadList) -> Bool {
+  every id in list.will_hold {
+    if is_skippable(state, skip_empty, id) { list.held.has(id) or lists_a_child(list, id) }
+  }
 }
 
-// `ancestor` is one of those.
-pub spec fn needs(will_hold: Set<BlockId>, id: BlockId, ancestor: BlockId) -> Bool {
-  decreases id.cell.code
-  claim if result {
-    ancestor.cell.code < id.cell.code and not would_mix(id, ancestor)
+pub proof fn what_is_needed_was_skipped(
+  will_hold: Set<BlockId>,
+  reached: SpecSet<BlockId>,
+  id: BlockId,
+  ancestor: BlockId,
+) {
+  require follows(reached, id)
+  require every other: BlockId {
+    if reached.has(other) { will_hold.has(other) or follows(reached, other) }
   }
 
-  parent = id.parent() else return false
-  not will_hold.has(parent) and (parent == ancestor or needs(will_hold, parent, ancestor))
+  decreases id.cell.code
+  claim if needs(will_hold, id, ancestor) { reached.has(ancestor) and not will_hold.has(ancestor) }
+
+  if id.parent() is some(parent) and not will_hold.has(parent) {
+    what_is_needed_was_skipped(will_hold, reached, parent, ancestor)
+  }
 }
 
-proof fn a_run_loses_just_its_top(
-  fewer: Set<BlockId>,
-  more: Set<BlockId>,
-  top: BlockId,
+pub proof fn skipping_hides_nothing(
+  state: State,
+  view: View,
+  downloads: [Download],
+  will_hold: Set<BlockId>,
+  reached: SpecSet<BlockId>,
   id: BlockId,
 ) {
-  require run_above(fewer, top) == 0, every other in more { other == top or fewer.has(other) }
-  decreases id.cell.code
-  claim run_above(more, id) >= run_above(fewer, id) - 1
+  require every other: BlockId {
+    will_have(view.held, downloads, other) == will_hold.has(other)
+  }
 
-  if id.parent() is some(parent) { a_run_loses_just_its_top(fewer, more, top, parent) }
+  require every other: BlockId {
+    reached.has(other)
+      == (will_hold.has(other)
+        or (is_wanted(state, view, other)
+          and is_skippable(state, view.skips_empty(), other)
+          and follows(reached, other)))
+  }
+
+  decreases id.cell.code
+  claim is_within_reach(state, view, downloads, id) == follows(reached, id)
+  claim places_for(view.held, downloads, id) == run_above(will_hold, id) + 1
+
+  if id.parent() is some(parent) {
+    skipping_hides_nothing(state, view, downloads, will_hold, reached, parent)
+  }
 }

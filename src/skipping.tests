@@ -1,3 +1,4 @@
+import ./ancestors { list_with_ancestors }
 import ./block_ids { block_id }
 import ./focus { Focus }
 import ./geometry { Bounds }
@@ -27,17 +28,20 @@ test "a block needs the skipped ones above it, up to the first that isn't skippe
   (cell, count) = each(("r0", 0), ("r00", 1), ("r101", 0), ("r10007", 2), ("r27", 0))
   (empty, seen) = holding("r r2 r10")
   var list = copy empty
-  expect not offer(edit list, seen, block(cell), count) and list.downloads.is_empty()
-  expect not offer(edit list, seen, block(cell, 11), 100) and list.downloads.is_empty()
-  expect offer(edit list, seen, block(cell), count + 1) and list.downloads.size == count + 1
+  expect not list_with_ancestors(edit list, seen, block(cell), count) and list.downloads.is_empty()
+  expect not list_with_ancestors(edit list, seen, block(cell, 11), 100)
+    and list.downloads.is_empty()
+  expect list_with_ancestors(edit list, seen, block(cell), count + 1)
+    and list.downloads.size == count + 1
 }
 
 test "the skipped blocks that a later one needs keep their places" {
   (empty, seen) = holding("")
   var list = copy empty
-  for cell in ["r", "r2"] { expect offer(edit list, seen, block(cell), 1) }
+  for cell in ["r", "r2"] { expect list_with_ancestors(edit list, seen, block(cell), 1) }
   expect cells_of(in_usual_order(list, seen)) == "r r2"
-  expect offer(edit list, seen, block("r007"), 3)
+  expect list_with_ancestors(edit list, seen, block("r007"), 3)
   expect cells_of(in_usual_order(list, seen)) == "r r0 r2 r00 r007"
-  expect not offer(edit list, seen, block("r010"), 1) and offer(edit list, seen, block("r010"), 2)
+  expect not list_with_ancestors(edit list, seen, block("r010"), 1)
+    and list_with_ancestors(edit list, seen, block("r010"), 2)
 }

@@ -1,8 +1,9 @@
 // The route by which a viewer asks what to download.
 import server/http { Anyone, Request, Response }
 import server/verbs { Verbs }
-import ./planner { View }
+import ./planner
 import ./state { database }
+import ./view { View }
 
 const max_listed = 10_000
 

@@ -35,6 +35,7 @@ pub fn fill(
   claim list.budget == old list.budget and list.held == old list.held
   claim list.downloads.size <= max_listed and are_on_offer(state, seen, list.downloads)
   claim result.gaps.max_listed == max_listed and result.gaps.are_missing(state, seen)
+  claim result.gaps.match_parents(state, seen) and result.gaps.took_each_once(seen, result.reached)
   claim skips_the_rest(state, seen, skip_empty, list.will_hold, result.reached)
   claim skips_all_it_can(state, skip_empty, list)
   claim (list.downloads.size == max_listed and not skip_empty) or every id: BlockId {
@@ -53,6 +54,7 @@ pub fn fill(
     invariant list.budget == old list.budget and list.held == old list.held
     invariant list.downloads.size <= max_listed and are_on_offer(state, seen, list.downloads)
     invariant gaps.max_listed == max_listed and gaps.are_missing(state, seen)
+    invariant gaps.match_parents(state, seen) and gaps.took_each_once(seen, reached)
     invariant skips_the_rest(state, seen, skip_empty, list.will_hold, reached)
     invariant skips_all_it_can(state, skip_empty, list) and grew_from(list.held, reached)
     invariant only_the_next_wait(state, seen, reached, waiting)

@@ -11,25 +11,28 @@ pub type Gaps {
   pub readonly max_listed: Size,
   pub readonly count: Int = 0,
   pub readonly kept: Heap<Spot> = Heap(),  // The least noticeable is first.
+  // Each block that `add_inside` has been given. Only proofs keep these, so they take no memory.
+  pub readonly parents: ProofOnly<List<BlockId>> = proof_only([]),
 }
   claim @kept.size == min(@count, @max_listed)
 
 fn comes_after(one: Spot, other: Spot) -> Bool { comes_before(other, one) }
 
-// The gaps in those of `parents` that the viewer is shown.
+// The gaps in those of `parents` that are from the viewer's surveys.
 pub fn Gaps.new(state: State, seen: Sight, parents: Set<BlockId>, max_listed: Size) -> Gaps {
   proved require seen.uses_no_draft(state)
   claim result.max_listed == max_listed and result.are_missing(state, seen)
-  claim result.count == total_gaps(state, seen, parents.keys())
-  claim every spot in result.kept.items() {
-    any parent in parents { is_child_of(seen, spot, parent) }
-  }
+  claim result.match_parents(state, seen)
+    and result.took_each_once(seen, SpecSet.of(parents.keys()))
 
   var gaps = Gaps { max_listed }
-  for done in 0..parents.size {
-    invariant gaps.count == total_gaps(state, seen, parents.keys()[..done])
+  for parent in parents {
+    invariant gaps.match_parents(state, seen)
+    invariant every id: BlockId {
+      gaps.parents.count_of(id)
+        == Int(parents.has(id) and seen.uses_survey_of(id) and not _rest.has(id))
+    }
 
-    parent = parents.key_at(done)
     if seen.uses_survey_of(parent) {
       gaps.add_inside(state, seen, parent, state.children_of(parent))
     }
@@ -44,6 +47,7 @@ pub fn Gaps.add_inside(edit self, state: State, seen: Sight, parent: BlockId, st
   claim @max_listed == old @max_listed and @are_missing(state, seen)
   claim @count == old @count + gap_count(state, seen, parent)
   claim every spot in @kept.items() { (old self).keeps(spot) or is_child_of(seen, spot, parent) }
+  claim @parents == old @parents + [parent]
 
   for id in gaps_in(state, seen, parent, stored) {
     spot = ranking.spot_of(seen, id) else panic("a gap is in the same survey as its parent")
@@ -55,13 +59,15 @@ pub fn Gaps.add_inside(edit self, state: State, seen: Sight, parent: BlockId, st
 
     @count += 1
   }
+
+  @parents = proof_only(@parents + [parent])
 }
 
 // A block with no children is the finest detail there, so it has no gaps.
 fn gaps_in(state: State, seen: Sight, parent: BlockId, stored: [BlockId]) -> List<BlockId> {
   proved require are_children(state, parent, stored)
   claim every id in result {
-    id.parent() == some(parent) and not state.blocks.has(id.key()) and seen.region_meets(id)
+    id.parent() == some(parent) and not state.blocks.has(id.key()) and seen.region_should_meet(id)
   }
 
   claim result.size == gap_count(state, seen, parent)
@@ -92,9 +98,23 @@ pub spec fn Gaps.are_missing(self, state: State, seen: Sight) -> Bool {
   every spot in @kept.items() { is_at_gap(state, seen, spot) }
 }
 
-// The block is missing from a survey that the viewer is shown, and it's in their region.
+// The count is of all the parents' gaps, and each gap that's kept lies directly inside one of them.
+pub spec fn Gaps.match_parents(self, state: State, seen: Sight) -> Bool {
+  @count == total_gaps(state, seen, @parents) and every spot in @kept.items() {
+    any parent in @parents { is_child_of(seen, spot, parent) }
+  }
+}
+
+// The parents are just those of `blocks` that are from the viewer's surveys, and none is repeated.
+pub spec fn Gaps.took_each_once(self, seen: Sight, blocks: SpecSet<BlockId>) -> Bool {
+  every id: BlockId {
+    @parents.count_of(id) == Int(blocks.has(id) and seen.uses_survey_of(id))
+  }
+}
+
+// The block is missing from the viewer's survey, and it's in their region.
 pub spec fn is_gap(state: State, seen: Sight, id: BlockId) -> Bool {
-  seen.uses_survey_of(id) and seen.region_meets(id) and not state.blocks.has(id.key())
+  seen.uses_survey_of(id) and seen.region_should_meet(id) and not state.blocks.has(id.key())
 }
 
 pub spec fn is_at_gap(state: State, seen: Sight, spot: Spot) -> Bool {
@@ -109,7 +129,7 @@ spec fn is_child_of(seen: Sight, spot: Spot, parent: BlockId) -> Bool {
   }
 }
 
-spec fn Gaps.keeps(self, spot: Spot) -> Bool {
+pub spec fn Gaps.keeps(self, spot: Spot) -> Bool {
   any kept in @kept.items() { identical(kept, spot) }
 }
 
@@ -119,12 +139,8 @@ spec fn are_children(state: State, parent: BlockId, stored: [BlockId]) -> Bool {
   }
 }
 
-spec fn total_gaps(state: State, seen: Sight, parents: [BlockId]) -> Int {
-  parents.sum(parent => if seen.uses_survey_of(parent) {
-    gap_count(state, seen, parent)
-  } else {
-    0
-  })
+pub spec fn total_gaps(state: State, seen: Sight, parents: [BlockId]) -> Int {
+  parents.sum(parent => gap_count(state, seen, parent))
 }
 
 spec fn gap_count(state: State, seen: Sight, parent: BlockId) -> Int {
@@ -143,5 +159,5 @@ spec fn lacks_child(state: State, seen: Sight, parent: BlockId, octant: Int) -> 
   0 <= octant < 8
     and not has_child(state, parent, octant)
     and parent.cell.child(octant) is some(cell)
-    and seen.region_meets(BlockId { ..parent, cell })
+    and seen.region_should_meet(BlockId { ..parent, cell })
 }

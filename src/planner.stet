@@ -10,6 +10,7 @@ import ./download_list { Download, DownloadList }
 import ./filling { fill, is_usable }
 import ./focus { is_asked_for }
 import ./frontier { could_be_next, follows }
+import ./octree
 import ./pieces { cover_the_rest, is_unsurveyed, pieces_fit }
 import ./promises {
   is_left_out, is_nested, is_served, is_skippable, is_wanted, is_within_reach, places_for, size_of,
@@ -81,6 +82,13 @@ pub fn plan(state: State, view: View, max_listed: Size) -> Plan {
       is_unsurveyed(state, box.chamber) or any id: BlockId {
         id.chamber == box.chamber and is_right_survey(state, view.held, id)
       }
+    }
+  }
+
+  // A missing block lies directly inside one that the viewer holds, downloads or skips.
+  claim every box in result.unscanned.boxes {
+    if box.missing is some(id) {
+      id.cell != octree.root and is_within_reach(state, view, result.downloads, id)
     }
   }
 

@@ -38,11 +38,20 @@ pub spec fn Sight.has_in_focus(self, id: BlockId) -> Bool {
 
 // A missing block is only reported if it's in the viewer's region, but it may be of any size.
 pub fn Sight.region_meets(self, id: BlockId) -> Bool {
+  claim result == @region_should_meet(id)
+
   if @focus.region is none { return true }
   @survey_bounds(id.chamber) is some(whole) and @focus.region_meets(id.cell.bounds_in(whole))
 }
 
-// The box of the chamber's survey, or none if the viewer is shown nothing of that chamber.
+pub spec fn Sight.region_should_meet(self, id: BlockId) -> Bool {
+  region = @focus.region else return true
+  @indexes.get(id.chamber) is some(at)
+    and @scenes.get(at) is some(scene)
+    and octree.box_of(scene.bounds, id.cell.code).shares_volume(region)
+}
+
+// The box of the viewer's survey of that chamber, if they have one.
 pub fn Sight.survey_bounds(self, chamber: Str) -> Bounds? {
   claim (result is not none) == any id: BlockId { id.chamber == chamber and @uses_survey_of(id) }
 

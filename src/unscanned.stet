@@ -1,7 +1,7 @@
 // The parts of the tomb that a viewer won't find scanned: pieces of chambers, and gaps in surveys.
 import json { Json }
 import ./block_ids { BlockId }
-import ./gaps { Gaps, is_at_gap, is_gap }
+import ./gaps { Gaps, is_at_gap, is_gap, total_gaps }
 import ./geometry { Bounds }
 import ./pieces { cover_the_rest, find_pieces, may_have_pieces, pieces_fit, total_pieces }
 import ./ranking { comes_before }
@@ -21,12 +21,16 @@ pub Unscanned is Json { boxes as "regions" }
 // Lists the pieces, by chamber, and then the gaps, most noticeable first.
 pub fn find(state: State, seen: Sight, gaps: Gaps) -> Unscanned {
   proved require seen.uses_no_draft(state), seen.has_stored_bounds(state)
-  proved require gaps.are_missing(state, seen)
+  proved require gaps.are_missing(state, seen), gaps.match_parents(state, seen)
 
-  // Both the boxes and their count come from the surveys that the viewer is shown, and no other.
+  // Both the boxes and their count come from the viewer's surveys, and no other.
   claim every box in result.boxes { is_unscanned(state, seen, box) }
   claim every box in result.boxes { seen.focus.region_meets(box.bounds) }
-  claim result.count == total_pieces(state, seen) + gaps.count
+  claim every box in result.boxes {
+    if box.missing is some(id) { id.parent() is some(parent) and gaps.parents.has(parent) }
+  }
+
+  claim result.count == total_pieces(state, seen) + total_gaps(state, seen, gaps.parents)
   claim result.boxes.size == min(result.count, gaps.max_listed)
   claim result.boxes.size == gaps.max_listed or every id: BlockId {
     if seen.uses_survey_of(id) {
@@ -44,6 +48,7 @@ pub fn find(state: State, seen: Sight, gaps: Gaps) -> Unscanned {
   var spots = Heap.of(copy gaps.kept.unordered(), comes_before)
   while boxes.size < gaps.max_listed and spots.pop(comes_before) is some(spot) {
     invariant every other in spots.items() { is_at_gap(state, seen, other) }
+    invariant every other in spots.items() { gaps.keeps(other) }
     invariant boxes.size == gaps.max_listed
       or boxes.size + spots.size >= min(count, gaps.max_listed)
     invariant boxes.size + spots.size <= count

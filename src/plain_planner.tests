@@ -407,9 +407,9 @@ test "the planner agrees with the plain one" (seed: u64) {
   have = viewer.held + reached.map(block => block.id())
   expect has_more == tomb.wanted(viewer, have).any(block => not viewer.skips(block))
 
-  gaps = tomb.unscanned(viewer, have)
+  places = tomb.unscanned(viewer, have)
   found = unscanned.boxes.map(box => place(box.chamber, box.missing, box.bounds))
-  expect found == gaps.first_items(viewer.max_listed) and unscanned.count == gaps.size
+  expect found == places.first_items(viewer.max_listed) and unscanned.count == places.size
 
   expect outdated.map(name => "{name.chamber}/{name.survey}") == tomb.outdated(viewer)
 }

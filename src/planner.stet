@@ -1,5 +1,5 @@
 // Chooses a viewer's downloads, most useful first. The claims on `plan` say what a plan promises,
-// in the terms of promises.stet, and filling.stet has the loop that makes one.
+// mostly in the terms of promises.stet, and filling.stet has the loop that makes one.
 part lemmas/planner
 
 import json { Json }
@@ -33,12 +33,15 @@ pub data Plan is Json {
   outdated: List<SurveyName>,
 }
 
-// `max_listed` limits the downloads, and the unscanned regions too.
+// `max_listed` limits the downloads, and the unscanned boxes too.
 pub fn plan(state: State, view: View, max_listed: Size) -> Plan {
+  // These are SPEC.md's rules.
   claim download_list.fits_budget(result.downloads, view.budget)
   claim download_list.are_all_new(result.downloads, view.held)
   claim download_list.follow_parents(result.downloads, view.held)
   claim download_list.are_unmixed(result.downloads, view.held)
+
+  // Each download is a published block of the viewer's survey, which they asked for.
   claim result.bytes == result.downloads.sum(download => download.bytes)
   claim every download in result.downloads { is_served(state, download) }
   claim every download in result.downloads { is_right_survey(state, view.held, download.id) }
@@ -75,6 +78,7 @@ pub fn plan(state: State, view: View, max_listed: Size) -> Plan {
     result.outdated.has(name) == is_outdated(state, view.held, name)
   }
 
+  // An unscanned box is a block that the viewer's survey lacks, or else a piece of a chamber.
   claim every box in result.unscanned.boxes {
     if box.missing is some(id) {
       is_right_survey(state, view.held, id) and not state.blocks.has(id.key())
@@ -96,6 +100,7 @@ pub fn plan(state: State, view: View, max_listed: Size) -> Plan {
     every box in result.unscanned.boxes { box.bounds.shares_volume(wanted) }
   }
 
+  // A chamber's pieces cover what's outside the viewer's survey, and nothing else.
   claim result.unscanned.boxes.size == max_listed or every id: BlockId {
     if is_right_survey(state, view.held, id) {
       cover_the_rest(result.unscanned.boxes, state, view.focus(), id.chamber, id.survey)
@@ -123,6 +128,18 @@ pub fn plan(state: State, view: View, max_listed: Size) -> Plan {
   }
 }
 
+spec fn is_outdated(state: State, held: [BlockId], name: SurveyName) -> Bool {
+  not state.is_latest(name.chamber, name.survey)
+    and any id in held { id.chamber == name.chamber and id.survey == name.survey }
+}
+
+fn find_outdated(state: State, held: [BlockId]) -> List<SurveyName> {
+  claim every name: SurveyName { result.has(name) == is_outdated(state, held, name) }
+
+  surveys = Set.of(held.map(id => SurveyName { chamber: id.chamber, survey: id.survey }))
+  surveys.keys().filter(name => state.latest_survey(name.chamber) != name.survey)
+}
+
 // If neither plan is cut short, what's downloaded with one camera, or with none, is with any other.
 pub proof fn a_camera_hides_nothing(state: State, view: View, camera: Camera?, max_listed: Size) {
   require is_nested(state)
@@ -143,16 +160,4 @@ pub proof fn a_camera_hides_nothing(state: State, view: View, camera: Camera?, m
       parents_come_along(view.held, one.downloads, other.downloads, download.id)
     }
   }
-}
-
-spec fn is_outdated(state: State, held: [BlockId], name: SurveyName) -> Bool {
-  not state.is_latest(name.chamber, name.survey)
-    and any id in held { id.chamber == name.chamber and id.survey == name.survey }
-}
-
-fn find_outdated(state: State, held: [BlockId]) -> List<SurveyName> {
-  claim every name: SurveyName { result.has(name) == is_outdated(state, held, name) }
-
-  surveys = Set.of(held.map(id => SurveyName { chamber: id.chamber, survey: id.survey }))
-  surveys.keys().filter(name => state.latest_survey(name.chamber) != name.survey)
 }

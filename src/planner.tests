@@ -151,7 +151,7 @@ test "a viewer is told which of their surveys to drop" {
     == [SurveyName { chamber: "hall", survey: "1" }, SurveyName { chamber: "well", survey: "2" }]
 }
 
-fn Plan.gaps(self) -> Text {
+fn Plan.unscanned_names(self) -> Text {
   @unscanned.boxes
     .map(box => if box.missing is some(gap) { "{gap.cell}" } else { box.chamber })
     .join(" ")
@@ -166,10 +166,10 @@ fn partly_scanned() -> State {
 }
 
 test "unsurveyed chambers are reported, and then the gaps in what the viewer will hold" {
-  expect plan_at(partly_scanned(), 1.0).gaps() == "bare draft r1 r07 r7"
-  expect plan_at(partly_scanned(), 1.0, budget: 10).gaps() == "bare draft r1 r7"
-  expect plan_at(partly_scanned(), 1.0, budget: 0).gaps() == "bare draft"
-  expect plan_at(partly_scanned(), 1.0, budget: 0, held: "hall/1/r0 draft/1/r").gaps()
+  expect plan_at(partly_scanned(), 1.0).unscanned_names() == "bare draft r1 r07 r7"
+  expect plan_at(partly_scanned(), 1.0, budget: 10).unscanned_names() == "bare draft r1 r7"
+  expect plan_at(partly_scanned(), 1.0, budget: 0).unscanned_names() == "bare draft"
+  expect plan_at(partly_scanned(), 1.0, budget: 0, held: "hall/1/r0 draft/1/r").unscanned_names()
     == "bare draft r07"
 
   boxes = plan_at(partly_scanned(), 1.0).unscanned.boxes
@@ -179,7 +179,7 @@ test "unsurveyed chambers are reported, and then the gaps in what the viewer wil
 test "an empty block marks a box as scanned" {
   var state = partly_scanned()
   state.add_block(block_id("hall/1/r1"), 0)
-  expect plan_at(state, 1.0).gaps() == "bare draft r07 r7"
+  expect plan_at(state, 1.0).unscanned_names() == "bare draft r07 r7"
 }
 
 test "regions that there's no room to list are still counted" {
@@ -197,16 +197,16 @@ test "a chamber's pieces take up room in the list, and are counted even if there
   state.set_box("hall", [-1.0, 0.0, 0.0], [9.0, 8.0, 8.0])
   (most, listed) = each((3, "bare draft hall"), (5, "bare draft hall hall r1"))
   found = plan_at(state, 1.0, held: "hall/1/r hall/1/r0", max_listed: most)
-  expect found.gaps() == listed and found.unscanned.count == 7
+  expect found.unscanned_names() == listed and found.unscanned.count == 7
 }
 
 test "a viewer who is offered nothing of a chamber gets none of its pieces" {
   var state = surveyed_thrice()
   state.set_box("hall", [0.0, 0.0, 0.0], [9.0, 8.0, 8.0])
   state.add_survey("draft", "1", cube(16.0), "r", is_published: false)
-  expect plan_at(state, 1.0, budget: 0).gaps() == "draft hall"
+  expect plan_at(state, 1.0, budget: 0).unscanned_names() == "draft hall"
   for held in ["hall/1/r hall/2/r", "hall/3/r draft/1/r", "hall/unknown/r draft/1/r draft/2/r"] {
-    expect plan_at(state, 1.0, held: held).gaps() == "draft"
+    expect plan_at(state, 1.0, held: held).unscanned_names() == "draft"
   }
 }
 
@@ -262,7 +262,7 @@ test "wherever a survey of 1 cm or more lies, `finest` gets just the levels aske
 
 test "a held block counts however fine it is, and so do the gaps in it" {
   found = plan_at(partly_scanned(), 1.0, held: "hall/1/r0", finest: 100.0)
-  expect found.ids() == "hall/1/r" and found.gaps() == "bare draft r1 r07 r7"
+  expect found.ids() == "hall/1/r" and found.unscanned_names() == "bare draft r1 r07 r7"
   expect plan_at(surveyed_thrice(), 1.0, held: "hall/1/r0", finest: 100.0).ids() == "hall/1/r"
 }
 
@@ -272,7 +272,7 @@ test "what's outside the viewer's region takes no room in either list" {
   corner = Bounds { min: [7.0, 7.0, 3.0], max: [8.0, 8.0, 5.0] }
   found = plan_at(state, 1.0, held: "hall/1/r hall/1/r0", max_listed: 1, region: corner)
   expect found.ids() == "hall/1/r3" and not found.has_more
-  expect found.gaps() == "r7" and found.unscanned.count == 1
+  expect found.unscanned_names() == "r7" and found.unscanned.count == 1
 }
 
 test "a held block outside the region still keeps the viewer on its survey" {
@@ -340,7 +340,7 @@ test "bytes at the deepest level are reached through 19 empty blocks" {
 test "a skipped block's missing siblings are reported, even if its parent is skipped too" {
   state = airy_hall("r r0- r1- r2- r3- r4- r5- r6- r00- r01- r02- r03- r04- r05- r06-")
   found = plan_at(state, 1.0, skip_empty: true)
-  expect found.cells() == "r" and found.gaps() == "r07 r7"
+  expect found.cells() == "r" and found.unscanned_names() == "r07 r7"
 }
 
 // A hundredth of the largest tomb, view and lists, and of the memory that a request may use.

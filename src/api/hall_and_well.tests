@@ -6,7 +6,8 @@ import ./helpers { add_survey, listed, set_box, surveyor }
 // The hall's first survey is of half of it, and its latest is of the whole. Both lack r7.
 pub data Surveys { first: Text, latest: Text, well: Text }
 
-// The well is through a doorway from the hall, and the annexe has no survey.
+// `ask_for_plan`'s usual position is in the hall's r0. The well is through a doorway from the hall,
+// and the annexe has no survey.
 pub fn with_hall_and_well(scene: fn(Surveys)) {
   with_server(() => {
     _ = set_box("hall", "[0,0,0]", "[8,4,3]")

@@ -1,47 +1,77 @@
 # Tomb Scan Detail Server
 
-An HTTP service that stores a tomb's three-dimensional scan as nested blocks, and picks the most
-useful ones for a viewpoint within a download budget.
+A tomb's three-dimensional scan is too large for a researcher to download whole. This HTTP service
+stores it as nested blocks, and picks the most useful ones for a viewpoint within a download budget.
 
-Surveyors record the chambers and the doorways between them, and upload each survey of a chamber as
-an octree of opaque blocks. A viewer sends a position, a byte budget and the blocks that it holds,
-and gets an ordered download list and the regions that aren't scanned. It may also say which way it's
-facing, ask for just one region or level of detail, and skip empty blocks.
+*Surveyors* record the chambers and the doorways between them. They upload each *survey* of a chamber as
+an octree of opaque blocks, in which each box divides into eight finer ones, and then publish it. A
+published block never changes, so a bad survey is put right by publishing a newer one.
+
+A *viewer* sends a *view*: their position, a byte budget and the blocks that they hold. They get a
+*plan*, which has an ordered download list and the regions that aren't scanned. They may also say which
+way they're facing, ask for just one region or level of detail, and skip empty blocks.
 
 ## Run it
+Run these commands in one shell, from the project's folder. First build the server, start it with one
+surveyor, and wait until it's ready.
 
     stet build
-    export TOKEN=$(python3 -c 'import secrets; print(secrets.token_hex(16))')
+    TOKEN=$(python3 -c 'import secrets; print(secrets.token_hex(16))')
     SURVEYOR_TOKENS=ann:$TOKEN tmp/main &
     server=$!
+    url=http://127.0.0.1:8080
+    curl -s --retry 5 --retry-connrefused $url/healthz
 
 `SURVEYOR_TOKENS` is a comma-separated list of `name:token`. `HOST`, `PORT` and `DATA` default to
 127.0.0.1, 8080 and ./data. Viewers need no token and have no rate limit. A flood of plans slows
 everyone's, so a public server needs a rate limit in front of it.
 
-    url=http://127.0.0.1:8080
+As the surveyor, record a hall and a crypt. Then publish a survey of the hall, with one coarse block for
+all of it and finer ones for seven of its eighths.
+
     auth="Authorization: Bearer $TOKEN"
     curl -X PUT -H "$auth" $url/chambers/hall --json '{"min":[0,0,0],"max":[8,4,3]}'
     curl -X PUT -H "$auth" $url/chambers/crypt --json '{"min":[9,0,0],"max":[15,4,3]}'
     curl -X PUT -H "$auth" $url/doorways/hall/crypt
     survey=$(curl -s -X POST -H "$auth" $url/surveys/hall | cut -d '"' -f 4)
     curl -X PUT -H "$auth" $url/blocks/hall/$survey/r --data-binary 'coarse'
-    curl -X PUT -H "$auth" $url/blocks/hall/$survey/r0 --data-binary 'finer'
+    for cell in r0 r1 r2 r3 r4 r5 r6; do
+      curl -X PUT -H "$auth" $url/blocks/hall/$survey/$cell --data-binary 'finer'
+    done
     curl -X POST -H "$auth" $url/surveys/hall/$survey/publish
 
-    curl $url/plan --json '{"position":[1,1,1],"budget":1000,"held":["hall/'$survey'/r"]}'
+As a viewer who stands in a corner of the hall and holds its coarse block, ask for the best 10 bytes.
+
+    curl $url/plan --json '{"position":[1,1,1],"budget":10,"held":["hall/'$survey'/r"]}'
+
+The plan comes back on one line, with the survey's id in place of `SURVEY`.
+
+```json
+{
+  "downloads": [
+    {"id": "hall/SURVEY/r0", "bytes": 5, "bounds": {"min": [0,0,0], "max": [4,2,1.5]}},
+    {"id": "hall/SURVEY/r4", "bytes": 5, "bounds": {"min": [0,0,1.5], "max": [4,2,3]}}
+  ],
+  "bytes": 10,
+  "has_more": true,
+  "unscanned": {
+    "regions": [
+      {"chamber": "crypt", "missing": null, "bounds": {"min": [9,0,0], "max": [15,4,3]}},
+      {"chamber": "hall", "missing": "hall/SURVEY/r7", "bounds": {"min": [4,2,1.5], "max": [8,4,3]}}
+    ],
+    "count": 2
+  },
+  "outdated": []
+}
+```
+
+The budget bought the two nearest blocks, and there are more to come. The crypt and the hall's far
+corner haven't been scanned. Fetch each download by its id, add it to `held`, and ask again.
+
     curl $url/blocks/hall/$survey/r0
 
-### Backing up
-**An unfinished copy of the data loses uploads.** If the server was running or had been killed when the
-copy was made, a file that's cut short is accepted, and the writes that were cut off are gone. So stop
-the server cleanly, copy the whole folder, and only give the copy its name once it's complete:
-
-    kill -TERM $server && wait $server
-    cp -a data backup.partial && sync && mv backup.partial backup-$(date +%F-%H%M)
-
-If the server was killed, start it and stop it cleanly first. To restore, stop the server, move its
-folder aside, and copy the backup into its place in the same way.
+Leave the server running to try [fetching a whole wall](#fetching-all-of-one-wall), and stop it with
+`kill $server`.
 
 ## Routes
 
@@ -58,9 +88,9 @@ folder aside, and copy the backup into its place in the same way.
 | `POST /surveys/:chamber/:survey/publish` | surveyor | Shows a survey to viewers, for good |
 | `GET /healthz` | anyone | Says whether the server is ready |
 
-The surveyors' lists take `?limit=`, and `?from=` with the last page's `next`. A garbled `from` starts
-the list at its first page, though a URL whose percent escapes can't be decoded gets 400. An error is
-`{"error": CODE, "message": …}`.
+The surveyors' lists take `?limit=`, which is from 1 to 1,000 and defaults to 100, and `?from=` with the
+last page's `next`. A garbled `from` starts the list at its first page, though a URL whose percent
+escapes can't be decoded gets 400. An error is `{"error": CODE, "message": …}`.
 
 A chamber's name has 1 to 64 lower-case letters, digits, hyphens or underscores. Putting a chamber under
 any other name, or uploading to something that isn't a cell, gets 400. The error's `field` is `chamber`
@@ -83,7 +113,8 @@ with a new `Idempotency-Key` or none.
 A surveyor may send an `Idempotency-Key` header with any write, and use the same key if they retry it.
 - For a day, a repeat of a write that succeeded does nothing. It gets the first reply as it was then,
   with an `x-already-done` header. A different request under that key gets 409 `key_reused`.
-- So a repeat's `is_published` and `is_latest` may be out of date. List the surveys to see them now.
+- A write that's refused doesn't use up its key, and a key that's used outlasts a restart.
+- A repeat's `is_published` and `is_latest` may be out of date. List the surveys to see them now.
 - Each surveyor has room for two million keys a day. Past that, a write with a new key gets 429
   `too_many`, and one with no key still works.
 - Keys are kept in memory. With two million of them and a million blocks, the server took about 900 MB.
@@ -104,7 +135,7 @@ the most useful block that still fits and whose parent the viewer will have:
     usefulness = longest side / (distance to the box + 1 m) / 2^doorways
 
 Chambers that no doorways lead to come last. Each chamber's blocks are from the survey that the
-viewer holds, or else from the latest published one.
+viewer holds, or else from the latest published one. So they stay on a survey until they drop it.
 
 The unscanned regions begin with what no survey of the viewer's reaches, in the order of the chambers'
 names. These are the same for every position and budget:
@@ -114,10 +145,11 @@ names. These are the same for every position and budget:
   below the box in x and what's above it, and then the same of what's left in y, and in z.
 
 A viewer who holds two surveys of a chamber, or an unknown or unpublished one, is offered nothing of
-it, and gets no pieces for it.
+it, and gets no pieces for it. `has_more` may still be false, and only `outdated` tells them why.
 
 Then come the missing children of blocks that the viewer will hold or skips, and that have other
-children, in the same order as downloads.
+children, in the same order as downloads. So a larger budget can reveal more of them. A block with no
+children at all is the finest detail there.
 
 ## Saying what you're looking at
 A view may have any of four more fields. One that breaks a rule below, has a part that's missing or
@@ -161,6 +193,8 @@ viewer on their survey, and `outdated` names it as usual.
 ### Fetching all of one wall
 Put a thin box around the wall, and ask again with what you've fetched until `has_more` is false. This
 gets the hall's wall at x = 0, in blocks of 25 cm and larger, 5 MB at a time, and skips the empty ones.
+Run it with Python while the server from [Run it](#run-it) is up, and it prints
+`5 blocks, and 0 unscanned regions`.
 
     import json, urllib.request
 
@@ -211,25 +245,45 @@ with names of 64 letters. Each gives a plan's time, and what it added to the ser
 Four of the largest at once took 290 MB between them, and up to 7 s, or 11 s on a busy machine. A view
 that named 99,000 unknown surveys took about 180 MB.
 
-## What's proved, and what's tested
-A *viewer's survey* of a chamber is the published one that they hold. If they hold nothing of the
-chamber, it's the latest: the published survey with the greatest id. If they hold two surveys of it,
-or an unknown or unpublished one, they have none. They then get nothing of that chamber, even when
-`has_more` is false, and only `outdated` tells them why.
+## Backing up
+**An unfinished copy of the data loses uploads.** If the server was running or had been killed when the
+copy was made, a file that's cut short is accepted, and the writes that were cut off are gone. So stop
+the server cleanly, copy the whole folder, and only give the copy its name once it's complete:
 
-Proved of every plan that the planner returns, for any stored scan and any view:
-- Its downloads add up to `bytes`, and that's within the budget. Each is a published block, listed
-  with its stored size.
-- No download is held already, or listed twice.
-- Each download comes after its parent, unless the parent is held.
-- Each download is from the viewer's survey, so it's never mixed with another survey of its chamber.
+    kill -TERM $server && wait $server
+    cp -a data backup.partial && sync && mv backup.partial backup-$(date +%F-%H%M)
+
+If the server was killed, start it and stop it cleanly first. To restore, stop the server, move its
+folder aside, and copy the backup into its place in the same way.
+
+## What's proved, and what's tested
+`stet prove --thorough` checks the proofs, and `stet test --thorough --scripts` runs the tests.
+
+### The three rules
+SPEC.md's rules are proved of every plan that the planner returns, for any stored scan and any view.
+1. The list never exceeds the budget, and never has a block that the viewer holds or the same one twice.
+2. Every block comes after its parent, unless the viewer holds the parent.
+3. Surveys are never mixed. A download is from the same survey as every other block of its chamber that
+   the viewer downloads or holds.
+
+That the most useful blocks come first is only tested.
+
+### What else is proved of every plan
+A *viewer's survey* of a chamber is the published one that they hold. If they hold nothing of the
+chamber, it's the latest, which to the proofs is the published survey with the greatest id. If they hold
+two surveys of it, or an unknown or unpublished one, they have none.
+
+**The viewer gets only what they asked for.**
+- Each download is a published block of the viewer's survey, listed with its stored size, and those
+  sizes add up to `bytes`.
 - Each download's cell shares volume with `region`, and is a root or no finer than `finest` allows.
 - With `skip_empty`, an empty download is a root or the parent of another download.
+
+**Nothing is left out without a reason.** A block of the viewer's survey is *usable* if `region` and
+`finest` allow it, they neither hold it nor skip it, and they can get to it. They can if it's a root, or
+they'll have its parent, or they would if they didn't skip empty blocks.
 - A usable block is only left out if it's larger than what's left of the budget, or the list has no
-  room for it and the empty parents that it needs. A block of the viewer's survey is *usable* if:
-  - `region` and `finest` allow it,
-  - they neither hold it nor skip it, and
-  - it's a root, or they'll have its parent, or they would if they didn't skip empty blocks.
+  room for it and the empty parents that it needs.
 - `has_more` is true just when a usable block is left out.
 - If `has_more` is false, the viewer will have every block of their surveys that `region` and `finest`
   allow, apart from the empty ones that they skip. So two such plans that differ only in their camera
@@ -237,74 +291,85 @@ Proved of every plan that the planner returns, for any stored scan and any view:
   which is a rule on the store below, and that the middle of two floats lies between them, which is
   only tested.
 - `outdated` has every held survey that isn't its chamber's latest, and no other.
-- An unscanned region's `missing` only names a block that the viewer's survey lacks, so never one that
-  was uploaded, even empty. That the region's `bounds` are that block's box is only tested.
+
+**What's called unscanned really is.**
+- Each unscanned region shares volume with the viewer's `region`.
+- Its `missing` only names a block that the viewer's survey lacks, so never one that was uploaded, even
+  empty. That block lies directly inside one that the viewer holds, downloads or skips. That the
+  `bounds` are its box is only tested.
 - Any other unscanned region names a chamber that has no published survey, or one where the viewer
-  has a survey. In the second case it's a piece: it lies inside the chamber, and shares no volume with
+  has a survey. In the second case it's a piece that lies inside the chamber, and shares no volume with
   the chamber's other pieces or with that survey's box.
-- Each unscanned region shares volume with `region`.
 - Unless the list of regions is full, every point of a chamber where the viewer has a survey is in
   that survey's box, or in a listed piece. With a `region`, that's proved of the points strictly
   inside it, in a chamber that has volume. That a flat one is refused is only tested.
 
-Those proofs stop at the planner's answer, before it's written as JSON. They don't show:
-- that the most useful blocks come first
+### What's proved of single functions
+Each of these is proved of a step in answering a request. How the steps are put together is only tested.
+- The planner looks for missing blocks just once in each block of the viewer's surveys that they hold,
+  download or skip, and in no other. The unscanned `count` adds up those blocks' missing children, the
+  chambers with no published survey, and the pieces. That `region` keeps just the right ones out of the
+  count is only tested.
+- Looking up a block to download finds every published block and no other. It refuses a draft's just
+  as it would if there were no such draft.
+- A side that's at least `finest` is long enough. For a `finest` of a picometre or more, the allowance
+  is between 0.999 and 1.001 millionths of it.
+- Describing a survey sets `is_latest` just when it's the latest, in the sense given above.
+
+### What's proved of the routes and the store
+Every route needs a surveyor's token, unless it's one of the four that the table of routes opens to
+anyone, and none of those is a route that writes.
+
+These rules are proved of every route, and are checked again at each change.
+- A published block's size and SHA-256 never change, and no block or survey is removed, even a draft.
+- A block is only stored if its survey and its parent are.
+- A survey begins as a draft, and only changes by being published.
+
+These aren't proved, but are checked at each change.
+- The tomb is within its limits on chambers and doorways.
+- A doorway joins two chambers, and nothing refers to a removed chamber.
+- A published survey has a root, and a new survey's id is greater than its chamber's others.
+
+### Where the proofs stop
+The proofs take the server library's word for how its tables and routes work. Those of a plan stop at
+the planner's answer, before it's written as JSON, and they don't show:
 - that every missing block, or every chamber with no published survey, is listed
 - that a cell's box and a survey's longest side are worked out rightly
 - that each list has 10,000 places, since they hold for any limit
 - that a plan is returned at all, within a request's memory and time.
 
-Proved of single functions, whose callers are only tested:
-- The unscanned `count` adds up the chambers with no published survey, the pieces, and the missing
-  children of the blocks that the planner hands over. That it hands over the right blocks, and that
-  `region` keeps just the right ones out of the count, is only tested.
-- Looking up a block to download finds every published block and no other. It refuses a draft's just
-  as it would if there were no such draft.
-- A side that's at least `finest` is long enough. For a `finest` of a picometre or more, the allowance
-  is between 0.999 and 1.001 millionths of it.
-- Describing a survey sets `is_latest` just when it's the latest, in the sense that the planner's proofs
-  use.
+### What's only tested
+**Plans.** Each field of a plan is compared with a slow, plain planner's, on random tombs. That covers
+the order of both lists, and so which downloads a tight budget buys. It also covers every box, which
+missing blocks and unsurveyed chambers are listed, and where one piece ends and the next begins. Other
+tests show these things.
+- A camera sees what the plain planner's does, and is right to a micrometre at 9,000 km. With room for
+  everything, it changes only the order of the two lists, on random tombs.
+- With places for everything, `skip_empty` only takes empty blocks out of a plan, and leaves the others'
+  order and the unscanned regions as they were, on random tombs.
+- A side of exactly `finest`, by the coordinates as they were written, is offered, on random surveys of
+  a centimetre or more, up to 10,000 km out.
+- A plan fits its memory, on tombs of several shapes at a hundredth of the real size.
 
-Proved of every route: it needs a surveyor's token, unless it's one of the four that the table above
-opens to anyone, and none of those is a route that writes.
+**Surveys.**
+- The survey that began last gets the greatest id, across restarts and a clock that's set back.
+- Each reply's `is_latest` agrees with what a new viewer is offered, in random orders of beginning and
+  publishing.
+- A viewer's whole replies are the same whatever the drafts hold. Plans are compared on random tombs
+  with other drafts and with none, and the server's replies are compared byte for byte. test/drafts.py
+  checks that many drafts, or a full one, don't make a plan noticeably slower. NOTES.md has one thing
+  that a survey's id can give away.
 
-Proved of every route, and checked again at each change:
-- A published block's size and SHA-256 never change, and no block or survey is removed.
-- A block is only stored if its survey and its parent are.
-- A survey begins as a draft, and only changes by being published.
+**Requests.**
+- Ids and JSON are read and written rightly, and a surveyor's token is told from a stranger's.
+- A bad name, cell, budget, camera, region, `finest` or `skip_empty` gets 400, with its field.
+- An acknowledged upload survives crashes, disk faults and races, and replaces a damaged file, in
+  simulation.
+- The quota holds at 100 bytes in three blocks. No test stores 1 TiB, but one checks that it's the
+  setting.
+- A repeat under an `Idempotency-Key` gets the first reply, and the limit on keys holds at four a day.
 
-Checked at each change: the limits on chambers and doorways, that a doorway joins two chambers, that
-nothing refers to a removed chamber, that a published survey has a root, and that a new survey's id
-is greater than its chamber's others.
-
-Only tested:
-- The order of the downloads, and so which ones a tight budget buys; which missing blocks and
-  unsurveyed chambers are listed, and their boxes; where one piece ends and the next begins; the order
-  of the regions; and the downloads' boxes. Each field of a plan is compared with a plain planner's on
-  random tombs.
-- What a camera sees, against the plain planner and to a micrometre at 9,000 km. That with room for
-  everything it changes only the order of the two lists, on random tombs.
-- That with places for everything, `skip_empty` only takes empty blocks out of a plan, and leaves the
-  others' order and the unscanned regions as they were, on random tombs.
-- That a side of exactly `finest`, by the coordinates as they were written, is offered, on random
-  surveys of a centimetre or more, up to 10,000 km out.
-- That a plan fits its memory, on tombs of several shapes at a hundredth of the real size.
-  slow/plans.py, which is run by hand, plans a million blocks in chains.
-- That each reply's `is_latest` agrees with what a new viewer is offered, in random orders of beginning
-  and publishing.
-- Which names, cells, cameras, regions, `finest` lengths and `skip_empty` values get 400, and the field
-  that's named.
-- That a viewer's whole replies are the same whatever the drafts hold. Plans are compared on random
-  tombs with other drafts and with none, and the server's replies are compared byte for byte.
-  test/drafts.py checks that many drafts, or a full one, don't make a plan noticeably slower.
-  NOTES.md has one thing that a survey's id can give away.
-- That the survey that began last gets the greatest id, across restarts and a clock that's set back.
-- Reading and writing ids and JSON, and telling a surveyor's token from a stranger's.
-- The quota, at 100 bytes in three blocks. slow/quota.py, which is run by hand, fills the real million
-  blocks and stores over 1 GiB. No test stores 1 TiB, but one checks that it's the setting.
-- Repeats under an `Idempotency-Key`, and the limit on keys, at four a day. slow/keys.py uploads and
-  publishes 102,985 blocks with keys, and slow/quota.py uses the real two million.
-- That an acknowledged upload survives crashes, disk faults and races, and replaces a damaged file,
-  in simulation.
-
-The proofs take the server library's word for how its tables and routes work.
+**The real limits.** Three scripts take minutes, so they're run by hand, as in `slow/plans.py tmp/main`.
+- slow/plans.py plans a million blocks in chains.
+- slow/quota.py fills the quota of a million blocks, stores over 1 GiB, and uses two million keys.
+- slow/keys.py uploads and publishes 102,985 blocks with keys.
